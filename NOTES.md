@@ -1,0 +1,15 @@
+# Notes
+
+## Open questions
+- **Can the feed deliver a trip twice?** Each trip has an id, and a repeat is refused while the first copy is in the sample. A sampler of fixed size can't remember the trips that it has dropped, so a later repeat counts as a new trip and adds to its market's total. If the feed repeats trips, remove the repeats before the sampler.
+- **How many places is a market guaranteed?** The caller chooses one number for all markets. A market that arrives when `size / guaranteed` others are present is refused, since taking it could break a promise to one of them.
+- **Are there refunds?** A negative fare is refused, since no chance can be in proportion to it.
+
+## Rules that must always hold
+1. The sample never has more trips than its size.
+2. No trip appears twice in a sample.
+3. Each market's adjusted weights add up to its true fare total, to the cent.
+4. A market never loses its guaranteed places to a busier one.
+5. Trips are chosen in proportion to fare, so an estimate from the weights is right on average.
+6. A very large fare is kept outright, with its own fare as its weight.
+7. A trip or a merge that's refused changes nothing.
