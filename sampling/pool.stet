@@ -1,0 +1,45 @@
+// Trips that have the same adjusted weight. A pool stores the total of those weights, so the total
+// stays exact even when one trip's share isn't a whole number of cents.
+
+import random { Rng }
+
+pub type Cents = Int where it >= 0
+
+pub data Trip { id: Int, fare: Cents }
+pub data WeightedTrip { trip: Trip, weight: Cents }
+
+pub data Pool { trips: List<Trip>, weight: Cents }
+
+// The exact fraction `cents / ways`.
+pub data Share { cents: Cents, ways: Size }
+
+pub fn Share.exceeds(self, other: Share) -> Bool {
+  i128(@cents) * other.ways > i128(other.cents) * @ways
+}
+
+// Returns the adjusted weight of each of the pool's trips.
+pub fn Pool.share(self) -> Share { Share { cents: @weight, ways: @trips.size } }
+
+// Adds another pool's trips and weight to this one.
+pub fn Pool.absorb(edit self, take other: Pool) {
+  // One pool may hold most of the sample, so it's the shorter list that moves.
+  if other.trips.size > @trips.size { swap(edit @trips, edit other.trips) }
+  @trips.extend(other.trips)
+  @weight += other.weight
+}
+
+// Shares the weight out in whole cents. The odd cents are spread evenly from a random start, so
+// that each trip's weight is its exact share on average.
+pub fn Pool.share_out(self, edit rng: Rng) -> List<WeightedTrip> {
+  require @trips.size > 0
+
+  ways = @trips.size
+  var shared_out = List<WeightedTrip>(), carry = rng.below(ways)
+  for trip in @trips {
+    due = i128(@weight) + carry
+    shared_out.push(WeightedTrip { trip, weight: Int(due / ways) })
+    carry = Int(due % ways)
+  }
+
+  shared_out
+}
