@@ -1,0 +1,107 @@
+// One market's part of the sample. It shrinks by the step of VarOpt sampling (Cohen, Duffield,
+// Kaplan, Lund and Thorup, 2009), in whole numbers.
+//
+// To drop a trip, that step finds the *threshold* at which the chances min(1, weight / threshold)
+// add up to one less than the number of trips. Each trip survives with its chance. The survivors
+// that were below the threshold are raised to it, which makes up exactly for the one that went.
+
+import random { Rng }
+import ./pool { Cents, Pool, Share, Trip, WeightedTrip }
+
+pub type Reservoir {
+  // The largest share comes first, so most changes are at the end of the list. Trips with equal
+  // shares are always in one pool, which keeps the list short when many fares are the same.
+  pools: List<Pool> = [],
+  pub readonly places: Size = 0,
+  pub readonly total: Cents = 0,
+}
+
+// The pools from `first` on, which are those at or below the threshold.
+data AtRisk { first: Size, count: Size, weight: Cents }
+
+fn AtRisk.threshold(self) -> Share {
+  require @count >= 2
+
+  Share { cents: @weight, ways: @count - 1 }
+}
+
+pub fn Reservoir.new() -> Reservoir { Reservoir {} }
+
+// Gives a trip a place of its own.
+pub fn Reservoir.add(edit self, trip: Trip, weight: Cents) {
+  require weight <= Int.max_value() - @total
+
+  added = Pool { trips: [trip], weight }
+  at = @pools.partition_point(pool => pool.share().exceeds(added.share()))
+  if at < @pools.size and not added.share().exceeds(@pools[at].share()) {
+    @pools[at].absorb(added)
+  } else {
+    @pools.insert(at, added)
+  }
+
+  @places += 1
+  @total += weight
+}
+
+// Returns the threshold that `drop_one` would use, rounded down to a cent.
+pub fn Reservoir.threshold(self) -> Cents {
+  require @places >= 2
+
+  exact = @at_risk().threshold()
+  exact.cents / exact.ways
+}
+
+// Gives up one place, and returns the trip that lost it. Its weight goes to the others at risk.
+pub fn Reservoir.drop_one(edit self, edit rng: Rng) -> Trip {
+  require @places >= 2
+
+  at_risk = @at_risk()
+  loser = @choose_loser(at_risk, edit rng)
+  dropped = @pools[loser].trips.swap_remove(rng.below(@pools[loser].trips.size))
+
+  var survivors = Pool { trips: [], weight: 0 }
+  while @pools.size > at_risk.first { survivors.absorb(@pools.remove(@pools.size - 1)) }
+  @pools.push(survivors)
+  @places -= 1
+  dropped
+}
+
+// Returns every trip, with its adjusted weight in whole cents.
+pub fn Reservoir.share_out(self, edit rng: Rng) -> List<WeightedTrip> {
+  var shared_out = List<WeightedTrip>()
+  for pool in @pools { shared_out.append(pool.share_out(edit rng)) }
+  shared_out
+}
+
+// Takes in pools from the lightest up, until the next one is above the threshold.
+fn Reservoir.at_risk(self) -> AtRisk {
+  var found = AtRisk { first: @pools.size, count: 0, weight: 0 }
+  while found.first > 0 {
+    next = @pools[found.first - 1]
+    if found.count >= 2 and next.share().exceeds(found.threshold()) { break }
+    found.first -= 1
+    found.count += next.trips.size
+    found.weight += next.weight
+  }
+
+  found
+}
+
+// Returns the position of the pool that loses a trip. A trip's chance of going is
+// 1 - share / threshold, so a pool's is a whole number of tickets out of `at_risk.weight`.
+fn Reservoir.choose_loser(self, at_risk: AtRisk, edit rng: Rng) -> Size {
+  require at_risk.first < @pools.size
+
+  lightest = @pools.size - 1
+  if at_risk.weight == 0 { return lightest }  // Only free trips are at risk, and they're one pool.
+
+  var ticket = i128(rng.below(at_risk.weight))
+  for at in at_risk.first..lightest {
+    pool = @pools[at]
+    tickets = i128(at_risk.weight) * pool.trips.size - i128(pool.weight) * (at_risk.count - 1)
+    if ticket < tickets { return at }
+    ticket -= tickets
+  }
+
+  lightest
+}
