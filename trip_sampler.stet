@@ -7,7 +7,15 @@ import ./sampling/sample { Places, Row, Sample }
 
 pub type BadSettings = no_guaranteed_place | guarantee_exceeds_size
 
-pub type Refusal = negative_fare | duplicate_trip | too_many_markets | total_too_large
+pub type Refusal =
+  | negative_fare
+  | weight_below_fare
+  | duplicate_trip
+  | too_many_markets
+  | total_too_large
+
+// The first row that a merge couldn't take.
+pub data RefusedRow { index: Size, reason: Refusal }
 
 pub type Sampler { size: Places, sample: Sample, rng: Rng }
 
@@ -32,11 +40,43 @@ export fn Sampler.push(edit self, id: Int, market: Str, fare: Int) fails Refusal
   if @sample.places() > @size { @sample.drop_one(edit @rng) }
 }
 
+// Takes in rows that other samplers returned from `close_period`. If any is refused, nothing
+// changes.
+export fn Sampler.merge(edit self, rows: [Row]) fails RefusedRow {
+  @check_rows(rows)
+
+  // No trip is dropped until all are in, so the order of the rows doesn't favor any of them.
+  for row in rows {
+    @sample.add(row.market, Trip { id: row.id, fare: row.fare }, row.weight)
+  }
+
+  while @sample.places() > @size { @sample.drop_one(edit @rng) }
+}
+
 // Returns the sample with its adjusted weights, and begins a period with no trips and no markets.
 export fn Sampler.close_period(edit self) -> List<Row> {
   rows = @sample.rows(edit @rng)
   @sample = Sample(@sample.guaranteed)
   rows
+}
+
+fn Sampler.check_rows(self, rows: [Row]) fails RefusedRow {
+  var ids = Set<Int>(), new_markets = Set<Text>(), spare_cents = @spare_cents()
+  for index, row in rows {
+    if row.fare < 0 { fail RefusedRow { index, reason: :negative_fare } }
+
+    // No sampler gives such a row. Most likely its weight was left out, which would lose its fare.
+    if row.weight < row.fare { fail RefusedRow { index, reason: :weight_below_fare } }
+    if @sample.ids.has(row.id) or not ids.add(row.id) {
+      fail RefusedRow { index, reason: :duplicate_trip }
+    }
+
+    if not @sample.markets.has(row.market) { new_markets.add(row.market) }
+    if new_markets.size > @spare_markets() { fail RefusedRow { index, reason: :too_many_markets } }
+
+    if row.weight > spare_cents { fail RefusedRow { index, reason: :total_too_large } }
+    spare_cents -= row.weight
+  }
 }
 
 // Returns how many more markets could be given their guaranteed places.

@@ -152,3 +152,58 @@ test "closing a period forgets its trips, its markets and its total" {
   sampler.push(1, "city", 700)
   expect sampler.close_period() == [trip(1, "city", 700)]
 }
+
+// Deals the feed to three workers. The first takes in the others' samples halfway through its own.
+fn merged_sample_of(feed: [Row], size: Int, guaranteed: Int, seed: u64) -> List<Row> {
+  var seeds = random.new(seed), first = Sampler(size, guaranteed, seeds.next())
+  own = feed.filter(row => row.id % 3 == 0)
+  first.push_all(own[..own.size / 2])
+  for worker in 1..3 {
+    first.merge(sample_of(feed.filter(row => row.id % 3 == worker), size, guaranteed, seeds.next()))
+  }
+
+  first.push_all(own[own.size / 2..])
+  first.close_period()
+}
+
+test "a merged sample keeps the rules for the whole feed" (trips: List<(Market, u16)>, seed: u64) {
+  feed = numbered(trips)
+  for (size, guaranteed) in [(4, 1), (7, 1), (8, 2)] {
+    expect_rules(merged_sample_of(feed, size, guaranteed, seed), feed, size, guaranteed)
+  }
+}
+
+test "merged weights are right on average" {
+  feed = shifting_feed()
+  expect_unbiased(feed, seed => merged_sample_of(feed, 5, 1, seed))
+}
+
+test "rows that fit are merged as they are" {
+  rows = sample_of(shifting_feed(), 7, 1, 1)
+  var sampler = Sampler(7, 1, 2)
+  sampler.merge([])
+  sampler.merge(rows)
+  expect sampler.close_period().sorted_by(row => row.id) == rows.sorted_by(row => row.id)
+}
+
+test "a merge with one bad row names it, and changes nothing" {
+  (bad, reason) = each(
+    (trip(3, "metro", -1), Refusal.negative_fare),
+    (Row { id: 3, market: "metro", fare: 5, weight: 4 }, Refusal.weight_below_fare),
+    (trip(1, "city", 5), Refusal.duplicate_trip),
+    (trip(2, "metro", 5), Refusal.duplicate_trip),
+    (trip(3, "town", 5), Refusal.too_many_markets),
+    (trip(3, "metro", Int.max_value() - 29), Refusal.total_too_large),
+  )
+  var sampler = Sampler(4, 2, 1)
+  sampler.push(1, "metro", 10)
+  expect sampler.merge([trip(2, "city", 20), bad]) fails RefusedRow { index: 1, reason: (reason) }
+  expect sampler.close_period() == [trip(1, "metro", 10)]
+}
+
+test "a merge can use the last market and the last cent" {
+  var sampler = Sampler(4, 2, 1)
+  sampler.push(1, "metro", 10)
+  sampler.merge([trip(2, "city", 20), trip(3, "city", Int.max_value() - 30)])
+  expect sampler.close_period().sum(row => row.weight) == Int.max_value()
+}
