@@ -1,0 +1,3 @@
+module tripsampler
+
+go 1.25

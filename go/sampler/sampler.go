@@ -1,0 +1,243 @@
+// Package sampler keeps a fixed-size sample of a stream of trips, chosen in proportion to fare, with
+// some places guaranteed to every market. It wraps the Stet library, which has all of the rules.
+package sampler
+
+/*
+#cgo LDFLAGS: ${SRCDIR}/lib/libtrip_sampler.a
+#include <stdlib.h>
+#include "lib/trip_sampler.h"
+
+// All that the library writes to. It's in C's memory, since the library keeps pointers to its heap,
+// and since a result in Go's memory would cost an allocation for each trip.
+typedef struct {
+  trip_sampler_Heap heap;
+  trip_sampler_SamplerOrBadSettings made;
+  trip_sampler_NothingOrRefusal pushed;
+  trip_sampler_NothingOrRefusedRow merged;
+  trip_sampler_RowList drained;
+} sampler_state;
+*/
+import "C"
+
+import (
+	_ "embed"
+	"errors"
+	"fmt"
+	"runtime"
+	"sync"
+	"unicode/utf8"
+	"unsafe"
+)
+
+// This makes Go's build cache notice when the library has been rebuilt.
+//
+//go:embed lib/libtrip_sampler.a
+var _ string
+
+// New refuses these settings.
+var (
+	ErrNoGuaranteedPlace    = errors.New("each market must be guaranteed at least one place")
+	ErrGuaranteeExceedsSize = errors.New("a market's guaranteed places exceed the sample's size")
+)
+
+// Push and Merge refuse these inputs, and leave the sampler as it was.
+var (
+	ErrNegativeFare    = errors.New("the fare is negative")
+	ErrWeightBelowFare = errors.New("the weight is less than the fare")
+	ErrDuplicateTrip   = errors.New("the trip would be in the sample twice")
+	ErrTooManyMarkets  = errors.New("the sample has no room to guarantee places to another market")
+	ErrTotalTooLarge   = errors.New("the period's total would not fit in an int64")
+	ErrMarketNotUTF8   = errors.New("the market's name is not valid UTF-8")
+)
+
+// After these, the sampler can't be used again.
+var (
+	ErrFreed = errors.New("the sampler has been freed")
+	// ErrLost means that the library ran out of memory or met a bug.
+	ErrLost = errors.New("the sample was lost")
+)
+
+var settingsErrors = [...]error{
+	C.trip_sampler_BadSettings_no_guaranteed_place:    ErrNoGuaranteedPlace,
+	C.trip_sampler_BadSettings_guarantee_exceeds_size: ErrGuaranteeExceedsSize,
+}
+
+var refusalErrors = [...]error{
+	C.trip_sampler_Refusal_negative_fare:     ErrNegativeFare,
+	C.trip_sampler_Refusal_weight_below_fare: ErrWeightBelowFare,
+	C.trip_sampler_Refusal_duplicate_trip:    ErrDuplicateTrip,
+	C.trip_sampler_Refusal_too_many_markets:  ErrTooManyMarkets,
+	C.trip_sampler_Refusal_total_too_large:   ErrTotalTooLarge,
+}
+
+// Settings describe a sample. A period has room for Size / Guaranteed markets.
+type Settings struct {
+	Size       int    // The most trips that the sample holds.
+	Guaranteed int    // The places that each market is sure of, if it has that many trips.
+	Seed       uint64 // The same seed and calls give the same sample. Give each worker its own.
+}
+
+// A Trip is one record of the feed.
+type Trip struct {
+	ID     int64
+	Market string
+	Fare   int64 // In cents.
+}
+
+// A Row is a sampled trip.
+type Row struct {
+	Trip
+	Weight int64 // The fares that this trip stands for, including its own, in cents.
+}
+
+// A RowError names the row that made Merge refuse.
+type RowError struct {
+	Index int
+	Err   error
+}
+
+func (e *RowError) Error() string { return fmt.Sprintf("row %d: %v", e.Index, e.Err) }
+func (e *RowError) Unwrap() error { return e.Err }
+
+// A Sampler holds one period's sample. Goroutines may share one, and their calls take turns.
+type Sampler struct {
+	mutex sync.Mutex
+	state *C.sampler_state
+}
+
+// New returns an empty sampler. Call Free when you have finished with it.
+func New(settings Settings) (*Sampler, error) {
+	state := (*C.sampler_state)(C.calloc(1, C.sizeof_sampler_state))
+	if state == nil {
+		return nil, fmt.Errorf("%w: out of memory", ErrLost)
+	}
+	s := &Sampler{state: state}
+	err := s.use(func(state *C.sampler_state, _ *C.trip_sampler_Sampler) error {
+		status := C.trip_sampler_try_Sampler_new(&state.heap,
+			C.int64_t(settings.Size), C.int64_t(settings.Guaranteed), C.uint64_t(settings.Seed), &state.made)
+		if status != C.trip_sampler_RETURNED {
+			return lost()
+		}
+		if state.made.kind == C.trip_sampler_SamplerOrBadSettings_failed {
+			return settingsErrors[*(*C.trip_sampler_BadSettings)(unsafe.Pointer(&state.made.anon0))]
+		}
+		return nil
+	})
+	if err != nil {
+		s.Free()
+		return nil, err
+	}
+	return s, nil
+}
+
+// Push offers a trip to the sample. A trip that's refused isn't counted in its market's total.
+func (s *Sampler) Push(trip Trip) error {
+	// The library would stop on bad text, and that loses the sample.
+	if !utf8.ValidString(trip.Market) {
+		return ErrMarketNotUTF8
+	}
+	return s.use(func(state *C.sampler_state, handle *C.trip_sampler_Sampler) error {
+		market := C.trip_sampler_Str{data: chars(trip.Market), size: C.size_t(len(trip.Market))}
+		status := C.trip_sampler_try_Sampler_push(&state.heap, handle,
+			C.int64_t(trip.ID), market, C.int64_t(trip.Fare), &state.pushed)
+		if status != C.trip_sampler_RETURNED {
+			return lost()
+		}
+		if state.pushed.kind == C.trip_sampler_NothingOrRefusal_failed {
+			return refusalErrors[*(*C.trip_sampler_Refusal)(unsafe.Pointer(&state.pushed.anon0))]
+		}
+		return nil
+	})
+}
+
+// Merge takes in rows that other samplers returned from ClosePeriod. It takes all of them, or returns
+// a *RowError and takes none. The samplers should have seen different trips, and have at least this
+// one's Size and Guaranteed, since a merge can't bring back a trip that they dropped.
+func (s *Sampler) Merge(rows []Row) error {
+	var pinner runtime.Pinner
+	defer pinner.Unpin()
+
+	converted := make([]C.trip_sampler_Row, len(rows))
+	for i, row := range rows {
+		if !utf8.ValidString(row.Market) {
+			return &RowError{i, ErrMarketNotUTF8}
+		}
+		market := C.trip_sampler_Text{data: chars(row.Market), size: C.size_t(len(row.Market))}
+		pinner.Pin(market.data)
+		converted[i] = C.trip_sampler_Row{
+			id: C.int64_t(row.ID), market: market, fare: C.int64_t(row.Fare), weight: C.int64_t(row.Weight),
+		}
+	}
+
+	return s.use(func(state *C.sampler_state, handle *C.trip_sampler_Sampler) error {
+		slice := C.trip_sampler_RowSlice{data: unsafe.SliceData(converted), size: C.size_t(len(converted))}
+		if C.trip_sampler_try_Sampler_merge(&state.heap, handle, slice, &state.merged) != C.trip_sampler_RETURNED {
+			return lost()
+		}
+		if state.merged.kind == C.trip_sampler_NothingOrRefusedRow_failed {
+			refused := (*C.trip_sampler_RefusedRow)(unsafe.Pointer(&state.merged.anon0))
+			return &RowError{int(refused.index), refusalErrors[refused.reason]}
+		}
+		return nil
+	})
+}
+
+// ClosePeriod returns the sample, market by market, and begins a period with no trips and no markets.
+func (s *Sampler) ClosePeriod() ([]Row, error) {
+	var rows []Row
+	err := s.use(func(state *C.sampler_state, handle *C.trip_sampler_Sampler) error {
+		if C.trip_sampler_try_Sampler_close_period(&state.heap, handle, &state.drained) != C.trip_sampler_RETURNED {
+			return lost()
+		}
+		rows = copyRows(&state.drained)
+		if C.trip_sampler_try_drop_RowList(&state.heap, &state.drained) != C.trip_sampler_RETURNED {
+			return lost()
+		}
+		return nil
+	})
+	return rows, err
+}
+
+// Free releases the sampler's memory, which Go's collector doesn't. Calling it again does nothing.
+func (s *Sampler) Free() {
+	s.mutex.Lock()
+	defer s.mutex.Unlock()
+	if s.state != nil {
+		C.trip_sampler_free_heap(&s.state.heap)
+		C.free(unsafe.Pointer(s.state))
+		s.state = nil
+	}
+}
+
+// use gives call the sampler to itself. It stays on one thread, which is where lost finds its reason.
+func (s *Sampler) use(call func(*C.sampler_state, *C.trip_sampler_Sampler) error) error {
+	s.mutex.Lock()
+	defer s.mutex.Unlock()
+	if s.state == nil {
+		return ErrFreed
+	}
+	runtime.LockOSThread()
+	defer runtime.UnlockOSThread()
+	return call(s.state, (*C.trip_sampler_Sampler)(unsafe.Pointer(&s.state.made.anon0)))
+}
+
+func lost() error {
+	return fmt.Errorf("%w: %s", ErrLost, C.GoString(C.trip_sampler_stopped()))
+}
+
+func chars(text string) *C.char {
+	return (*C.char)(unsafe.Pointer(unsafe.StringData(text)))
+}
+
+// copyRows never reads the pointer of an empty list or text, which may not be one that Go can hold.
+func copyRows(list *C.trip_sampler_RowList) []Row {
+	rows := make([]Row, list.size)
+	for i := range rows {
+		row := &unsafe.Slice(list.data, list.size)[i]
+		rows[i] = Row{Trip{ID: int64(row.id), Fare: int64(row.fare)}, int64(row.weight)}
+		if row.market.size > 0 {
+			rows[i].Market = string(unsafe.Slice((*byte)(unsafe.Pointer(row.market.data)), row.market.size))
+		}
+	}
+	return rows
+}

@@ -1,0 +1,144 @@
+package sampler
+
+import (
+	"errors"
+	"fmt"
+	"maps"
+	"math"
+	"math/rand/v2"
+	"slices"
+	"sync"
+	"testing"
+)
+
+func newSampler(t testing.TB, size, guaranteed int) *Sampler {
+	t.Helper()
+	s, err := New(Settings{Size: size, Guaranteed: guaranteed, Seed: 1})
+	if err != nil {
+		t.Fatal(err)
+	}
+	t.Cleanup(s.Free)
+	return s
+}
+
+func expectError(t *testing.T, got, want error) {
+	t.Helper()
+	if !errors.Is(got, want) {
+		t.Errorf("got error %v, want %v", got, want)
+	}
+}
+
+func expectRows(t *testing.T, s *Sampler, want ...Row) {
+	t.Helper()
+	if got, err := s.ClosePeriod(); err != nil || !slices.Equal(got, want) {
+		t.Errorf("got %v and error %v, want %v", got, err, want)
+	}
+}
+
+func TestBadSettings(t *testing.T) {
+	_, err := New(Settings{Size: 10})
+	expectError(t, err, ErrNoGuaranteedPlace)
+	_, err = New(Settings{Size: 2, Guaranteed: 3})
+	expectError(t, err, ErrGuaranteeExceedsSize)
+}
+
+func TestValuesCrossUnchanged(t *testing.T) {
+	rows := []Row{
+		{Trip{math.MinInt64, "São Paulo", 1250}, 1250},
+		{Trip{math.MaxInt64, "", 0}, 0},
+		{Trip{0, "a\x00b", math.MaxInt64 - 1250}, math.MaxInt64 - 1250},
+	}
+	s := newSampler(t, math.MaxInt, 1)
+	for _, row := range rows {
+		expectError(t, s.Push(row.Trip), nil)
+	}
+	expectRows(t, s, rows...)
+
+	rows[0].Fare = 50
+	expectError(t, s.Merge(rows), nil)
+	expectRows(t, s, rows...)
+
+	expectError(t, s.Merge(nil), nil)
+	expectRows(t, s)
+}
+
+func TestRefusalsChangeNothing(t *testing.T) {
+	first := Row{Trip{1, "metro", 900}, 900}
+	good := Row{Trip{2, "metro", 100}, 400}
+	s := newSampler(t, 3, 2)
+	expectError(t, s.Push(first.Trip), nil)
+
+	for want, trip := range map[error]Trip{
+		ErrNegativeFare:   {3, "metro", -1},
+		ErrDuplicateTrip:  {1, "metro", 900},
+		ErrTooManyMarkets: {3, "village", 100},
+		ErrTotalTooLarge:  {3, "metro", math.MaxInt64},
+		ErrMarketNotUTF8:  {3, "\xff", 100},
+	} {
+		expectError(t, s.Push(trip), want)
+
+		err := s.Merge([]Row{good, {trip, trip.Fare}})
+		expectError(t, err, want)
+		var refused *RowError
+		if !errors.As(err, &refused) || refused.Index != 1 {
+			t.Errorf("%v doesn't name row 1", err)
+		}
+	}
+	expectError(t, s.Merge([]Row{{Trip: good.Trip}}), ErrWeightBelowFare)
+	expectRows(t, s, first)
+}
+
+func TestFreedSampler(t *testing.T) {
+	s := newSampler(t, 3, 1)
+	s.Free()
+	expectError(t, s.Push(Trip{1, "metro", 900}), ErrFreed)
+	expectError(t, s.Merge(nil), ErrFreed)
+	_, err := s.ClosePeriod()
+	expectError(t, err, ErrFreed)
+}
+
+// Goroutines push to one sampler, while they also drain it into another.
+func TestSharedSamplersLoseNoCent(t *testing.T) {
+	const goroutines, tripsEach = 8, 5000
+	busy, merged := newSampler(t, 50, 2), newSampler(t, 50, 2)
+	want := map[string]int64{}
+	var group sync.WaitGroup
+	for g := range int64(goroutines) {
+		market := fmt.Sprint("market ", g%3)
+		want[market] += tripsEach * (tripsEach + 1) / 2
+		group.Go(func() {
+			for fare := int64(1); fare <= tripsEach; fare++ {
+				expectError(t, busy.Push(Trip{g*tripsEach + fare, market, fare}), nil)
+				if fare%500 == 0 {
+					rows, err := busy.ClosePeriod()
+					expectError(t, errors.Join(err, merged.Merge(rows)), nil)
+				}
+			}
+		})
+	}
+	group.Wait()
+
+	rows, err := merged.ClosePeriod()
+	expectError(t, err, nil)
+	got := map[string]int64{}
+	for _, row := range rows {
+		got[row.Market] += row.Weight
+	}
+	if len(rows) != 50 || !maps.Equal(got, want) {
+		t.Errorf("got %d rows with totals %v, want 50 with %v", len(rows), got, want)
+	}
+}
+
+func BenchmarkPush(b *testing.B) {
+	markets := make([]string, 300)
+	for i := range markets {
+		markets[i] = fmt.Sprint("market ", i)
+	}
+	s := newSampler(b, 10_000, 5)
+	random := rand.New(rand.NewPCG(1, 2))
+	for id := int64(0); b.Loop(); id++ {
+		if err := s.Push(Trip{id, markets[random.IntN(len(markets))], 500 + random.Int64N(5000)}); err != nil {
+			b.Fatal(err)
+		}
+	}
+}
