@@ -20,8 +20,17 @@ pub fn Share.exceeds(self, other: Share) -> Bool {
 // Returns the adjusted weight of each of the pool's trips.
 pub fn Pool.share(self) -> Share { Share { cents: @weight, ways: @trips.size } }
 
+// Counts the trips that have this id.
+pub spec fn Pool.copies(self, id: Int) -> Int { @trips.count(trip => trip.id == id) }
+
 // Adds another pool's trips and weight to this one.
 pub fn Pool.absorb(edit self, take other: Pool) {
+  claim @weight == old @weight + old other.weight
+  claim @trips.size == old @trips.size + old other.trips.size
+  claim every id: Int {
+    @copies(id) == (old self).copies(id) + (old other).copies(id)
+  }
+
   // One pool may hold most of the sample, so it's the shorter list that moves.
   if other.trips.size > @trips.size { swap(edit @trips, edit other.trips) }
   @trips.extend(other.trips)
@@ -32,10 +41,20 @@ pub fn Pool.absorb(edit self, take other: Pool) {
 // that each trip's weight is its exact share on average.
 pub fn Pool.share_out(self, edit rng: Rng) -> List<WeightedTrip> {
   require @trips.size > 0
+  claim result.sum(kept => kept.weight) == @weight
+  claim result.size == @trips.size
+  claim every id: Int { result.count(kept => kept.trip.id == id) == @copies(id) }
 
   ways = @trips.size
   var shared_out = List<WeightedTrip>(), carry = rng.below(ways)
-  for trip in @trips {
+  spec start = carry
+  for at, trip in @trips {
+    invariant 0 <= carry < ways
+    invariant shared_out.sum(kept => kept.weight) * ways + carry == @weight * at + start
+    invariant every id: Int {
+      shared_out.count(kept => kept.trip.id == id) == @trips[..at].count(each => each.id == id)
+    }
+
     due = i128(@weight) + carry
     shared_out.push(WeightedTrip { trip, weight: Int(due / ways) })
     carry = Int(due % ways)

@@ -15,6 +15,16 @@ pub type Reservoir {
   pub readonly places: Size = 0,
   pub readonly total: Cents = 0,
 }
+  claim @places == @pools.sum(pool => pool.trips.size)
+  claim @total == @pools.sum(pool => pool.weight)
+  claim every pool in @pools { pool.trips.size > 0 }
+
+// Counts the trips that have this id.
+pub spec fn Reservoir.copies(self, id: Int) -> Int {
+  claim result >= 0
+
+  @pools.sum(pool => pool.copies(id))
+}
 
 // The pools from `first` on, which are those at or below the threshold.
 data AtRisk { first: Size, count: Size, weight: Cents }
@@ -25,11 +35,18 @@ fn AtRisk.threshold(self) -> Share {
   Share { cents: @weight, ways: @count - 1 }
 }
 
-pub fn Reservoir.new() -> Reservoir { Reservoir {} }
+pub fn Reservoir.new() -> Reservoir {
+  claim result.places == 0 and result.total == 0
+  claim every id: Int { result.copies(id) == 0 }
+
+  Reservoir {}
+}
 
 // Gives a trip a place of its own.
 pub fn Reservoir.add(edit self, trip: Trip, weight: Cents) {
   require weight <= Int.max_value() - @total
+  claim @places == old @places + 1 and @total == old @total + weight
+  claim every id: Int { @copies(id) == (old self).copies(id) + Int(id == trip.id) }
 
   added = Pool { trips: [trip], weight }
   at = @pools.partition_point(pool => pool.share().exceeds(added.share()))
@@ -54,29 +71,49 @@ pub fn Reservoir.threshold(self) -> Cents {
 // Gives up one place, and returns the trip that lost it. Its weight goes to the others at risk.
 pub fn Reservoir.drop_one(edit self, edit rng: Rng) -> Trip {
   require @places >= 2
+  claim @places == old @places - 1 and @total == old @total
+  claim every id: Int { @copies(id) == (old self).copies(id) - Int(id == result.id) }
 
   at_risk = @at_risk()
   loser = @choose_loser(at_risk, edit rng)
   dropped = @pools[loser].trips.swap_remove(rng.below(@pools[loser].trips.size))
-
-  var survivors = Pool { trips: [], weight: 0 }
-  while @pools.size > at_risk.first { survivors.absorb(@pools.remove(@pools.size - 1)) }
-  @pools.push(survivors)
+  join_from(edit @pools, at_risk.first)
   @places -= 1
   dropped
 }
 
 // Returns every trip, with its adjusted weight in whole cents.
 pub fn Reservoir.share_out(self, edit rng: Rng) -> List<WeightedTrip> {
+  claim result.sum(kept => kept.weight) == @total
+  claim result.size == @places
+  claim every id: Int { result.count(kept => kept.trip.id == id) == @copies(id) }
+
   var shared_out = List<WeightedTrip>()
-  for pool in @pools { shared_out.append(pool.share_out(edit rng)) }
+  for at, pool in @pools {
+    invariant shared_out.sum(kept => kept.weight) == @pools[..at].sum(each => each.weight)
+    invariant shared_out.size == @pools[..at].sum(each => each.trips.size)
+    invariant every id: Int {
+      shared_out.count(kept => kept.trip.id == id) == @pools[..at].sum(each => each.copies(id))
+    }
+
+    shared_out.append(pool.share_out(edit rng))
+  }
+
   shared_out
 }
 
 // Takes in pools from the lightest up, until the next one is above the threshold.
 fn Reservoir.at_risk(self) -> AtRisk {
+  claim result.first <= @pools.size
+  claim result.count == @pools[result.first..].sum(pool => pool.trips.size)
+  claim result.count >= min(2, @places)
+
   var found = AtRisk { first: @pools.size, count: 0, weight: 0 }
   while found.first > 0 {
+    invariant found.first <= @pools.size
+    invariant found.count == @pools[found.first..].sum(pool => pool.trips.size)
+    invariant found.weight == @pools[found.first..].sum(pool => pool.weight)
+
     next = @pools[found.first - 1]
     if found.count >= 2 and next.share().exceeds(found.threshold()) { break }
     found.first -= 1
@@ -104,4 +141,28 @@ fn Reservoir.choose_loser(self, at_risk: AtRisk, edit rng: Rng) -> Size {
   }
 
   lightest
+}
+
+// Joins the pools from `first` on into one.
+fn join_from(edit pools: List<Pool>, first: Size) {
+  require first < pools.size
+  claim pools.size == first + 1 and pools[..first] == (old pools)[..first]
+  claim pools[first].trips.size == (old pools)[first..].sum(pool => pool.trips.size)
+  claim hold_the_same(pools, old pools)
+
+  while pools.size > first + 1 {
+    invariant pools.size > first and pools[..first] == (old pools)[..first]
+    invariant hold_the_same(pools, old pools)
+
+    lightest = pools.remove(pools.size - 1)
+    pools[pools.size - 1].absorb(lightest)
+  }
+}
+
+spec fn hold_the_same(a: [Pool], b: [Pool]) -> Bool {
+  a.sum(pool => pool.weight) == b.sum(pool => pool.weight)
+    and a.sum(pool => pool.trips.size) == b.sum(pool => pool.trips.size)
+    and every id: Int {
+      a.sum(pool => pool.copies(id)) == b.sum(pool => pool.copies(id))
+    }
 }
