@@ -8,16 +8,42 @@ const unranked = u64.max_value()
 // A binary tree whose root is node 1. Node n holds the lower of nodes 2n and 2n + 1. The second
 // half of the list is the leaves, one for each market's position.
 pub type Ranking { nodes: List<u64> }
+  claim @nodes.size >= 2 and @nodes.size % 2 == 0
+  claim every n in 1..@nodes.size / 2 { is_settled(@nodes, n) }
 
-pub fn Ranking.new() -> Ranking { Ranking { nodes: [unranked, unranked] } }
+spec fn is_settled(nodes: [u64], n: Int) -> Bool {
+  0 < n and 2 * n + 1 < nodes.size and nodes[n] == min(nodes[2 * n], nodes[2 * n + 1])
+}
+
+pub spec fn Ranking.has(self, market: Int) -> Bool {
+  0 <= market < @nodes.size / 2 and @nodes[@nodes.size / 2 + market] != unranked
+}
+
+pub fn Ranking.new() -> Ranking {
+  claim every market: Int { not result.has(market) }
+
+  Ranking { nodes: [unranked, unranked] }
+}
 
 // Gives a market a threshold, or with none, takes it out of the ranking.
 pub fn Ranking.set(edit self, market: Size, threshold: Cents?) {
-  while market >= @width() { @widen() }
+  claim @has(market) == (threshold is not none)
+  claim every other: Int { other == market or @has(other) == (old self).has(other) }
+
+  while market >= @width() {
+    invariant every other: Int { @has(other) == (old self).has(other) }
+
+    @widen()
+  }
 
   var at = @width() + market
   @nodes[at] = if threshold is some(cents) { u64(cents) } else { unranked }
+  spec before = @nodes
   while at > 1 {
+    invariant 1 <= at < @nodes.size and @nodes.size == before.size
+    invariant every n in 1..@nodes.size / 2 { n == at / 2 or is_settled(@nodes, n) }
+    invariant every n in @nodes.size / 2..@nodes.size { @nodes[n] == before[n] }
+
     at /= 2
     lower = min(@nodes[2 * at], @nodes[2 * at + 1])
     if @nodes[at] == lower { break }
@@ -27,17 +53,41 @@ pub fn Ranking.set(edit self, market: Size, threshold: Cents?) {
 
 // Returns the market with the lowest threshold, or the first of those that tie.
 pub fn Ranking.lowest(self) -> Size? {
+  claim if result is some(market) { @has(market) }
+  claim if result is none {
+    every market: Int { not @has(market) }
+  }
+
+  prove every n in 1..@nodes.size { @nodes[1] <= @nodes[n] } by { root_is_lowest(self, n) }
+
   if @nodes[1] == unranked { return none }
 
   var at = 1
-  while at < @width() { at = 2 * at + Int(@nodes[2 * at] != @nodes[1]) }
+  while at < @width() {
+    invariant 1 <= at < @nodes.size and @nodes[at] == @nodes[1]
+
+    at = 2 * at + Int(@nodes[2 * at] != @nodes[1])
+  }
+
   at - @width()
+}
+
+proof fn root_is_lowest(ranking: Ranking, n: Int) {
+  require 1 <= n < ranking.nodes.size
+  claim ranking.nodes[1] <= ranking.nodes[n]
+
+  if n > 1 {
+    root_is_lowest(ranking, n / 2)
+    prove is_settled(ranking.nodes, n / 2)
+  }
 }
 
 fn Ranking.width(self) -> Size { @nodes.size / 2 }
 
 // Makes room for twice as many markets.
 fn Ranking.widen(edit self) {
+  claim every market: Int { @has(market) == (old self).has(market) }
+
   width = @width()
   var nodes = List.filled(4 * width, unranked)
   for market in 0..width { nodes[2 * width + market] = @nodes[width + market] }
