@@ -3,7 +3,7 @@
 
 import random { Rng }
 import ./sampling/pool { Trip }
-import ./sampling/sample { Places, Row, Sample }
+import ./sampling/sample { Places, Row, Sample, count_in, weight_in }
 
 pub type BadSettings = no_guaranteed_place | guarantee_exceeds_size
 
@@ -18,10 +18,22 @@ pub type Refusal =
 pub data RefusedRow { index: Size, reason: Refusal }
 
 pub type Sampler { size: Places, sample: Sample, rng: Rng }
+  claim @sample.ids.size == min(@size, @sample.added.size)
+  claim every method {
+    @size == old @size and @sample.guaranteed == old @sample.guaranteed
+  }
+
+// Every trip and row that this period has accepted. A pushed trip's weight is its fare.
+spec fn Sampler.accepted(self) -> [Row] { @sample.added }
 
 // Makes a sampler that keeps up to `size` trips, of which each market is sure of `guaranteed`. So a
 // period has room for `size / guaranteed` markets. Give each worker a different seed.
 export fn Sampler.new(size: Int, guaranteed: Int, seed: u64) -> Sampler fails BadSettings {
+  claim succeeds == (1 <= guaranteed <= size)
+  claim if succeeds {
+    result.size == size and result.sample.guaranteed == guaranteed and result.accepted().size == 0
+  }
+
   // A market with no place would have no row to carry its total.
   if guaranteed < 1 { fail :no_guaranteed_place }
   if guaranteed > size { fail :guarantee_exceeds_size }
@@ -31,6 +43,12 @@ export fn Sampler.new(size: Int, guaranteed: Int, seed: u64) -> Sampler fails Ba
 
 // Offers a trip to the sample. If it's refused, nothing changes.
 export fn Sampler.push(edit self, id: Int, market: Str, fare: Int) fails Refusal {
+  claim if succeeds {
+    @accepted() == (old self).accepted() + [Row { id, market, fare, weight: fare }]
+  }
+
+  claim if fails { identical(self, old self) }
+
   if fare < 0 { fail :negative_fare }
   if @sample.ids.has(id) { fail :duplicate_trip }
   if @spare_markets() == 0 and not @sample.markets.has(market) { fail :too_many_markets }
@@ -43,18 +61,49 @@ export fn Sampler.push(edit self, id: Int, market: Str, fare: Int) fails Refusal
 // Takes in rows that other samplers returned from `close_period`. If any is refused, nothing
 // changes.
 export fn Sampler.merge(edit self, rows: [Row]) fails RefusedRow {
+  claim if succeeds { @accepted() == (old self).accepted() + rows }
+  claim if fails { identical(self, old self) }
+
   @check_rows(rows)
 
   // No trip is dropped until all are in, so the order of the rows doesn't favor any of them.
-  for row in rows {
+  for at, row in rows {
+    invariant @sample.added == old @sample.added + rows[..at]
+    invariant @sample.ids.size == old @sample.ids.size + at
+    invariant @sample.guaranteed == old @sample.guaranteed
+
     @sample.add(row.market, Trip { id: row.id, fare: row.fare }, row.weight)
   }
 
-  while @sample.places() > @size { @sample.drop_one(edit @rng) }
+  while @sample.places() > @size {
+    invariant @sample.added == old @sample.added + rows
+    invariant min(@size, @sample.added.size) <= @sample.ids.size <= @sample.added.size
+    invariant @sample.guaranteed == old @sample.guaranteed
+
+    @sample.drop_one(edit @rng)
+  }
 }
 
 // Returns the sample with its adjusted weights, and begins a period with no trips and no markets.
 export fn Sampler.close_period(edit self) -> List<Row> {
+  spec accepted = (old self).accepted()
+
+  // The sample never exceeds its size, and wastes no place.
+  claim result.size == min(@size, accepted.size)
+
+  // No trip appears twice.
+  claim every id: Int { result.count(row => row.id == id) <= 1 }
+
+  // Each market's adjusted weights add up to its true total.
+  claim every market: Text { weight_in(result, market) == weight_in(accepted, market) }
+
+  // Each market has its guaranteed places, or else all of its trips.
+  claim every market: Text {
+    count_in(result, market) >= min(@sample.guaranteed, count_in(accepted, market))
+  }
+
+  claim @accepted().size == 0
+
   rows = @sample.rows(edit @rng)
   @sample = Sample(@sample.guaranteed)
   rows

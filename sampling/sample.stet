@@ -10,6 +10,12 @@ pub type Places = Int where it >= 1
 // A sampled trip. `weight` is the fares that it stands for, including its own. Both are in cents.
 pub data Row { id: Int, market: Text, fare: Int, weight: Int }
 
+pub spec fn weight_in(rows: [Row], market: Str) -> Int {
+  rows.sum(row => if row.market == market { row.weight } else { 0 })
+}
+
+pub spec fn count_in(rows: [Row], market: Str) -> Int { rows.count(row => row.market == market) }
+
 pub type Sample {
   pub readonly guaranteed: Places,
   // A market is never removed, so its position here is also its position in the ranking.
@@ -19,26 +25,59 @@ pub type Sample {
   pub readonly total: Cents = 0,
   // The markets that have more than their guaranteed places.
   ranking: Ranking = Ranking(),
+  // Every trip that was added, with the weight that it came with.
+  pub readonly added: ProofOnly<List<Row>> = proof_only([]),
+}
+  claim every market: Text { total_of(@markets, market) == weight_in(@added, market) }
+  claim every market: Text {
+    places_of(@markets, market) >= min(@guaranteed, count_in(@added, market))
+  }
+  claim every id: Int {
+    @markets.values().sum(each => each.copies(id)) == Int(@ids.has(id))
+  }
+  claim @ids.size == @markets.values().sum(each => each.places)
+  claim @total == @markets.values().sum(each => each.total)
+  claim every at: Int {
+    @ranking.has(at) == (0 <= at < @markets.size and @markets.value_at(at).places > @guaranteed)
+  }
+
+spec fn total_of(markets: Map<Text, Reservoir>, market: Str) -> Int {
+  if markets.get(market) is some(reservoir) { reservoir.total } else { 0 }
 }
 
-pub fn Sample.new(guaranteed: Places) -> Sample { Sample { guaranteed } }
+spec fn places_of(markets: Map<Text, Reservoir>, market: Str) -> Int {
+  if markets.get(market) is some(reservoir) { reservoir.places } else { 0 }
+}
+
+pub fn Sample.new(guaranteed: Places) -> Sample {
+  claim result.added.size == 0 and result.ids.size == 0 and result.markets.size == 0
+  claim result.guaranteed == guaranteed
+
+  Sample { guaranteed }
+}
 
 pub fn Sample.places(self) -> Size { @ids.size }
 
 // Gives a trip a place of its own.
 pub fn Sample.add(edit self, market: Str, trip: Trip, weight: Cents) {
   require not @ids.has(trip.id), weight <= Int.max_value() - @total
+  claim @added == old @added + [Row { id: trip.id, market, fare: trip.fare, weight }]
+  claim @ids.size == old @ids.size + 1 and @guaranteed == old @guaranteed
 
   at = @markets.position_or_insert(market, Reservoir())
   @markets.value_at(at).add(trip, weight)
   @ids.add(trip.id)
   @total += weight
+  @added = proof_only(@added + [Row { id: trip.id, market, fare: trip.fare, weight }])
   @ranking.set(at, rank(@markets.value_at(at), @guaranteed))
 }
 
 // Takes a place from the market with the lowest threshold, among those that can spare one. That
 // keeps their thresholds close, so a fare has much the same chance in any of them.
 pub fn Sample.drop_one(edit self, edit rng: Rng) {
+  claim @ids.size == old @ids.size - 1
+  claim @added == old @added and @guaranteed == old @guaranteed
+
   at = @ranking.lowest() else panic("no market has a place to spare")
   dropped = @markets.value_at(at).drop_one(edit rng)
   @ids.swap_remove(dropped.id)
@@ -47,17 +86,57 @@ pub fn Sample.drop_one(edit self, edit rng: Rng) {
 
 // Returns the trips market by market, in the order that the markets first came.
 pub fn Sample.rows(self, edit rng: Rng) -> List<Row> {
+  claim result.size == @ids.size
+  claim every id: Int { result.count(row => row.id == id) == Int(@ids.has(id)) }
+  claim every market: Text { weight_in(result, market) == total_of(@markets, market) }
+  claim every market: Text { count_in(result, market) == places_of(@markets, market) }
+
   var rows = List<Row>()
-  for market, reservoir in @markets {
-    rows.append(reservoir.share_out(edit rng).map(kept => {
-      Row { id: kept.trip.id, market, fare: kept.trip.fare, weight: kept.weight }
-    }))
+  for at in 0..@markets.size {
+    invariant rows.size == @markets.values()[..at].sum(each => each.places)
+    invariant every id: Int {
+      rows.count(row => row.id == id) == @markets.values()[..at].sum(each => each.copies(id))
+    }
+
+    invariant every market: Text {
+      weight_in(rows, market)
+        == if is_before(@markets, market, at) { total_of(@markets, market) } else { 0 }
+    }
+
+    invariant every market: Text {
+      count_in(rows, market)
+        == if is_before(@markets, market, at) { places_of(@markets, market) } else { 0 }
+    }
+
+    rows.append(market_rows(@markets.key_at(at), @markets.value_at(at), edit rng))
   }
 
   rows
 }
 
+spec fn is_before(markets: Map<Text, Reservoir>, market: Str, end: Int) -> Bool {
+  markets.position(market) is some(at) and at < end
+}
+
+fn market_rows(market: Str, reservoir: Reservoir, edit rng: Rng) -> List<Row> {
+  claim result.size == reservoir.places
+  claim every id: Int { result.count(row => row.id == id) == reservoir.copies(id) }
+  claim every name: Text {
+    weight_in(result, name) == if name == market { reservoir.total } else { 0 }
+  }
+
+  claim every name: Text {
+    count_in(result, name) == if name == market { reservoir.places } else { 0 }
+  }
+
+  reservoir.share_out(edit rng).map(kept => {
+    Row { id: kept.trip.id, market, fare: kept.trip.fare, weight: kept.weight }
+  })
+}
+
 // Returns a market's threshold, or none if it can't spare a place.
 fn rank(reservoir: Reservoir, guaranteed: Places) -> Cents? {
+  claim (result is not none) == (reservoir.places > guaranteed)
+
   if reservoir.places > guaranteed { reservoir.threshold() } else { none }
 }
