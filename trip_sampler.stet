@@ -19,6 +19,7 @@ pub data RefusedRow { index: Size, reason: Refusal }
 
 pub type Sampler { size: Places, sample: Sample, rng: Rng }
   claim @sample.ids.size == min(@size, @sample.added.size)
+  claim @sample.markets.size <= @size / @sample.guaranteed
   claim every method {
     @size == old @size and @sample.guaranteed == old @sample.guaranteed
   }
@@ -43,8 +44,16 @@ export fn Sampler.new(size: Int, guaranteed: Int, seed: u64) -> Sampler fails Ba
 
 // Offers a trip to the sample. If it's refused, nothing changes.
 export fn Sampler.push(edit self, id: Int, market: Str, fare: Int) fails Refusal {
+  spec accepted = (old self).accepted()
+  spec is_new_market = count_in(accepted, market) == 0
+
+  claim fails
+    == (fare < 0
+      or (old @sample.ids).has(id)
+      or (is_new_market and (old @sample.markets.size + 1) * @sample.guaranteed > @size)
+      or accepted.sum(row => row.weight) + fare > Int.max_value())
   claim if succeeds {
-    @accepted() == (old self).accepted() + [Row { id, market, fare, weight: fare }]
+    @accepted() == accepted + [Row { id, market, fare, weight: fare }]
   }
 
   claim if fails { identical(self, old self) }
@@ -61,6 +70,7 @@ export fn Sampler.push(edit self, id: Int, market: Str, fare: Int) fails Refusal
 // Takes in rows that other samplers returned from `close_period`. If any is refused, nothing
 // changes.
 export fn Sampler.merge(edit self, rows: [Row]) fails RefusedRow {
+  claim succeeds == (old self).can_take(rows)
   claim if succeeds { @accepted() == (old self).accepted() + rows }
   claim if fails { identical(self, old self) }
 
@@ -70,12 +80,14 @@ export fn Sampler.merge(edit self, rows: [Row]) fails RefusedRow {
   for at, row in rows {
     invariant @sample.added == old @sample.added + rows[..at]
     invariant @sample.ids.size == old @sample.ids.size + at
+    invariant @sample.markets.size == old @sample.markets.size + newcomers(old @sample, rows[..at])
     invariant @sample.guaranteed == old @sample.guaranteed
 
     @sample.add(row.market, Trip { id: row.id, fare: row.fare }, row.weight)
   }
 
   while @sample.places() > @size {
+    invariant @sample.markets.size <= @size / @sample.guaranteed
     invariant @sample.added == old @sample.added + rows
     invariant min(@size, @sample.added.size) <= @sample.ids.size <= @sample.added.size
     invariant @sample.guaranteed == old @sample.guaranteed
@@ -109,9 +121,49 @@ export fn Sampler.close_period(edit self) -> List<Row> {
   rows
 }
 
+spec fn Sampler.can_take(self, rows: [Row]) -> Bool {
+  (every row in rows { 0 <= row.fare <= row.weight and not @sample.ids.has(row.id) })
+    and has_distinct_ids(rows)
+    and @sample.markets.size + newcomers(@sample, rows) <= @size / @sample.guaranteed
+    and @accepted().sum(row => row.weight) + rows.sum(row => row.weight) <= Int.max_value()
+}
+
+spec fn has_distinct_ids(rows: [Row]) -> Bool {
+  every later in 0..rows.size {
+    every earlier in 0..later { rows[earlier].id != rows[later].id }
+  }
+}
+
+// Counts the markets that these rows would add to the sample.
+spec fn newcomers(held: Sample, rows: [Row]) -> Int {
+  claim every end in 0..rows.size { newcomers(held, rows[..end]) <= result }
+
+  last = rows.last() else return 0
+  earlier = rows[..rows.size - 1]
+  is_new = not held.markets.has(last.market) and count_in(earlier, last.market) == 0
+  newcomers(held, earlier) + Int(is_new)
+}
+
 fn Sampler.check_rows(self, rows: [Row]) fails RefusedRow {
+  claim succeeds == @can_take(rows)
+
   var ids = Set<Int>(), new_markets = Set<Text>(), spare_cents = @spare_cents()
   for index, row in rows {
+    invariant every each in rows[..index] {
+      0 <= each.fare <= each.weight and not @sample.ids.has(each.id)
+    }
+
+    invariant has_distinct_ids(rows[..index])
+    invariant every id: Int { ids.has(id) == rows[..index].any(each => each.id == id) }
+    invariant 0 <= spare_cents
+      and spare_cents == @spare_cents() - rows[..index].sum(each => each.weight)
+    invariant new_markets.size == newcomers(@sample, rows[..index])
+    invariant new_markets.size <= @spare_markets()
+    invariant every market: Text {
+      new_markets.has(market)
+        == (not @sample.markets.has(market) and count_in(rows[..index], market) > 0)
+    }
+
     if row.fare < 0 { fail RefusedRow { index, reason: :negative_fare } }
 
     // No sampler gives such a row. Most likely its weight was left out, which would lose its fare.

@@ -37,6 +37,8 @@ pub type Sample {
   }
   claim @ids.size == @markets.values().sum(each => each.places)
   claim @total == @markets.values().sum(each => each.total)
+  claim @total == @added.sum(row => row.weight)
+  claim every market: Text { @markets.has(market) == (count_in(@added, market) > 0) }
   claim every at: Int {
     @ranking.has(at) == (0 <= at < @markets.size and @markets.value_at(at).places > @guaranteed)
   }
@@ -63,6 +65,7 @@ pub fn Sample.add(edit self, market: Str, trip: Trip, weight: Cents) {
   require not @ids.has(trip.id), weight <= Int.max_value() - @total
   claim @added == old @added + [Row { id: trip.id, market, fare: trip.fare, weight }]
   claim @ids.size == old @ids.size + 1 and @guaranteed == old @guaranteed
+  claim @markets.size == old @markets.size + Int(not (old @markets).has(market))
 
   at = @markets.position_or_insert(market, Reservoir())
   @markets.value_at(at).add(trip, weight)
@@ -75,7 +78,7 @@ pub fn Sample.add(edit self, market: Str, trip: Trip, weight: Cents) {
 // Takes a place from the market with the lowest threshold, among those that can spare one. That
 // keeps their thresholds close, so a fare has much the same chance in any of them.
 pub fn Sample.drop_one(edit self, edit rng: Rng) {
-  claim @ids.size == old @ids.size - 1
+  claim @ids.size == old @ids.size - 1 and @markets.size == old @markets.size
   claim @added == old @added and @guaranteed == old @guaranteed
 
   at = @ranking.lowest() else panic("no market has a place to spare")
