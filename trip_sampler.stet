@@ -1,6 +1,9 @@
 // Keeps a fixed-size sample of a stream of trips, chosen in proportion to fare, with some places
 // guaranteed to every market. All money is in cents.
 
+// A panic would lose the whole period's sample.
+must not panic
+
 import random { Rng }
 import ./sampling/pool { Trip }
 import ./sampling/sample { Places, Row, Sample, count_in, weight_in }
@@ -80,6 +83,7 @@ export fn Sampler.merge(edit self, rows: [Row]) fails RefusedRow {
   for at, row in rows {
     invariant @sample.added == old @sample.added + rows[..at]
     invariant @sample.ids.size == old @sample.ids.size + at
+    invariant every later in at..rows.size { not @sample.ids.has(rows[later].id) }
     invariant @sample.markets.size == old @sample.markets.size + newcomers(old @sample, rows[..at])
     invariant @sample.guaranteed == old @sample.guaranteed
 

@@ -25,6 +25,7 @@ pub spec fn Pool.copies(self, id: Int) -> Int { @trips.count(trip => trip.id == 
 
 // Adds another pool's trips and weight to this one.
 pub fn Pool.absorb(edit self, take other: Pool) {
+  require other.weight <= Int.max_value() - @weight
   claim @weight == old @weight + old other.weight
   claim @trips.size == old @trips.size + old other.trips.size
   claim every id: Int {

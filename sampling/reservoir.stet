@@ -45,6 +45,7 @@ pub fn Reservoir.new() -> Reservoir {
 // Gives a trip a place of its own.
 pub fn Reservoir.add(edit self, trip: Trip, weight: Cents) {
   require weight <= Int.max_value() - @total
+  proved require @places < 1 << 56  // So one more is still a Size.
   claim @places == old @places + 1 and @total == old @total + weight
   claim every id: Int { @copies(id) == (old self).copies(id) + Int(id == trip.id) }
 
@@ -134,6 +135,8 @@ fn Reservoir.choose_loser(self, at_risk: AtRisk, edit rng: Rng) -> Size {
 
   var ticket = i128(rng.below(at_risk.weight))
   for at in at_risk.first..lightest {
+    invariant 0 <= ticket <= at_risk.weight + @pools[..at].sum(each => each.weight) * (1 << 56)
+
     pool = @pools[at]
     tickets = i128(at_risk.weight) * pool.trips.size - i128(pool.weight) * (at_risk.count - 1)
     if ticket < tickets { return at }
@@ -146,6 +149,7 @@ fn Reservoir.choose_loser(self, at_risk: AtRisk, edit rng: Rng) -> Size {
 // Joins the pools from `first` on into one.
 fn join_from(edit pools: List<Pool>, first: Size) {
   require first < pools.size
+  proved require pools.sum(pool => pool.weight) <= Int.max_value()
   claim pools.size == first + 1 and pools[..first] == (old pools)[..first]
   claim pools[first].trips.size == (old pools)[first..].sum(pool => pool.trips.size)
   claim hold_the_same(pools, old pools)

@@ -65,6 +65,7 @@ pub fn Sample.add(edit self, market: Str, trip: Trip, weight: Cents) {
   require not @ids.has(trip.id), weight <= Int.max_value() - @total
   claim @added == old @added + [Row { id: trip.id, market, fare: trip.fare, weight }]
   claim @ids.size == old @ids.size + 1 and @guaranteed == old @guaranteed
+  claim every id: Int { @ids.has(id) == (id == trip.id or (old @ids).has(id)) }
   claim @markets.size == old @markets.size + Int(not (old @markets).has(market))
 
   at = @markets.position_or_insert(market, Reservoir())
@@ -78,11 +79,21 @@ pub fn Sample.add(edit self, market: Str, trip: Trip, weight: Cents) {
 // Takes a place from the market with the lowest threshold, among those that can spare one. That
 // keeps their thresholds close, so a fare has much the same chance in any of them.
 pub fn Sample.drop_one(edit self, edit rng: Rng) {
+  proved require @ids.size > @markets.size * @guaranteed
   claim @ids.size == old @ids.size - 1 and @markets.size == old @markets.size
   claim @added == old @added and @guaranteed == old @guaranteed
 
-  at = @ranking.lowest() else panic("no market has a place to spare")
+  proof one_has_spare(@markets.values(), @guaranteed)
+  at = @ranking.lowest() else never
+  spec before = @markets.values()
   dropped = @markets.value_at(at).drop_one(edit rng)
+
+  // The dropped trip had a copy in its reservoir, so its id is among those held.
+  prove @ids.has(dropped.id) by {
+    prove before[at].copies(dropped.id) >= 1
+    prove before.sum(each => each.copies(dropped.id)) >= before[at].copies(dropped.id)
+  }
+
   @ids.swap_remove(dropped.id)
   @ranking.set(at, rank(@markets.value_at(at), @guaranteed))
 }
@@ -135,6 +146,11 @@ fn market_rows(market: Str, reservoir: Reservoir, edit rng: Rng) -> List<Row> {
   reservoir.share_out(edit rng).map(kept => {
     Row { id: kept.trip.id, market, fare: kept.trip.fare, weight: kept.weight }
   })
+}
+
+proof fn one_has_spare(reservoirs: [Reservoir], guaranteed: Int) {
+  require reservoirs.sum(each => each.places) > reservoirs.size * guaranteed
+  claim any each in reservoirs { each.places > guaranteed }
 }
 
 // Returns a market's threshold, or none if it can't spare a place.
