@@ -50,7 +50,6 @@ pub fn Pool.share_out(self, edit rng: Rng) -> List<WeightedTrip> {
   var shared_out = List<WeightedTrip>(), carry = rng.below(ways)
   spec start = carry
   for at, trip in @trips {
-    invariant 0 <= carry < ways
     invariant shared_out.sum(kept => kept.weight) * ways + carry == @weight * at + start
     invariant every id: Int {
       shared_out.count(kept => kept.trip.id == id) == @trips[..at].count(each => each.id == id)

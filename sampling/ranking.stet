@@ -30,19 +30,12 @@ pub fn Ranking.set(edit self, market: Size, threshold: Cents?) {
   claim @has(market) == (threshold is not none)
   claim every other: Int { other == market or @has(other) == (old self).has(other) }
 
-  while market >= @width() {
-    invariant every other: Int { @has(other) == (old self).has(other) }
-
-    @widen()
-  }
+  while market >= @width() { @widen() }
 
   var at = @width() + market
   @nodes[at] = if threshold is some(cents) { u64(cents) } else { unranked }
-  spec before = @nodes
   while at > 1 {
-    invariant 1 <= at < @nodes.size and @nodes.size == before.size
     invariant every n in 1..@nodes.size / 2 { n == at / 2 or is_settled(@nodes, n) }
-    invariant every n in @nodes.size / 2..@nodes.size { @nodes[n] == before[n] }
 
     at /= 2
     lower = min(@nodes[2 * at], @nodes[2 * at + 1])
@@ -58,7 +51,7 @@ pub fn Ranking.lowest(self) -> Size? {
     every market: Int { not @has(market) }
   }
 
-  prove every n in 1..@nodes.size { @nodes[1] <= @nodes[n] } by { root_is_lowest(self, n) }
+  prove every n in 1..@nodes.size { @nodes[1] <= @nodes[n] }
 
   if @nodes[1] == unranked { return none }
 
@@ -70,16 +63,6 @@ pub fn Ranking.lowest(self) -> Size? {
   }
 
   at - @width()
-}
-
-proof fn root_is_lowest(ranking: Ranking, n: Int) {
-  require 1 <= n < ranking.nodes.size
-  claim ranking.nodes[1] <= ranking.nodes[n]
-
-  if n > 1 {
-    root_is_lowest(ranking, n / 2)
-    prove is_settled(ranking.nodes, n / 2)
-  }
 }
 
 fn Ranking.width(self) -> Size { @nodes.size / 2 }

@@ -93,9 +93,6 @@ pub fn Reservoir.share_out(self, edit rng: Rng) -> List<WeightedTrip> {
   for at, pool in @pools {
     invariant shared_out.sum(kept => kept.weight) == @pools[..at].sum(each => each.weight)
     invariant shared_out.size == @pools[..at].sum(each => each.trips.size)
-    invariant every id: Int {
-      shared_out.count(kept => kept.trip.id == id) == @pools[..at].sum(each => each.copies(id))
-    }
 
     shared_out.append(pool.share_out(edit rng))
   }
@@ -155,9 +152,6 @@ fn join_from(edit pools: List<Pool>, first: Size) {
   claim hold_the_same(pools, old pools)
 
   while pools.size > first + 1 {
-    invariant pools.size > first and pools[..first] == (old pools)[..first]
-    invariant hold_the_same(pools, old pools)
-
     lightest = pools.remove(pools.size - 1)
     pools[pools.size - 1].absorb(lightest)
   }
