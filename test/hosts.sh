@@ -6,3 +6,13 @@ stet build trip_sampler.stet --lib c -o go/sampler/lib
 cd go
 go vet ./...
 go test -race -count=1 ./...
+
+# A large month, through the built job. The summary's last two columns are each market's true total
+# and its sum of weights.
+work=$(mktemp -d)
+trap 'rm -r "$work"' EXIT
+go build -o "$work/monthly" ./monthly
+"$work/monthly" -trips 20000000 -size 10000 > "$work/table" 2> "$work/summary"
+test "$(wc -l < "$work/table")" -eq 10001
+test "$(cut -d, -f1 "$work/table" | sort -u | wc -l)" -eq 10001
+test "$(grep -c '\([$][0-9.]*\)  *\1$' "$work/summary")" -eq 6

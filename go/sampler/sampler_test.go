@@ -97,6 +97,18 @@ func TestFreedSampler(t *testing.T) {
 	expectError(t, err, ErrFreed)
 }
 
+func TestRunningOutOfMemoryLosesTheSampleForGood(t *testing.T) {
+	s := newSampler(t, math.MaxInt, 1)
+	s.state.heap.limit = 1 << 20
+	var err error
+	for id := int64(0); id < 1_000_000 && err == nil; id++ {
+		err = s.Push(Trip{id, "metro", 900})
+	}
+	expectError(t, err, ErrLost)
+	_, err = s.ClosePeriod()
+	expectError(t, err, ErrLost)
+}
+
 // Goroutines push to one sampler, while they also drain it into another.
 func TestSharedSamplersLoseNoCent(t *testing.T) {
 	const goroutines, tripsEach = 8, 5000
