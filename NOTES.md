@@ -13,3 +13,10 @@
 5. Trips are chosen in proportion to fare, so an estimate from the weights is right on average.
 6. A very large fare is kept outright, with its own fare as its weight.
 7. A trip or a merge that's refused changes nothing.
+
+## Other rules
+- Market names are compared byte for byte, so "Metro" and "metro" are two markets. An empty name is a market like any other. The Go package refuses a name that isn't UTF-8.
+- A free trip is accepted. It's the first to go when its market gives up a place.
+- Guaranteed places that a market hasn't filled are lent to the others until it needs them.
+- A closed period lists markets in the order that they first came.
+- Closing a period doesn't restart the random numbers, so periods don't repeat each other's draws.
