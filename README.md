@@ -19,7 +19,7 @@ That job samples a made-up month of a million trips on four workers, and merges 
          Millbrook   32174    20    $384742.27      $384742.27
        Pine Hollow     199    20      $1546.96        $1546.96
         Sun Valley   59812    85   $1793807.22     $1793807.22
-    Fares over $30 came to $8932193.87. The sample estimates $9205817.94.
+    Fares over $30 came to $8932193.87. The sample estimates $9243131.42.
 
 ## Use it from Go
 Start from [go/sampler/example_test.go](go/sampler/example_test.go). All money is in cents.
