@@ -6,7 +6,7 @@ must not panic
 
 import random { Rng }
 import ./sampling/pool { Trip }
-import ./sampling/sample { Places, Row, Sample, count_in, weight_in }
+import ./sampling/sample { Places, Row, Sample, count_in, has_trip, weight_in }
 
 pub type BadSettings = no_guaranteed_place | guarantee_exceeds_size
 
@@ -106,6 +106,9 @@ export fn Sampler.close_period(edit self) -> List<Row> {
 
   // The sample never exceeds its size, and wastes no place.
   claim result.size == min(@size, accepted.size)
+
+  // Each row is a trip that was accepted, with its own market and fare.
+  claim every row in result { has_trip(accepted, row.id, row.market, row.fare) }
 
   // No trip appears twice.
   claim every id: Int { result.count(row => row.id == id) <= 1 }

@@ -32,6 +32,10 @@ pub fn Pool.absorb(edit self, take other: Pool) {
     @copies(id) == (old self).copies(id) + (old other).copies(id)
   }
 
+  claim every trip: Trip {
+    @trips.has(trip) == ((old @trips).has(trip) or (old other.trips).has(trip))
+  }
+
   // One pool may hold most of the sample, so it's the shorter list that moves.
   if other.trips.size > @trips.size { swap(edit @trips, edit other.trips) }
   @trips.extend(other.trips)
@@ -44,6 +48,7 @@ pub fn Pool.share_out(self, edit rng: Rng) -> List<WeightedTrip> {
   require @trips.size > 0
   claim result.sum(kept => kept.weight) == @weight
   claim result.size == @trips.size
+  claim every at, kept in result { kept.trip == @trips[at] }
   claim every id: Int { result.count(kept => kept.trip.id == id) == @copies(id) }
 
   ways = @trips.size

@@ -26,6 +26,12 @@ pub spec fn Reservoir.copies(self, id: Int) -> Int {
   @pools.sum(pool => pool.copies(id))
 }
 
+pub spec fn Reservoir.has(self, trip: Trip) -> Bool { is_in(@pools, trip) }
+
+spec fn is_in(pools: [Pool], trip: Trip) -> Bool {
+  any pool in pools { pool.trips.has(trip) }
+}
+
 // The pools from `first` on, which are those at or below the threshold.
 data AtRisk { first: Size, count: Size, weight: Cents }
 
@@ -38,6 +44,7 @@ fn AtRisk.threshold(self) -> Share {
 pub fn Reservoir.new() -> Reservoir {
   claim result.places == 0 and result.total == 0
   claim every id: Int { result.copies(id) == 0 }
+  claim every trip: Trip { not result.has(trip) }
 
   Reservoir {}
 }
@@ -48,6 +55,9 @@ pub fn Reservoir.add(edit self, trip: Trip, weight: Cents) {
   proved require @places < 1 << 56  // So one more is still a Size.
   claim @places == old @places + 1 and @total == old @total + weight
   claim every id: Int { @copies(id) == (old self).copies(id) + Int(id == trip.id) }
+  claim every other: Trip {
+    if @has(other) { other == trip or (old self).has(other) }
+  }
 
   added = Pool { trips: [trip], weight }
   at = @pools.partition_point(pool => pool.share().exceeds(added.share()))
@@ -74,6 +84,9 @@ pub fn Reservoir.drop_one(edit self, edit rng: Rng) -> Trip {
   require @places >= 2
   claim @places == old @places - 1 and @total == old @total
   claim every id: Int { @copies(id) == (old self).copies(id) - Int(id == result.id) }
+  claim every trip: Trip {
+    if @has(trip) { (old self).has(trip) }
+  }
 
   at_risk = @at_risk()
   loser = @choose_loser(at_risk, edit rng)
@@ -87,6 +100,7 @@ pub fn Reservoir.drop_one(edit self, edit rng: Rng) -> Trip {
 pub fn Reservoir.share_out(self, edit rng: Rng) -> List<WeightedTrip> {
   claim result.sum(kept => kept.weight) == @total
   claim result.size == @places
+  claim every kept in result { @has(kept.trip) }
   claim every id: Int { result.count(kept => kept.trip.id == id) == @copies(id) }
 
   var shared_out = List<WeightedTrip>()
@@ -150,6 +164,7 @@ fn join_from(edit pools: List<Pool>, first: Size) {
   claim pools.size == first + 1 and pools[..first] == (old pools)[..first]
   claim pools[first].trips.size == (old pools)[first..].sum(pool => pool.trips.size)
   claim hold_the_same(pools, old pools)
+  claim every trip in pools[first].trips { is_in((old pools)[first..], trip) }
 
   while pools.size > first + 1 {
     lightest = pools.remove(pools.size - 1)

@@ -16,6 +16,11 @@ pub spec fn weight_in(rows: [Row], market: Str) -> Int {
 
 pub spec fn count_in(rows: [Row], market: Str) -> Int { rows.count(row => row.market == market) }
 
+// Whether one of the rows is this trip, with the same id, market and fare.
+pub spec fn has_trip(rows: [Row], id: Int, market: Str, fare: Int) -> Bool {
+  any row in rows { row.id == id and row.market == market and row.fare == fare }
+}
+
 pub type Sample {
   pub readonly guaranteed: Places,
   // A market is never removed, so its position here is also its position in the ranking.
@@ -39,9 +44,16 @@ pub type Sample {
   claim @total == @markets.values().sum(each => each.total)
   claim @total == @added.sum(row => row.weight)
   claim every market: Text { @markets.has(market) == (count_in(@added, market) > 0) }
+  claim every market, reservoir in @markets { is_drawn_from(@added, market, reservoir) }
   claim every at: Int {
     @ranking.has(at) == (0 <= at < @markets.size and @markets.value_at(at).places > @guaranteed)
   }
+
+spec fn is_drawn_from(added: [Row], market: Str, reservoir: Reservoir) -> Bool {
+  every trip: Trip {
+    if reservoir.has(trip) { has_trip(added, trip.id, market, trip.fare) }
+  }
+}
 
 spec fn total_of(markets: Map<Text, Reservoir>, market: Str) -> Int {
   if markets.get(market) is some(reservoir) { reservoir.total } else { 0 }
@@ -101,6 +113,7 @@ pub fn Sample.drop_one(edit self, edit rng: Rng) {
 // Returns the trips market by market, in the order that the markets first came.
 pub fn Sample.rows(self, edit rng: Rng) -> List<Row> {
   claim result.size == @ids.size
+  claim every row in result { has_trip(@added, row.id, row.market, row.fare) }
   claim every id: Int { result.count(row => row.id == id) == Int(@ids.has(id)) }
   claim every market: Text { weight_in(result, market) == total_of(@markets, market) }
   claim every market: Text { count_in(result, market) == places_of(@markets, market) }
@@ -134,6 +147,10 @@ spec fn is_before(markets: Map<Text, Reservoir>, market: Str, end: Int) -> Bool 
 
 fn market_rows(market: Str, reservoir: Reservoir, edit rng: Rng) -> List<Row> {
   claim result.size == reservoir.places
+  claim every row in result {
+    row.market == market and row.fare >= 0 and reservoir.has(Trip { id: row.id, fare: row.fare })
+  }
+
   claim every id: Int { result.count(row => row.id == id) == reservoir.copies(id) }
   claim every name: Text {
     weight_in(result, name) == if name == market { reservoir.total } else { 0 }
