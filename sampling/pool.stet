@@ -20,6 +20,13 @@ pub fn Share.exceeds(self, other: Share) -> Bool {
 // Returns the adjusted weight of each of the pool's trips.
 pub fn Pool.share(self) -> Share { Share { cents: @weight, ways: @trips.size } }
 
+// These compare each trip's share of the pool's weight with the fraction `cents / ways`.
+pub spec fn Pool.is_above(self, cents: Int, ways: Int) -> Bool {
+  @weight * ways > cents * @trips.size
+}
+
+pub spec fn Pool.outweighs(self, other: Pool) -> Bool { @is_above(other.weight, other.trips.size) }
+
 // Counts the trips that have this id.
 pub spec fn Pool.copies(self, id: Int) -> Int { @trips.count(trip => trip.id == id) }
 

@@ -5,6 +5,8 @@
 // add up to one less than the number of trips. Each trip survives with its chance. The survivors
 // that were below the threshold are raised to it, which makes up exactly for the one that went.
 
+part reservoir_lemmas
+
 import random { Rng }
 import ./pool { Cents, Pool, Share, Trip, WeightedTrip }
 
@@ -18,6 +20,11 @@ pub type Reservoir {
   claim @places == @pools.sum(pool => pool.trips.size)
   claim @total == @pools.sum(pool => pool.weight)
   claim every pool in @pools { pool.trips.size > 0 }
+  claim is_in_order(@pools)
+
+spec fn is_in_order(pools: [Pool]) -> Bool {
+  every at in 1..pools.size { pools[at - 1].outweighs(pools[at]) }
+}
 
 // Counts the trips that have this id.
 pub spec fn Reservoir.copies(self, id: Int) -> Int {
@@ -32,8 +39,23 @@ spec fn is_in(pools: [Pool], trip: Trip) -> Bool {
   any pool in pools { pool.trips.has(trip) }
 }
 
+// Adds up each trip's chance of surviving, min(1, weight / threshold), for a threshold of
+// `cents / ways`. The sum is multiplied by `cents`, to make it a whole number.
+spec fn chances(pools: [Pool], cents: Int, ways: Int) -> Int {
+  pools.sum(pool => min(pool.weight * ways, cents * pool.trips.size))
+}
+
 // The pools from `first` on, which are those at or below the threshold.
 data AtRisk { first: Size, count: Size, weight: Cents }
+
+spec fn is_at_risk(pools: [Pool], found: AtRisk) -> Bool {
+  found.first < pools.size
+    and found.count >= 2
+    and found.count == pools[found.first..].sum(pool => pool.trips.size)
+    and found.weight == pools[found.first..].sum(pool => pool.weight)
+    and (every pool in pools[..found.first] { pool.is_above(found.weight, found.count - 1) })
+    and (every pool in pools[found.first..] { not pool.is_above(found.weight, found.count - 1) })
+}
 
 fn AtRisk.threshold(self) -> Share {
   require @count >= 2
@@ -75,7 +97,13 @@ pub fn Reservoir.add(edit self, trip: Trip, weight: Cents) {
 pub fn Reservoir.threshold(self) -> Cents {
   require @places >= 2
 
-  exact = @at_risk().threshold()
+  // It's the highest at which the chances still fill all of the places but one.
+  claim chances(@pools, result, 1) >= (@places - 1) * result
+  claim chances(@pools, result + 1, 1) < (@places - 1) * (result + 1)
+
+  at_risk = @at_risk()
+  exact = at_risk.threshold()
+  proof threshold_rounds_down(@pools, at_risk)
   exact.cents / exact.ways
 }
 
@@ -90,8 +118,8 @@ pub fn Reservoir.drop_one(edit self, edit rng: Rng) -> Trip {
 
   at_risk = @at_risk()
   loser = @choose_loser(at_risk, edit rng)
-  dropped = @pools[loser].trips.swap_remove(rng.below(@pools[loser].trips.size))
-  join_from(edit @pools, at_risk.first)
+  seat = rng.below(@pools[loser].trips.size)
+  dropped = remove_and_join(edit @pools, at_risk.first, loser, seat)
   @places -= 1
   dropped
 }
@@ -116,15 +144,19 @@ pub fn Reservoir.share_out(self, edit rng: Rng) -> List<WeightedTrip> {
 
 // Takes in pools from the lightest up, until the next one is above the threshold.
 fn Reservoir.at_risk(self) -> AtRisk {
-  claim result.first <= @pools.size
-  claim result.count == @pools[result.first..].sum(pool => pool.trips.size)
-  claim result.count >= min(2, @places)
+  require @places >= 2
+  claim is_at_risk(@pools, result)
+
+  // This is what makes it VarOpt's threshold.
+  claim chances(@pools, result.weight, result.count - 1) == (@places - 1) * result.weight
 
   var found = AtRisk { first: @pools.size, count: 0, weight: 0 }
   while found.first > 0 {
     invariant found.first <= @pools.size
     invariant found.count == @pools[found.first..].sum(pool => pool.trips.size)
     invariant found.weight == @pools[found.first..].sum(pool => pool.weight)
+    invariant found.first == @pools.size
+      or not @pools[found.first].is_above(found.weight, found.count - 1)
 
     next = @pools[found.first - 1]
     if found.count >= 2 and next.share().exceeds(found.threshold()) { break }
@@ -133,6 +165,8 @@ fn Reservoir.at_risk(self) -> AtRisk {
     found.weight += next.weight
   }
 
+  proof splits_at_threshold(@pools, found)
+  proof chances_fill_the_places(@pools, found)
   found
 }
 
@@ -140,6 +174,7 @@ fn Reservoir.at_risk(self) -> AtRisk {
 // 1 - share / threshold, so a pool's is a whole number of tickets out of `at_risk.weight`.
 fn Reservoir.choose_loser(self, at_risk: AtRisk, edit rng: Rng) -> Size {
   require at_risk.first < @pools.size
+  claim at_risk.first <= result < @pools.size
 
   lightest = @pools.size - 1
   if at_risk.weight == 0 { return lightest }  // Only free trips are at risk, and they're one pool.
@@ -157,25 +192,47 @@ fn Reservoir.choose_loser(self, at_risk: AtRisk, edit rng: Rng) -> Size {
   lightest
 }
 
+// Takes out one trip, and leaves all of the others from pool `first` on to share their weight.
+fn remove_and_join(edit pools: List<Pool>, first: Size, loser: Size, seat: Size) -> Trip {
+  require first <= loser < pools.size, seat < pools[loser].trips.size
+  proved require pools.sum(pool => pool.weight) <= Int.max_value()
+  spec joined = (old pools)[first..]
+
+  claim result == (old pools)[loser].trips[seat]
+  claim pools.size == first + 1 and pools[..first] == (old pools)[..first]
+  claim pools[first].weight == joined.sum(pool => pool.weight)
+  claim pools[first].trips.size == joined.sum(pool => pool.trips.size) - 1
+  claim every trip in pools[first].trips { is_in(joined, trip) }
+  claim every id: Int {
+    pools[first].copies(id) == joined.sum(pool => pool.copies(id)) - Int(id == result.id)
+  }
+
+  removed = pools[loser].trips.swap_remove(seat)
+  join_from(edit pools, first)
+  removed
+}
+
 // Joins the pools from `first` on into one.
 fn join_from(edit pools: List<Pool>, first: Size) {
   require first < pools.size
   proved require pools.sum(pool => pool.weight) <= Int.max_value()
   claim pools.size == first + 1 and pools[..first] == (old pools)[..first]
   claim pools[first].trips.size == (old pools)[first..].sum(pool => pool.trips.size)
-  claim hold_the_same(pools, old pools)
+  claim pools[first].weight == (old pools)[first..].sum(pool => pool.weight)
+  claim every id: Int {
+    pools[first].copies(id) == (old pools)[first..].sum(pool => pool.copies(id))
+  }
+
   claim every trip in pools[first].trips { is_in((old pools)[first..], trip) }
 
   while pools.size > first + 1 {
+    invariant pools.sum(pool => pool.weight) <= Int.max_value()
+    invariant pools[..first] == (old pools)[..first]
+    invariant every trip: Trip {
+      if is_in(pools[first..], trip) { is_in((old pools)[first..], trip) }
+    }
+
     lightest = pools.remove(pools.size - 1)
     pools[pools.size - 1].absorb(lightest)
   }
-}
-
-spec fn hold_the_same(a: [Pool], b: [Pool]) -> Bool {
-  a.sum(pool => pool.weight) == b.sum(pool => pool.weight)
-    and a.sum(pool => pool.trips.size) == b.sum(pool => pool.trips.size)
-    and every id: Int {
-      a.sum(pool => pool.copies(id)) == b.sum(pool => pool.copies(id))
-    }
 }

@@ -1,0 +1,123 @@
+// The arithmetic behind the reservoir's claims.
+
+part of reservoir
+
+// Since the pools are in order, it's enough to compare the threshold with the two beside it.
+proof fn splits_at_threshold(pools: [Pool], found: AtRisk) {
+  spec cents = found.weight
+  spec ways = found.count - 1
+
+  require is_in_order(pools), every pool in pools { pool.trips.size > 0 }
+  require found.first < pools.size, ways >= 1
+  require found.first == 0 or pools[found.first - 1].is_above(cents, ways)
+  require not pools[found.first].is_above(cents, ways)
+
+  claim every pool in pools[..found.first] { pool.is_above(cents, ways) }
+  claim every pool in pools[found.first..] { not pool.is_above(cents, ways) }
+
+  prove every at in 0..found.first { pools[at].is_above(cents, ways) } by {
+    heavier_is_above(pools, at, found.first - 1, cents, ways)
+  }
+
+  prove every at in found.first..pools.size { not pools[at].is_above(cents, ways) } by {
+    heavier_is_above(pools, found.first, at, cents, ways)
+  }
+}
+
+proof fn heavier_is_above(pools: [Pool], heavier: Int, lighter: Int, cents: Int, ways: Int) {
+  require is_in_order(pools), every pool in pools { pool.trips.size > 0 }
+  require 0 <= heavier <= lighter < pools.size, ways >= 1
+  claim if pools[lighter].is_above(cents, ways) { pools[heavier].is_above(cents, ways) }
+  decreases lighter - heavier
+
+  if heavier < lighter {
+    heavier_is_above(pools, heavier + 1, lighter, cents, ways)
+    above_is_transitive(pools[heavier], pools[heavier + 1], cents, ways)
+  }
+}
+
+proof fn above_is_transitive(heavier: Pool, lighter: Pool, cents: Int, ways: Int) {
+  require heavier.outweighs(lighter), heavier.trips.size > 0, lighter.trips.size > 0, ways >= 1
+  claim if lighter.is_above(cents, ways) { heavier.is_above(cents, ways) }
+}
+
+proof fn chances_fill_the_places(pools: [Pool], found: AtRisk) {
+  spec cents = found.weight
+  spec ways = found.count - 1
+
+  require is_at_risk(pools, found)
+
+  claim chances(pools, cents, ways) == (pools.sum(pool => pool.trips.size) - 1) * cents
+
+  sum_scaled(
+    pools[..found.first],
+    cents,
+    pool => pool.trips.size,
+    pool => min(pool.weight * ways, cents * pool.trips.size),
+  )
+  sum_scaled(
+    pools[found.first..],
+    ways,
+    pool => pool.weight,
+    pool => min(pool.weight * ways, cents * pool.trips.size),
+  )
+}
+
+proof fn threshold_rounds_down(pools: [Pool], found: AtRisk) {
+  require is_at_risk(pools, found)
+
+  spec cents = found.weight / (found.count - 1)
+  spec places = pools.sum(pool => pool.trips.size)
+
+  claim chances(pools, cents, 1) >= (places - 1) * cents
+  claim chances(pools, cents + 1, 1) < (places - 1) * (cents + 1)
+
+  at_or_below_threshold(pools, found, cents)
+  above_threshold(pools, found, cents + 1)
+}
+
+proof fn at_or_below_threshold(pools: [Pool], found: AtRisk, cents: Int) {
+  spec ways = found.count - 1
+
+  require is_at_risk(pools, found), 0 <= cents, cents * ways <= found.weight
+
+  claim chances(pools, cents, 1) >= (pools.sum(pool => pool.trips.size) - 1) * cents
+
+  safe = pools[..found.first]
+  rest = pools[found.first..]
+  prove every pool in safe { pool.weight >= cents * pool.trips.size }
+  sum_scaled(
+    safe,
+    cents,
+    pool => pool.trips.size,
+    pool => min(pool.weight * 1, cents * pool.trips.size),
+  )
+  prove chances(safe, cents, 1) == cents * safe.sum(pool => pool.trips.size)
+  lower_threshold_raises_chances(rest, found.weight, ways, cents)
+  prove chances(rest, cents, 1) >= cents * ways
+}
+
+proof fn lower_threshold_raises_chances(pools: [Pool], weight: Int, ways: Int, cents: Int) {
+  require every pool in pools { not pool.is_above(weight, ways) }
+  require 0 <= cents, 1 <= ways, cents * ways <= weight
+  claim chances(pools, cents, 1) * weight >= pools.sum(pool => pool.weight) * cents * ways
+
+  if pools.last() is some(last) {
+    lower_threshold_raises_chances(pools[..pools.size - 1], weight, ways, cents)
+    prove min(last.weight, cents * last.trips.size) * weight >= last.weight * cents * ways
+  }
+}
+
+proof fn above_threshold(pools: [Pool], found: AtRisk, cents: Int) {
+  require is_at_risk(pools, found), cents * (found.count - 1) > found.weight
+  claim chances(pools, cents, 1) < (pools.sum(pool => pool.trips.size) - 1) * cents
+
+  safe = pools[..found.first]
+  sum_scaled(safe, cents, pool => pool.trips.size, pool => cents * pool.trips.size)
+  sum_le(
+    safe,
+    pool => min(pool.weight * 1, cents * pool.trips.size),
+    pool => cents * pool.trips.size,
+  )
+  prove chances(pools[found.first..], cents, 1) <= found.weight
+}
