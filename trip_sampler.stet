@@ -110,6 +110,9 @@ export fn Sampler.close_period(edit self) -> List<Row> {
   // Each row is a trip that was accepted, with its own market and fare.
   claim every row in result { has_trip(accepted, row.id, row.market, row.fare) }
 
+  // A row stands for its own fare at least.
+  claim every row in result { 0 <= row.fare <= row.weight }
+
   // No trip appears twice.
   claim every id: Int { result.count(row => row.id == id) <= 1 }
 

@@ -27,6 +27,10 @@ pub spec fn Pool.is_above(self, cents: Int, ways: Int) -> Bool {
 
 pub spec fn Pool.outweighs(self, other: Pool) -> Bool { @is_above(other.weight, other.trips.size) }
 
+pub spec fn Pool.covers_fares(self) -> Bool {
+  every trip in @trips { trip.fare * @trips.size <= @weight }
+}
+
 // Counts the trips that have this id.
 pub spec fn Pool.copies(self, id: Int) -> Int { @trips.count(trip => trip.id == id) }
 
@@ -56,6 +60,10 @@ pub fn Pool.share_out(self, edit rng: Rng) -> List<WeightedTrip> {
   claim result.sum(kept => kept.weight) == @weight
   claim result.size == @trips.size
   claim every at, kept in result { kept.trip == @trips[at] }
+  claim if @covers_fares() {
+    every kept in result { kept.weight >= kept.trip.fare }
+  }
+
   claim every id: Int { result.count(kept => kept.trip.id == id) == @copies(id) }
 
   ways = @trips.size

@@ -20,6 +20,7 @@ pub type Reservoir {
   claim @places == @pools.sum(pool => pool.trips.size)
   claim @total == @pools.sum(pool => pool.weight)
   claim every pool in @pools { pool.trips.size > 0 }
+  claim every pool in @pools { pool.covers_fares() }
   claim is_in_order(@pools)
 
 spec fn is_in_order(pools: [Pool]) -> Bool {
@@ -74,6 +75,7 @@ pub fn Reservoir.new() -> Reservoir {
 // Gives a trip a place of its own.
 pub fn Reservoir.add(edit self, trip: Trip, weight: Cents) {
   require weight <= Int.max_value() - @total
+  proved require weight >= trip.fare
   proved require @places < 1 << 56  // So one more is still a Size.
   claim @places == old @places + 1 and @total == old @total + weight
   claim every id: Int { @copies(id) == (old self).copies(id) + Int(id == trip.id) }
@@ -119,6 +121,7 @@ pub fn Reservoir.drop_one(edit self, edit rng: Rng) -> Trip {
   at_risk = @at_risk()
   loser = @choose_loser(at_risk, edit rng)
   seat = rng.below(@pools[loser].trips.size)
+  proof threshold_covers_fares(@pools, at_risk)
   dropped = remove_and_join(edit @pools, at_risk.first, loser, seat)
   @places -= 1
   dropped
@@ -128,7 +131,7 @@ pub fn Reservoir.drop_one(edit self, edit rng: Rng) -> Trip {
 pub fn Reservoir.share_out(self, edit rng: Rng) -> List<WeightedTrip> {
   claim result.sum(kept => kept.weight) == @total
   claim result.size == @places
-  claim every kept in result { @has(kept.trip) }
+  claim every kept in result { @has(kept.trip) and kept.weight >= kept.trip.fare }
   claim every id: Int { result.count(kept => kept.trip.id == id) == @copies(id) }
 
   var shared_out = List<WeightedTrip>()

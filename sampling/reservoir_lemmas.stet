@@ -121,3 +121,14 @@ proof fn above_threshold(pools: [Pool], found: AtRisk, cents: Int) {
   )
   prove chances(pools[found.first..], cents, 1) <= found.weight
 }
+
+proof fn threshold_covers_fares(pools: [Pool], found: AtRisk) {
+  require is_at_risk(pools, found), every pool in pools { pool.covers_fares() }
+  claim every trip: Trip {
+    if is_in(pools[found.first..], trip) { trip.fare * (found.count - 1) <= found.weight }
+  }
+
+  prove every pool in pools[found.first..] {
+    every trip in pool.trips { trip.fare * (found.count - 1) <= found.weight }
+  }
+}

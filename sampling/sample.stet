@@ -75,6 +75,7 @@ pub fn Sample.places(self) -> Size { @ids.size }
 // Gives a trip a place of its own.
 pub fn Sample.add(edit self, market: Str, trip: Trip, weight: Cents) {
   require not @ids.has(trip.id), weight <= Int.max_value() - @total
+  proved require weight >= trip.fare
   claim @added == old @added + [Row { id: trip.id, market, fare: trip.fare, weight }]
   claim @ids.size == old @ids.size + 1 and @guaranteed == old @guaranteed
   claim every id: Int { @ids.has(id) == (id == trip.id or (old @ids).has(id)) }
@@ -114,6 +115,7 @@ pub fn Sample.drop_one(edit self, edit rng: Rng) {
 pub fn Sample.rows(self, edit rng: Rng) -> List<Row> {
   claim result.size == @ids.size
   claim every row in result { has_trip(@added, row.id, row.market, row.fare) }
+  claim every row in result { 0 <= row.fare <= row.weight }
   claim every id: Int { result.count(row => row.id == id) == Int(@ids.has(id)) }
   claim every market: Text { weight_in(result, market) == total_of(@markets, market) }
   claim every market: Text { count_in(result, market) == places_of(@markets, market) }
@@ -148,7 +150,9 @@ spec fn is_before(markets: Map<Text, Reservoir>, market: Str, end: Int) -> Bool 
 fn market_rows(market: Str, reservoir: Reservoir, edit rng: Rng) -> List<Row> {
   claim result.size == reservoir.places
   claim every row in result {
-    row.market == market and row.fare >= 0 and reservoir.has(Trip { id: row.id, fare: row.fare })
+    row.market == market
+      and 0 <= row.fare <= row.weight
+      and reservoir.has(Trip { id: row.id, fare: row.fare })
   }
 
   claim every id: Int { result.count(row => row.id == id) == reservoir.copies(id) }
