@@ -4,6 +4,8 @@
 // A panic would lose the whole period's sample.
 must not panic
 
+part trip_sampler_lemmas
+
 import random { Rng }
 import ./sampling/pool { Trip }
 import ./sampling/sample { Places, Row, Sample, count_in, has_trip, weight_in }
@@ -126,8 +128,15 @@ export fn Sampler.close_period(edit self) -> List<Row> {
 
   claim @accepted().size == 0
 
+  // An empty sampler with these settings, as this one now is, never refuses to merge the rows.
+  claim @can_take(result)
+
+  spec markets = @sample.markets.keys()
   rows = @sample.rows(edit @rng)
+  prove every row in rows { markets.has(row.market) }
   @sample = Sample(@sample.guaranteed)
+  proof single_copies_are_distinct(rows)
+  proof newcomers_are_among(@sample, rows, markets)
   rows
 }
 

@@ -113,7 +113,7 @@ pub fn Sample.drop_one(edit self, edit rng: Rng) {
 
 // Returns the trips market by market, in the order that the markets first came.
 pub fn Sample.rows(self, edit rng: Rng) -> List<Row> {
-  claim result.size == @ids.size
+  claim result.size == @ids.size and result.sum(row => row.weight) == @total
   claim every row in result { has_trip(@added, row.id, row.market, row.fare) }
   claim every row in result { 0 <= row.fare <= row.weight }
   claim every id: Int { result.count(row => row.id == id) == Int(@ids.has(id)) }
@@ -123,6 +123,7 @@ pub fn Sample.rows(self, edit rng: Rng) -> List<Row> {
   var rows = List<Row>()
   for at in 0..@markets.size {
     invariant rows.size == @markets.values()[..at].sum(each => each.places)
+    invariant rows.sum(row => row.weight) == @markets.values()[..at].sum(each => each.total)
     invariant every id: Int {
       rows.count(row => row.id == id) == @markets.values()[..at].sum(each => each.copies(id))
     }
@@ -148,7 +149,7 @@ spec fn is_before(markets: Map<Text, Reservoir>, market: Str, end: Int) -> Bool 
 }
 
 fn market_rows(market: Str, reservoir: Reservoir, edit rng: Rng) -> List<Row> {
-  claim result.size == reservoir.places
+  claim result.size == reservoir.places and result.sum(row => row.weight) == reservoir.total
   claim every row in result {
     row.market == market
       and 0 <= row.fare <= row.weight
