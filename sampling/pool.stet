@@ -53,6 +53,14 @@ pub fn Pool.absorb(edit self, take other: Pool) {
   @weight += other.weight
 }
 
+// Lets a claim name the number that `rng.below(n)` draws next, and the generator that it leaves.
+pub fn next_below(take rng: Rng, n: Int) -> (Int, Rng) {
+  require n >= 1
+
+  drawn = rng.below(n)
+  (drawn, rng)
+}
+
 // Shares the weight out in whole cents. The odd cents are spread evenly from a random start, so
 // that each trip's weight is its exact share on average.
 pub fn Pool.share_out(self, edit rng: Rng) -> List<WeightedTrip> {

@@ -8,7 +8,7 @@
 part reservoir_lemmas
 
 import random { Rng }
-import ./pool { Cents, Pool, Share, Trip, WeightedTrip }
+import ./pool { Cents, Pool, Share, Trip, WeightedTrip, next_below }
 
 pub type Reservoir {
   // The largest share comes first, so most changes are at the end of the list. Trips with equal
@@ -112,10 +112,24 @@ pub fn Reservoir.threshold(self) -> Cents {
 // Gives up one place, and returns the trip that lost it. Its weight goes to the others at risk.
 pub fn Reservoir.drop_one(edit self, edit rng: Rng) -> Trip {
   require @places >= 2
+  spec risk = (old self).at_risk()
+
   claim @places == old @places - 1 and @total == old @total
   claim every id: Int { @copies(id) == (old self).copies(id) - Int(id == result.id) }
   claim every trip: Trip {
     if @has(trip) { (old self).has(trip) }
+  }
+
+  // Trips above the threshold are left alone, and the other survivors are raised to it.
+  claim @pools.size == risk.first + 1 and @pools[..risk.first] == (old @pools)[..risk.first]
+  claim @pools[risk.first].weight == risk.weight and @pools[risk.first].trips.size == risk.count - 1
+
+  // One draw picks among all of the tickets, and the next among all of the holder's trips.
+  claim if risk.weight > 0 {
+    (ticket, later_rng) = next_below(old rng, risk.weight)
+    trips = (old @pools)[(old self).holder_of(ticket, risk)].trips
+    (drawn_seat, last_rng) = next_below(later_rng, trips.size)
+    result == trips[drawn_seat] and identical(rng, last_rng)
   }
 
   at_risk = @at_risk()
@@ -173,26 +187,83 @@ fn Reservoir.at_risk(self) -> AtRisk {
   found
 }
 
-// Returns the position of the pool that loses a trip. A trip's chance of going is
-// 1 - share / threshold, so a pool's is a whole number of tickets out of `at_risk.weight`.
+// Returns the position of the pool that loses a trip.
 fn Reservoir.choose_loser(self, at_risk: AtRisk, edit rng: Rng) -> Size {
   require at_risk.first < @pools.size
+  proved require is_at_risk(@pools, at_risk)
   claim at_risk.first <= result < @pools.size
 
-  lightest = @pools.size - 1
-  if at_risk.weight == 0 { return lightest }  // Only free trips are at risk, and they're one pool.
+  // Only free trips are at risk, and they're one pool.
+  if at_risk.weight == 0 { return @pools.size - 1 }
 
-  var ticket = i128(rng.below(at_risk.weight))
+  @holder_of(rng.below(at_risk.weight), at_risk)
+}
+
+// A trip's chance of going is 1 - share / threshold, so a pool's is a whole number of tickets out
+// of `at_risk.weight`.
+spec fn tickets_of(pool: Pool, at_risk: AtRisk) -> Int {
+  at_risk.weight * pool.trips.size - pool.weight * (at_risk.count - 1)
+}
+
+// The pools at risk hold their tickets in turn, so this is the number of pool `at`'s first one.
+spec fn first_ticket(pools: [Pool], at: Int, at_risk: AtRisk) -> Int {
+  if at_risk.first <= at <= pools.size {
+    pools[at_risk.first..at].sum(pool => tickets_of(pool, at_risk))
+  } else {
+    0
+  }
+}
+
+// Returns the position of the pool that holds a ticket.
+fn Reservoir.holder_of(self, ticket: Int, at_risk: AtRisk) -> Size {
+  require at_risk.first < @pools.size, 0 <= ticket < at_risk.weight
+  proved require is_at_risk(@pools, at_risk)
+  claim terminates
+  claim at_risk.first <= result < @pools.size
+  claim first_ticket(@pools, result, at_risk) <= ticket < first_ticket(@pools, result + 1, at_risk)
+
+  lightest = @pools.size - 1
+  var left = i128(ticket)
   for at in at_risk.first..lightest {
-    invariant 0 <= ticket <= at_risk.weight + @pools[..at].sum(each => each.weight) * (1 << 56)
+    invariant 0 <= left <= ticket and left == ticket - first_ticket(@pools, at, at_risk)
 
     pool = @pools[at]
     tickets = i128(at_risk.weight) * pool.trips.size - i128(pool.weight) * (at_risk.count - 1)
-    if ticket < tickets { return at }
-    ticket -= tickets
+    if left < tickets { return at }
+    left -= tickets
   }
 
+  proof every_ticket_is_held(@pools, at_risk)
   lightest
+}
+
+// A trip at risk survives with a chance of share / threshold. It then weighs the threshold, so on
+// average it weighs what it did before.
+pub proof fn each_trip_has_its_chance(reservoir: Reservoir, at_risk: AtRisk, at: Int) {
+  require is_at_risk(reservoir.pools, at_risk), at_risk.first <= at < reservoir.pools.size
+
+  // A draw is a ticket and a seat. A trip goes if its pool holds the ticket, and it has the seat.
+  spec pool = reservoir.pools[at]
+  spec draws = at_risk.weight * pool.trips.size
+  spec losses =
+    range_list(0, at_risk.weight).count(ticket => reservoir.holder_of(ticket, at_risk) == at)
+
+  // Divided by `draws`, this is (pool.weight / pool.trips.size) / threshold.
+  claim draws - losses == pool.weight * (at_risk.count - 1)
+
+  tickets_are_in_turn(reservoir.pools, at_risk, at)
+  from = first_ticket(reservoir.pools, at, at_risk)
+  to = first_ticket(reservoir.pools, at + 1, at_risk)
+  prove every ticket in 0..at_risk.weight {
+    (reservoir.holder_of(ticket, at_risk) == at) == (from <= ticket < to)
+  }
+
+  count_same(
+    range_list(0, at_risk.weight),
+    ticket => reservoir.holder_of(ticket, at_risk) == at,
+    ticket => from <= ticket < to,
+  )
+  count_between(at_risk.weight, from, to)
 }
 
 // Takes out one trip, and leaves all of the others from pool `first` on to share their weight.

@@ -46,6 +46,81 @@ test "a trip's chance is in proportion to its fare, in any order" {
   }
 }
 
+// One way that the draws so far could have gone.
+data Outcome { reservoir: Reservoir, chance: F64 }
+
+// Returns what `drop_one` leaves for each trip that could go, with the chance that it's the one.
+fn drops_from(from: Outcome) -> List<Outcome> {
+  at_risk = from.reservoir.at_risk()
+  var outcomes = List<Outcome>()
+  for at, pool in from.reservoir.pools {
+    tickets = List
+      .filled_by(at_risk.weight, ticket => ticket)
+      .filter(ticket => from.reservoir.holder_of(ticket, at_risk) == at)
+    ticket = tickets.first() else continue
+    for seat in 0..pool.trips.size {
+      var reservoir = from.reservoir
+      var rng = rng_that_draws(ticket, at_risk.weight, seat, pool.trips.size)
+      _ = reservoir.drop_one(edit rng)
+      chance = from.chance * F64(tickets.size) / F64(at_risk.weight * pool.trips.size)
+      outcomes.push(Outcome { reservoir, chance })
+    }
+  }
+
+  outcomes
+}
+
+fn rng_that_draws(ticket: Int, tickets: Int, seat: Int, seats: Int) -> Rng {
+  var seed = 0
+  loop {
+    var rng = random.new(seed)
+    if rng.below(tickets) == ticket and rng.below(seats) == seat { return random.new(seed) }
+    seed += 1
+  }
+}
+
+// Finds, by halving, where the whole feed's chances add up to the sample's size.
+fn plain_threshold(fares: [Cents], size: Size) -> F64 {
+  var low = 0.0, high = F64(fares.sum())
+  for _ in 0..60 {
+    middle = (low + high) / 2.0
+    expected_size = fares.sum(fare => min(1.0, F64(fare) / middle))
+    if expected_size >= F64(size) { low = middle } else { high = middle }
+  }
+
+  low
+}
+
+test "over every way that the draws can go, each chance is exactly fare / threshold" {
+  // These are all 1,024 feeds of five trips with four fares, so they have every order and tie.
+  size = each(1, 2, 3)
+  choices: [Cents; 4] = [1, 2, 3, 11]
+  for feed in 0..1024 {
+    fares = List.filled_by(5, id => choices[(feed >> (2 * id)) & 3])
+    var outcomes: List<Outcome> = [Outcome { reservoir: Reservoir(), chance: 1.0 }]
+    for id, fare in fares {
+      for edit outcome in outcomes { outcome.reservoir.add(Trip { id, fare }, fare) }
+      if id >= size { outcomes = outcomes.flat_map(outcome => drops_from(outcome)) }
+    }
+
+    var chances = [0.0; 5], mean_weights = [0.0; 5]
+    for outcome in outcomes {
+      for pool in outcome.reservoir.pools {
+        for trip in pool.trips {
+          chances[trip.id] += outcome.chance
+          mean_weights[trip.id] += outcome.chance * F64(pool.weight) / F64(pool.trips.size)
+        }
+      }
+    }
+
+    threshold = plain_threshold(fares, size)
+    for id, fare in fares {
+      expect (chances[id] - min(1.0, F64(fare) / threshold)).abs() < 1e-9
+      expect (mean_weights[id] - F64(fare)).abs() < 1e-9
+    }
+  }
+}
+
 type Step = add(u8) | drop
 
 test "pools stay in order as places come and go, and the counts stay true" (steps: List<Step>) {

@@ -132,3 +132,38 @@ proof fn threshold_covers_fares(pools: [Pool], found: AtRisk) {
     every trip in pool.trips { trip.fare * (found.count - 1) <= found.weight }
   }
 }
+
+proof fn every_ticket_is_held(pools: [Pool], found: AtRisk) {
+  require is_at_risk(pools, found)
+  claim first_ticket(pools, pools.size, found) == found.weight
+
+  tickets_add_up(pools[found.first..], found)
+}
+
+proof fn tickets_add_up(pools: [Pool], found: AtRisk) {
+  claim pools.sum(pool => tickets_of(pool, found))
+    == found.weight * pools.sum(pool => pool.trips.size)
+      - pools.sum(pool => pool.weight) * (found.count - 1)
+}
+
+proof fn tickets_are_in_turn(pools: [Pool], found: AtRisk, at: Int) {
+  require is_at_risk(pools, found), found.first <= at < pools.size
+  claim every other in found.first..=at {
+    first_ticket(pools, other, found) <= first_ticket(pools, at, found)
+  }
+
+  claim every other in at + 1..=pools.size {
+    first_ticket(pools, at + 1, found) <= first_ticket(pools, other, found)
+  }
+
+  claim 0 <= first_ticket(pools, at, found) <= first_ticket(pools, at + 1, found) <= found.weight
+
+  prove every pool in pools[found.first..] { tickets_of(pool, found) >= 0 }
+
+  every_ticket_is_held(pools, found)
+}
+
+proof fn count_between(end: Int, from: Int, to: Int) {
+  require 0 <= from <= to, 0 <= end
+  claim range_list(0, end).count(n => from <= n < to) == min(to, end) - min(from, end)
+}
