@@ -1,6 +1,8 @@
 // Trips that have the same adjusted weight. A pool stores the total of those weights, so the total
 // stays exact even when one trip's share isn't a whole number of cents.
 
+part pool_lemmas
+
 import random { Rng }
 
 pub type Cents = Int where it >= 0
@@ -68,6 +70,10 @@ pub fn Pool.share_out(self, edit rng: Rng) -> List<WeightedTrip> {
   claim result.sum(kept => kept.weight) == @weight
   claim result.size == @trips.size
   claim every at, kept in result { kept.trip == @trips[at] }
+  claim every at, kept in result {
+    kept.weight == @cents_for(at, next_below(old rng, @trips.size).0)
+  }
+
   claim if @covers_fares() {
     every kept in result { kept.weight >= kept.trip.fare }
   }
@@ -79,14 +85,35 @@ pub fn Pool.share_out(self, edit rng: Rng) -> List<WeightedTrip> {
   spec start = carry
   for at, trip in @trips {
     invariant shared_out.sum(kept => kept.weight) * ways + carry == @weight * at + start
+    invariant carry == (@weight * at + start) % ways
+    invariant every earlier, kept in shared_out { kept.weight == @cents_for(earlier, start) }
     invariant every id: Int {
       shared_out.count(kept => kept.trip.id == id) == @trips[..at].count(each => each.id == id)
     }
 
+    proof carry_gives_cents(self, at, start)
     due = i128(@weight) + carry
     shared_out.push(WeightedTrip { trip, weight: Int(due / ways) })
     carry = Int(due % ways)
   }
 
   shared_out
+}
+
+// The weight of the trip at `at`, if the odd cents are spread from `start`.
+pub spec fn Pool.cents_for(self, at: Int, start: Int) -> Int {
+  ways = max(1, @trips.size)
+  (@weight * (at + 1) + start) / ways - (@weight * at + start) / ways
+}
+
+// Over all of the starts, a trip's weight averages out to its exact share.
+pub proof fn rounding_is_fair(pool: Pool, at: Int) {
+  require 0 <= at < pool.trips.size
+
+  spec ways = pool.trips.size
+
+  claim range_list(0, ways).sum(start => pool.cents_for(at, start)) == pool.weight
+
+  quotients_add_up(pool.weight * (at + 1), ways, ways)
+  quotients_add_up(pool.weight * at, ways, ways)
 }
