@@ -19,6 +19,11 @@ pub spec fn Ranking.has(self, market: Int) -> Bool {
   0 <= market < @nodes.size / 2 and @nodes[@nodes.size / 2 + market] != unranked
 }
 
+// This only has a meaning for a market that's ranked.
+pub spec fn Ranking.threshold_of(self, market: Int) -> Int {
+  if @has(market) { @nodes[@nodes.size / 2 + market] } else { 0 }
+}
+
 pub fn Ranking.new() -> Ranking {
   claim every market: Int { not result.has(market) }
 
@@ -29,6 +34,10 @@ pub fn Ranking.new() -> Ranking {
 pub fn Ranking.set(edit self, market: Size, threshold: Cents?) {
   claim @has(market) == (threshold is not none)
   claim every other: Int { other == market or @has(other) == (old self).has(other) }
+  claim if threshold is some(cents) { @threshold_of(market) == cents }
+  claim every other: Int {
+    other == market or @threshold_of(other) == (old self).threshold_of(other)
+  }
 
   while market >= @width() { @widen() }
 
@@ -47,6 +56,12 @@ pub fn Ranking.set(edit self, market: Size, threshold: Cents?) {
 // Returns the market with the lowest threshold, or the first of those that tie.
 pub fn Ranking.lowest(self) -> Size? {
   claim if result is some(market) { @has(market) }
+  claim if result is some(market) {
+    every other: Int {
+      if @has(other) { @threshold_of(market) <= @threshold_of(other) }
+    }
+  }
+
   claim if result is none {
     every market: Int { not @has(market) }
   }
@@ -70,6 +85,7 @@ fn Ranking.width(self) -> Size { @nodes.size / 2 }
 // Makes room for twice as many markets.
 fn Ranking.widen(edit self) {
   claim every market: Int { @has(market) == (old self).has(market) }
+  claim every market: Int { @threshold_of(market) == (old self).threshold_of(market) }
 
   width = @width()
   var nodes = List.filled(4 * width, unranked)

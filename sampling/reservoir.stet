@@ -46,6 +46,16 @@ spec fn chances(pools: [Pool], cents: Int, ways: Int) -> Int {
   pools.sum(pool => min(pool.weight * ways, cents * pool.trips.size))
 }
 
+// Whether this is the threshold, rounded down to a cent. That's the highest whole number at which
+// the chances still fill all of the places but one.
+pub spec fn Reservoir.has_threshold(self, cents: Int) -> Bool {
+  opaque
+
+  cents >= 0
+    and chances(@pools, cents, 1) >= (@places - 1) * cents
+    and chances(@pools, cents + 1, 1) < (@places - 1) * (cents + 1)
+}
+
 // The pools from `first` on, which are those at or below the threshold.
 data AtRisk { first: Size, count: Size, weight: Cents }
 
@@ -98,10 +108,7 @@ pub fn Reservoir.add(edit self, trip: Trip, weight: Cents) {
 // Returns the threshold that `drop_one` would use, rounded down to a cent.
 pub fn Reservoir.threshold(self) -> Cents {
   require @places >= 2
-
-  // It's the highest at which the chances still fill all of the places but one.
-  claim chances(@pools, result, 1) >= (@places - 1) * result
-  claim chances(@pools, result + 1, 1) < (@places - 1) * (result + 1)
+  claim @has_threshold(result)
 
   at_risk = @at_risk()
   exact = at_risk.threshold()

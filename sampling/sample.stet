@@ -48,6 +48,11 @@ pub type Sample {
   claim every at: Int {
     @ranking.has(at) == (0 <= at < @markets.size and @markets.value_at(at).places > @guaranteed)
   }
+  claim every at in 0..@markets.size {
+    if @ranking.has(at) {
+      @markets.value_at(at).has_threshold(@ranking.threshold_of(at))
+    }
+  }
 
 spec fn is_drawn_from(added: [Row], market: Str, reservoir: Reservoir) -> Bool {
   every trip: Trip {
@@ -89,12 +94,23 @@ pub fn Sample.add(edit self, market: Str, trip: Trip, weight: Cents) {
   @ranking.set(at, rank(@markets.value_at(at), @guaranteed))
 }
 
+spec fn Sample.is_lowest(self, at: Int) -> Bool {
+  @ranking.has(at) and every other: Int {
+    if @ranking.has(other) { @ranking.threshold_of(at) <= @ranking.threshold_of(other) }
+  }
+}
+
 // Takes a place from the market with the lowest threshold, among those that can spare one. That
 // keeps their thresholds close, so a fare has much the same chance in any of them.
 pub fn Sample.drop_one(edit self, edit rng: Rng) {
   proved require @ids.size > @markets.size * @guaranteed
   claim @ids.size == old @ids.size - 1 and @markets.size == old @markets.size
   claim @added == old @added and @guaranteed == old @guaranteed
+  claim every market in 0..@markets.size {
+    if @markets.value_at(market).places < (old @markets).value_at(market).places {
+      (old self).is_lowest(market)
+    }
+  }
 
   proof one_has_spare(@markets.values(), @guaranteed)
   at = @ranking.lowest() else never
@@ -178,6 +194,7 @@ proof fn one_has_spare(reservoirs: [Reservoir], guaranteed: Int) {
 // Returns a market's threshold, or none if it can't spare a place.
 fn rank(reservoir: Reservoir, guaranteed: Places) -> Cents? {
   claim (result is not none) == (reservoir.places > guaranteed)
+  claim if result is some(cents) { reservoir.has_threshold(cents) }
 
   if reservoir.places > guaranteed { reservoir.threshold() } else { none }
 }
