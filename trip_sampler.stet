@@ -25,12 +25,20 @@ pub data RefusedRow { index: Size, reason: Refusal }
 pub type Sampler { size: Places, sample: Sample, rng: Rng }
   claim @sample.ids.size == min(@size, @sample.added.size)
   claim @sample.markets.size <= @size / @sample.guaranteed
+  claim thresholds_stay_low(@sample, @size)
   claim every method {
     @size == old @size and @sample.guaranteed == old @sample.guaranteed
   }
 
 // Every trip and row that this period has accepted. A pushed trip's weight is its fare.
 spec fn Sampler.accepted(self) -> [Row] { @sample.added }
+
+// The places that aren't promised to any market.
+spec fn unpromised(held: Sample, size: Int) -> Int { size - held.markets.size * held.guaranteed }
+
+spec fn thresholds_stay_low(held: Sample, size: Int) -> Bool {
+  held.highest_threshold * (unpromised(held, size) + 1) <= held.total
+}
 
 // Makes a sampler that keeps up to `size` trips, of which each market is sure of `guaranteed`. So a
 // period has room for `size / guaranteed` markets. Give each worker a different seed.
@@ -88,6 +96,7 @@ export fn Sampler.merge(edit self, rows: [Row]) fails RefusedRow {
     invariant every later in at..rows.size { not @sample.ids.has(rows[later].id) }
     invariant @sample.markets.size == old @sample.markets.size + newcomers(old @sample, rows[..at])
     invariant @sample.guaranteed == old @sample.guaranteed
+    invariant thresholds_stay_low(@sample, @size)
 
     @sample.add(row.market, Trip { id: row.id, fare: row.fare }, row.weight)
   }
@@ -97,6 +106,7 @@ export fn Sampler.merge(edit self, rows: [Row]) fails RefusedRow {
     invariant @sample.added == old @sample.added + rows
     invariant min(@size, @sample.added.size) <= @sample.ids.size <= @sample.added.size
     invariant @sample.guaranteed == old @sample.guaranteed
+    invariant thresholds_stay_low(@sample, @size)
 
     @sample.drop_one(edit @rng)
   }
@@ -124,6 +134,17 @@ export fn Sampler.close_period(edit self) -> List<Row> {
   // Each market has its guaranteed places, or else all of its trips.
   claim every market: Text {
     count_in(result, market) >= min(@sample.guaranteed, count_in(accepted, market))
+  }
+
+  // A fare that's very large for the period, or for its own market, is kept as it came.
+  claim every row in accepted {
+    if row.weight * (unpromised(old @sample, @size) + 1) > accepted.sum(each => each.weight) {
+      result.has(row)
+    }
+  }
+
+  claim every row in accepted {
+    if row.weight * @sample.guaranteed > weight_in(accepted, row.market) { result.has(row) }
   }
 
   claim @accepted().size == 0

@@ -35,6 +35,11 @@ fn expect_rules(rows: [Row], feed: [Row], size: Int, guaranteed: Int) {
     offered = in_market(feed, market)
     expect kept.sum(row => row.weight) == offered.sum(row => row.fare)
     expect kept.size >= min(guaranteed, offered.size)
+
+    large_for_market = offered.sum(row => row.fare) / guaranteed
+    for row in offered {
+      if row.fare > large_for_market { expect kept.has(row) }
+    }
   }
 
   very_large = feed.sum(row => row.fare) / (size - markets.size * guaranteed + 1)
@@ -123,6 +128,18 @@ test "one huge fare wins its market only one place" {
   rows = sample_of([huge] + feed, 21, 1, 1)
   expect rows.has(huge)
   expect in_market(rows, "city").size == 11
+}
+
+test "a fare one cent above either limit is kept outright" (seed: u64) {
+  // The period's total is 1,001, and 10 places are unpromised, so its limit is 1,001 / 11 = 91.
+  large = trip(-1, "metro", 92)
+  small = List.filled_by(909, id => trip(id, "metro", 1))
+  expect sample_of(each([large] + small, small + [large]), 11, 1, seed).has(large)
+
+  // The village's total is 30 and it's sure of 3 places, so its limit is 10.
+  village = List.filled_by(20, id => trip(id, "village", if id == 0 { 11 } else { 1 }))
+  metro = List.filled_by(20, id => trip(20 + id, "metro", 90_000))
+  expect sample_of(village + metro, 11, 3, seed).has(village[0])
 }
 
 test "a refused trip changes nothing" {

@@ -29,6 +29,11 @@ pub spec fn Pool.is_above(self, cents: Int, ways: Int) -> Bool {
 
 pub spec fn Pool.outweighs(self, other: Pool) -> Bool { @is_above(other.weight, other.trips.size) }
 
+// Whether the trip is here, and its share is exactly that weight.
+pub spec fn Pool.keeps(self, kept: WeightedTrip) -> Bool {
+  @trips.has(kept.trip) and @weight == kept.weight * @trips.size
+}
+
 pub spec fn Pool.covers_fares(self) -> Bool {
   every trip in @trips { trip.fare * @trips.size <= @weight }
 }
@@ -74,6 +79,10 @@ pub fn Pool.share_out(self, edit rng: Rng) -> List<WeightedTrip> {
     kept.weight == @cents_for(at, next_below(old rng, @trips.size).0)
   }
 
+  claim every kept: WeightedTrip {
+    if @keeps(kept) { result.has(kept) }
+  }
+
   claim if @covers_fares() {
     every kept in result { kept.weight >= kept.trip.fare }
   }
@@ -95,6 +104,15 @@ pub fn Pool.share_out(self, edit rng: Rng) -> List<WeightedTrip> {
     due = i128(@weight) + carry
     shared_out.push(WeightedTrip { trip, weight: Int(due / ways) })
     carry = Int(due % ways)
+  }
+
+  prove every kept: WeightedTrip {
+    if @keeps(kept) { shared_out.has(kept) }
+  } by {
+    if @trips.find(kept.trip) is some(at) {
+      whole_share_is_exact(self, at, start, kept.weight)
+      prove shared_out[at] == kept
+    }
   }
 
   shared_out

@@ -30,3 +30,11 @@ proof fn carry_gives_cents(pool: Pool, at: Int, start: Int) {
     due % ways,
   )
 }
+
+proof fn whole_share_is_exact(pool: Pool, at: Int, start: Int, cents: Int) {
+  require 0 <= at, 0 <= start < pool.trips.size, pool.weight == cents * pool.trips.size
+  claim pool.cents_for(at, start) == cents
+
+  index_splits(cents * at, start, pool.trips.size)
+  index_splits(cents * (at + 1), start, pool.trips.size)
+}

@@ -40,6 +40,11 @@ spec fn is_in(pools: [Pool], trip: Trip) -> Bool {
   any pool in pools { pool.trips.has(trip) }
 }
 
+// Whether the trip is here, and its adjusted weight is exactly the one that's given.
+pub spec fn Reservoir.keeps(self, kept: WeightedTrip) -> Bool {
+  any pool in @pools { pool.keeps(kept) }
+}
+
 // Adds up each trip's chance of surviving, min(1, weight / threshold), for a threshold of
 // `cents / ways`. The sum is multiplied by `cents`, to make it a whole number.
 spec fn chances(pools: [Pool], cents: Int, ways: Int) -> Int {
@@ -93,6 +98,11 @@ pub fn Reservoir.add(edit self, trip: Trip, weight: Cents) {
     if @has(other) { other == trip or (old self).has(other) }
   }
 
+  claim @keeps(WeightedTrip { trip, weight })
+  claim every kept: WeightedTrip {
+    if (old self).keeps(kept) { @keeps(kept) }
+  }
+
   added = Pool { trips: [trip], weight }
   at = @pools.partition_point(pool => pool.share().exceeds(added.share()))
   if at < @pools.size and not added.share().exceeds(@pools[at].share()) {
@@ -116,6 +126,13 @@ pub fn Reservoir.threshold(self) -> Cents {
   exact.cents / exact.ways
 }
 
+pub proof fn threshold_is_bounded(reservoir: Reservoir, cents: Int) {
+  require reservoir.has_threshold(cents)
+  claim cents >= 0 and cents * (reservoir.places - 1) <= reservoir.total
+
+  prove chances(reservoir.pools, cents, 1) <= reservoir.total
+}
+
 // Gives up one place, and returns the trip that lost it. Its weight goes to the others at risk.
 pub fn Reservoir.drop_one(edit self, edit rng: Rng) -> Trip {
   require @places >= 2
@@ -131,6 +148,14 @@ pub fn Reservoir.drop_one(edit self, edit rng: Rng) -> Trip {
   claim @pools.size == risk.first + 1 and @pools[..risk.first] == (old @pools)[..risk.first]
   claim @pools[risk.first].weight == risk.weight and @pools[risk.first].trips.size == risk.count - 1
 
+  claim every cents: Cents {
+    every kept: WeightedTrip {
+      if (old self).has_threshold(cents) and kept.weight > cents and (old self).keeps(kept) {
+        @keeps(kept)
+      }
+    }
+  }
+
   // One draw picks among all of the tickets, and the next among all of the holder's trips.
   claim if risk.weight > 0 {
     (ticket, later_rng) = next_below(old rng, risk.weight)
@@ -143,6 +168,16 @@ pub fn Reservoir.drop_one(edit self, edit rng: Rng) -> Trip {
   loser = @choose_loser(at_risk, edit rng)
   seat = rng.below(@pools[loser].trips.size)
   proof threshold_covers_fares(@pools, at_risk)
+  prove every cents: Cents {
+    every kept: WeightedTrip {
+      if @has_threshold(cents) and kept.weight > cents and @keeps(kept) {
+        any pool in @pools[..at_risk.first] { pool.keeps(kept) }
+      }
+    }
+  } by {
+    heavier_is_safe(self, at_risk, cents, kept)
+  }
+
   dropped = remove_and_join(edit @pools, at_risk.first, loser, seat)
   @places -= 1
   dropped
@@ -153,6 +188,10 @@ pub fn Reservoir.share_out(self, edit rng: Rng) -> List<WeightedTrip> {
   claim result.sum(kept => kept.weight) == @total
   claim result.size == @places
   claim every kept in result { @has(kept.trip) and kept.weight >= kept.trip.fare }
+  claim every kept: WeightedTrip {
+    if @keeps(kept) { result.has(kept) }
+  }
+
   claim every id: Int { result.count(kept => kept.trip.id == id) == @copies(id) }
 
   var shared_out = List<WeightedTrip>()

@@ -167,3 +167,16 @@ proof fn count_between(end: Int, from: Int, to: Int) {
   require 0 <= from <= to, 0 <= end
   claim range_list(0, end).count(n => from <= n < to) == min(to, end) - min(from, end)
 }
+
+proof fn heavier_is_safe(reservoir: Reservoir, found: AtRisk, cents: Int, kept: WeightedTrip) {
+  require is_at_risk(reservoir.pools, found), reservoir.has_threshold(cents)
+  require kept.weight > cents, reservoir.keeps(kept)
+  claim any pool in reservoir.pools[..found.first] { pool.keeps(kept) }
+
+  if (cents + 1) * (found.count - 1) <= found.weight {
+    at_or_below_threshold(reservoir.pools, found, cents + 1)
+  }
+
+  prove kept.weight * (found.count - 1) > found.weight
+  prove every pool in reservoir.pools[found.first..] { not pool.keeps(kept) }
+}

@@ -1,9 +1,11 @@
 // All of the markets' reservoirs, and the rule for which of them gives up a place.
 
+part sample_lemmas
+
 import random { Rng }
-import ./pool { Cents, Trip }
+import ./pool { Cents, Trip, WeightedTrip }
 import ./ranking { Ranking }
-import ./reservoir { Reservoir }
+import ./reservoir { Reservoir, threshold_is_bounded }
 
 pub type Places = Int where it >= 1
 
@@ -32,6 +34,8 @@ pub type Sample {
   ranking: Ranking = Ranking(),
   // Every trip that was added, with the weight that it came with.
   pub readonly added: ProofOnly<List<Row>> = proof_only([]),
+  // The highest threshold at which any trip was dropped, rounded down to a cent.
+  pub readonly highest_threshold: ProofOnly<Cents> = proof_only(0),
 }
   claim every market: Text { total_of(@markets, market) == weight_in(@added, market) }
   claim every market: Text {
@@ -53,6 +57,24 @@ pub type Sample {
       @markets.value_at(at).has_threshold(@ranking.threshold_of(at))
     }
   }
+  claim every row in @added {
+    if row.weight > @highest_threshold { is_kept(@markets, row) }
+  }
+  claim every row in @added {
+    if row.weight * @guaranteed > total_of(@markets, row.market) { is_kept(@markets, row) }
+  }
+
+// Whether the trip has a place, and the very weight that it came with.
+spec fn is_kept(markets: Map<Text, Reservoir>, row: Row) -> Bool {
+  markets.get(row.market) is some(reservoir) and keeps_row(reservoir, row)
+}
+
+spec fn keeps_row(reservoir: Reservoir, row: Row) -> Bool {
+  row.fare >= 0 and row.weight >= 0 and reservoir.keeps(WeightedTrip {
+    trip: Trip { id: row.id, fare: row.fare },
+    weight: row.weight,
+  })
+}
 
 spec fn is_drawn_from(added: [Row], market: Str, reservoir: Reservoir) -> Bool {
   every trip: Trip {
@@ -70,7 +92,7 @@ spec fn places_of(markets: Map<Text, Reservoir>, market: Str) -> Int {
 
 pub fn Sample.new(guaranteed: Places) -> Sample {
   claim result.added.size == 0 and result.ids.size == 0 and result.markets.size == 0
-  claim result.guaranteed == guaranteed
+  claim result.guaranteed == guaranteed and result.highest_threshold == 0
 
   Sample { guaranteed }
 }
@@ -85,6 +107,7 @@ pub fn Sample.add(edit self, market: Str, trip: Trip, weight: Cents) {
   claim @ids.size == old @ids.size + 1 and @guaranteed == old @guaranteed
   claim every id: Int { @ids.has(id) == (id == trip.id or (old @ids).has(id)) }
   claim @markets.size == old @markets.size + Int(not (old @markets).has(market))
+  claim @highest_threshold == old @highest_threshold
 
   at = @markets.position_or_insert(market, Reservoir())
   @markets.value_at(at).add(trip, weight)
@@ -112,9 +135,15 @@ pub fn Sample.drop_one(edit self, edit rng: Rng) {
     }
   }
 
+  claim @highest_threshold == old @highest_threshold
+    or @highest_threshold * (old @ids.size - @markets.size * @guaranteed) <= @total
+
   proof one_has_spare(@markets.values(), @guaranteed)
   at = @ranking.lowest() else never
   spec before = @markets.values()
+  spec threshold = @ranking.threshold_of(at)
+  proof lowest_threshold_is_bounded(self, at)
+  @highest_threshold = proof_only(max(@highest_threshold, threshold))
   dropped = @markets.value_at(at).drop_one(edit rng)
 
   // The dropped trip had a copy in its reservoir, so its id is among those held.
@@ -132,6 +161,10 @@ pub fn Sample.rows(self, edit rng: Rng) -> List<Row> {
   claim result.size == @ids.size and result.sum(row => row.weight) == @total
   claim every row in result { has_trip(@added, row.id, row.market, row.fare) }
   claim every row in result { 0 <= row.fare <= row.weight }
+  claim every row in @added {
+    if is_kept(@markets, row) { result.has(row) }
+  }
+
   claim every id: Int { result.count(row => row.id == id) == Int(@ids.has(id)) }
   claim every market: Text { weight_in(result, market) == total_of(@markets, market) }
   claim every market: Text { count_in(result, market) == places_of(@markets, market) }
@@ -140,6 +173,10 @@ pub fn Sample.rows(self, edit rng: Rng) -> List<Row> {
   for at in 0..@markets.size {
     invariant rows.size == @markets.values()[..at].sum(each => each.places)
     invariant rows.sum(row => row.weight) == @markets.values()[..at].sum(each => each.total)
+    invariant every row in @added {
+      if is_before(@markets, row.market, at) and is_kept(@markets, row) { rows.has(row) }
+    }
+
     invariant every id: Int {
       rows.count(row => row.id == id) == @markets.values()[..at].sum(each => each.copies(id))
     }
@@ -172,6 +209,10 @@ fn market_rows(market: Str, reservoir: Reservoir, edit rng: Rng) -> List<Row> {
       and reservoir.has(Trip { id: row.id, fare: row.fare })
   }
 
+  claim every row: Row {
+    if row.market == market and keeps_row(reservoir, row) { result.has(row) }
+  }
+
   claim every id: Int { result.count(row => row.id == id) == reservoir.copies(id) }
   claim every name: Text {
     weight_in(result, name) == if name == market { reservoir.total } else { 0 }
@@ -184,11 +225,6 @@ fn market_rows(market: Str, reservoir: Reservoir, edit rng: Rng) -> List<Row> {
   reservoir.share_out(edit rng).map(kept => {
     Row { id: kept.trip.id, market, fare: kept.trip.fare, weight: kept.weight }
   })
-}
-
-proof fn one_has_spare(reservoirs: [Reservoir], guaranteed: Int) {
-  require reservoirs.sum(each => each.places) > reservoirs.size * guaranteed
-  claim any each in reservoirs { each.places > guaranteed }
 }
 
 // Returns a market's threshold, or none if it can't spare a place.
