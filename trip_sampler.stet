@@ -44,6 +44,7 @@ spec fn thresholds_stay_low(held: Sample, size: Int) -> Bool {
 // period has room for `size / guaranteed` markets. Give each worker a different seed.
 export fn Sampler.new(size: Int, guaranteed: Int, seed: u64) -> Sampler fails BadSettings {
   claim succeeds == (1 <= guaranteed <= size)
+  claim if fails reason { (reason is :no_guaranteed_place) == (guaranteed < 1) }
   claim if succeeds {
     result.size == size and result.sample.guaranteed == guaranteed and result.accepted().size == 0
   }
@@ -65,6 +66,10 @@ export fn Sampler.push(edit self, id: Int, market: Str, fare: Int) fails Refusal
       or (old @sample.ids).has(id)
       or (is_new_market and (old @sample.markets.size + 1) * @sample.guaranteed > @size)
       or accepted.sum(row => row.weight) + fare > Int.max_value())
+  claim if fails reason {
+    (old self).is_reason(reason, [], Row { id, market, fare, weight: fare })
+  }
+
   claim if succeeds {
     @accepted() == accepted + [Row { id, market, fare, weight: fare }]
   }
@@ -84,6 +89,7 @@ export fn Sampler.push(edit self, id: Int, market: Str, fare: Int) fails Refusal
 // changes.
 export fn Sampler.merge(edit self, rows: [Row]) fails RefusedRow {
   claim succeeds == (old self).can_take(rows)
+  claim if fails refused { (old self).is_first_refused(refused, rows) }
   claim if succeeds { @accepted() == (old self).accepted() + rows }
   claim if fails { identical(self, old self) }
 
@@ -168,6 +174,24 @@ spec fn Sampler.can_take(self, rows: [Row]) -> Bool {
     and @accepted().sum(row => row.weight) + rows.sum(row => row.weight) <= Int.max_value()
 }
 
+spec fn Sampler.is_first_refused(self, refused: RefusedRow, rows: [Row]) -> Bool {
+  refused.index < rows.size
+    and @can_take(rows[..refused.index])
+    and @is_reason(refused.reason, rows[..refused.index], rows[refused.index])
+}
+
+// Whether this reason is true of a row that comes after some earlier ones in the same call.
+spec fn Sampler.is_reason(self, reason: Refusal, earlier: [Row], row: Row) -> Bool {
+  match reason {
+    :negative_fare => row.fare < 0
+    :weight_below_fare => row.weight < row.fare
+    :duplicate_trip => @sample.ids.has(row.id) or earlier.any(each => each.id == row.id)
+    :too_many_markets =>
+      @sample.markets.size + newcomers(@sample, earlier + [row]) > @size / @sample.guaranteed
+    :total_too_large => (@accepted() + earlier + [row]).sum(each => each.weight) > Int.max_value()
+  }
+}
+
 spec fn has_distinct_ids(rows: [Row]) -> Bool {
   every later in 0..rows.size {
     every earlier in 0..later { rows[earlier].id != rows[later].id }
@@ -186,6 +210,7 @@ spec fn newcomers(held: Sample, rows: [Row]) -> Int {
 
 fn Sampler.check_rows(self, rows: [Row]) fails RefusedRow {
   claim succeeds == @can_take(rows)
+  claim if fails refused { @is_first_refused(refused, rows) }
 
   var ids = Set<Int>(), new_markets = Set<Text>(), spare_cents = @spare_cents()
   for index, row in rows {
