@@ -104,6 +104,26 @@ test "weights are right on average, as room shifts among markets" {
   expect_unbiased(feed, seed => sample_of(feed, 7, 1, seed))
 }
 
+// Markets open one after another, so room keeps shifting. Fares tie, and some are free or large.
+fn drawn_feed(seed: Int) -> List<Row> {
+  var rng = random.new(seed), feed = List<Row>()
+  fares = [0, 2, 3, 3, 5, 8, 13, 20, 90]
+  for id in 0..8 + rng.below(12) {
+    market = Market.all[rng.below(min(3, 1 + id / 4))]
+    feed.push(trip(id, market.name, fares[rng.below(fares.size)]))
+  }
+
+  feed
+}
+
+test "weights are right on average for many feeds, with or without a merge" {
+  set_time_limit(120s)
+  feed = drawn_feed(each(0..12))
+  (size, guaranteed) = each((3, 1), (5, 1), (7, 2))
+  expect_unbiased(feed, seed => sample_of(feed, size, guaranteed, seed))
+  expect_unbiased(feed, seed => merged_sample_of(feed, size, guaranteed, seed))
+}
+
 test "a new market takes its places from a busy one, and never gives them back" {
   feed = List.filled_by(1000, id => {
     if 500 <= id < 505 { trip(id, "village", 1) } else { trip(id, "metro", 90_000) }
@@ -170,6 +190,27 @@ test "closing a period forgets its trips, its markets and its total" {
   expect sampler.close_period() == [trip(1, "city", 700)]
 }
 
+test "a period doesn't repeat the draws of the one before" {
+  feed = List.filled_by(100, id => trip(id, "metro", 700))
+  var sampler = Sampler(10, 1, 1)
+  sampler.push_all(feed)
+  first = sampler.close_period()
+  sampler.push_all(feed)
+  expect sampler.close_period() != first
+}
+
+test "markets are told apart byte for byte, and listed in the order that they came" {
+  names = ["metro", "", "Metro", "metro "]
+  feed = List.filled_by(40, id => trip(id, names[id % 4], 100 + id))
+  expect sample_of(feed, 4, 1, 1).map(row => row.market[..]) == names
+}
+
+test "a trip that has been dropped counts again if it's repeated" {
+  var sampler = Sampler(1, 1, 1)
+  sampler.push_all([trip(1, "metro", 0), trip(2, "metro", 5), trip(1, "metro", 7)])
+  expect sampler.close_period().map(row => row.weight) == [12]
+}
+
 // Deals the feed to three workers. The first takes in the others' samples halfway through its own.
 fn merged_sample_of(feed: [Row], size: Int, guaranteed: Int, seed: u64) -> List<Row> {
   var seeds = random.new(seed), first = Sampler(size, guaranteed, seeds.next())
@@ -223,4 +264,46 @@ test "a merge can use the last market and the last cent" {
   sampler.push(1, "metro", 10)
   sampler.merge([trip(2, "city", 20), trip(3, "city", Int.max_value() - 30)])
   expect sampler.close_period().sum(row => row.weight) == Int.max_value()
+}
+
+type Id = Int where 0 <= it < 12
+type Offer = push(Id, Market, u8) | merge(List<(Id, Market, u8, u8)>) | close
+
+// With so few ids, trips are often repeated, before or after their first copy is dropped.
+test "any series of calls gives rows that were accepted" (offers: List<Offer>, seed: u64) {
+  var sampler = Sampler(7, 2, seed), accepted = List<Row>()
+  for offer in offers + [:close] {
+    match offer {
+      :push(id, market, fare) => {
+        sampler.push(id, market.name, fare) catch _ { continue }
+        accepted.push(trip(id, market.name, fare))
+      }
+      :merge(parts) => {
+        rows = parts.map(((id, market, fare, extra)) => Row {
+          id,
+          market: market.name,
+          fare,
+          weight: Int(fare) + extra,
+        })
+
+        sampler.merge(rows) catch _ { continue }
+        accepted.extend(rows)
+      }
+      :close => {
+        rows = sampler.close_period()
+        expect rows.size == min(7, accepted.size)
+
+        // A merged row keeps at least the weight that it came with, and not just its fare.
+        for row in rows {
+          expect accepted.any(
+            source => source.weight <= row.weight and Row { ..source, weight: row.weight } == row
+          )
+        }
+
+        var next = Sampler(7, 2, seed)
+        expect next.merge(rows) succeeds
+        accepted.clear()
+      }
+    }
+  }
 }
