@@ -11,7 +11,6 @@ proof fn single_copies_are_distinct(rows: [Row]) {
   } by {
     id = rows[later].id
     prove rows[later..].count(row => row.id == id) >= 1
-    prove rows[..later].count(row => row.id == id) == 0
   }
 }
 
@@ -23,12 +22,5 @@ proof fn newcomers_are_among(held: Sample, rows: [Row], markets: [Text]) {
   if rows.last() is some(last) {
     earlier = rows[..rows.size - 1]
     newcomers_are_among(held, earlier, markets)
-    one_more_market(earlier, last, markets)
   }
-}
-
-proof fn one_more_market(rows: [Row], next: Row, markets: [Text]) {
-  claim markets.count(market => count_in(rows + [next], market) > 0)
-    >= markets.count(market => count_in(rows, market) > 0)
-      + Int(markets.has(next.market) and count_in(rows, next.market) == 0)
 }

@@ -109,10 +109,7 @@ pub fn Pool.share_out(self, edit rng: Rng) -> List<WeightedTrip> {
   prove every kept: WeightedTrip {
     if @keeps(kept) { shared_out.has(kept) }
   } by {
-    if @trips.find(kept.trip) is some(at) {
-      whole_share_is_exact(self, at, start, kept.weight)
-      prove shared_out[at] == kept
-    }
+    if @trips.find(kept.trip) is some(at) { whole_share_is_exact(self, at, start, kept.weight) }
   }
 
   shared_out

@@ -22,19 +22,9 @@ proof fn carry_gives_cents(pool: Pool, at: Int, start: Int) {
 
   claim due / ways == pool.cents_for(at, start)
   claim due % ways == (pool.weight * (at + 1) + start) % ways
-
-  division_is_unique(
-    pool.weight * (at + 1) + start,
-    ways,
-    (pool.weight * at + start) / ways + due / ways,
-    due % ways,
-  )
 }
 
 proof fn whole_share_is_exact(pool: Pool, at: Int, start: Int, cents: Int) {
   require 0 <= at, 0 <= start < pool.trips.size, pool.weight == cents * pool.trips.size
   claim pool.cents_for(at, start) == cents
-
-  index_splits(cents * at, start, pool.trips.size)
-  index_splits(cents * (at + 1), start, pool.trips.size)
 }

@@ -129,8 +129,6 @@ pub fn Reservoir.threshold(self) -> Cents {
 pub proof fn threshold_is_bounded(reservoir: Reservoir, cents: Int) {
   require reservoir.has_threshold(cents)
   claim cents >= 0 and cents * (reservoir.places - 1) <= reservoir.total
-
-  prove chances(reservoir.pools, cents, 1) <= reservoir.total
 }
 
 // Gives up one place, and returns the trip that lost it. Its weight goes to the others at risk.
@@ -215,9 +213,10 @@ fn Reservoir.at_risk(self) -> AtRisk {
 
   var found = AtRisk { first: @pools.size, count: 0, weight: 0 }
   while found.first > 0 {
-    invariant found.first <= @pools.size
     invariant found.count == @pools[found.first..].sum(pool => pool.trips.size)
     invariant found.weight == @pools[found.first..].sum(pool => pool.weight)
+
+    // Taking in a pool lowers the threshold, but never below that pool's share.
     invariant found.first == @pools.size
       or not @pools[found.first].is_above(found.weight, found.count - 1)
 
@@ -300,9 +299,6 @@ pub proof fn each_trip_has_its_chance(reservoir: Reservoir, at_risk: AtRisk, at:
   tickets_are_in_turn(reservoir.pools, at_risk, at)
   from = first_ticket(reservoir.pools, at, at_risk)
   to = first_ticket(reservoir.pools, at + 1, at_risk)
-  prove every ticket in 0..at_risk.weight {
-    (reservoir.holder_of(ticket, at_risk) == at) == (from <= ticket < to)
-  }
 
   count_same(
     range_list(0, at_risk.weight),

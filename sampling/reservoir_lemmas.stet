@@ -18,10 +18,6 @@ proof fn splits_at_threshold(pools: [Pool], found: AtRisk) {
   prove every at in 0..found.first { pools[at].is_above(cents, ways) } by {
     heavier_is_above(pools, at, found.first - 1, cents, ways)
   }
-
-  prove every at in found.first..pools.size { not pools[at].is_above(cents, ways) } by {
-    heavier_is_above(pools, found.first, at, cents, ways)
-  }
 }
 
 proof fn heavier_is_above(pools: [Pool], heavier: Int, lighter: Int, cents: Int, ways: Int) {
@@ -30,15 +26,7 @@ proof fn heavier_is_above(pools: [Pool], heavier: Int, lighter: Int, cents: Int,
   claim if pools[lighter].is_above(cents, ways) { pools[heavier].is_above(cents, ways) }
   decreases lighter - heavier
 
-  if heavier < lighter {
-    heavier_is_above(pools, heavier + 1, lighter, cents, ways)
-    above_is_transitive(pools[heavier], pools[heavier + 1], cents, ways)
-  }
-}
-
-proof fn above_is_transitive(heavier: Pool, lighter: Pool, cents: Int, ways: Int) {
-  require heavier.outweighs(lighter), heavier.trips.size > 0, lighter.trips.size > 0, ways >= 1
-  claim if lighter.is_above(cents, ways) { heavier.is_above(cents, ways) }
+  if heavier < lighter { heavier_is_above(pools, heavier + 1, lighter, cents, ways) }
 }
 
 proof fn chances_fill_the_places(pools: [Pool], found: AtRisk) {
@@ -92,7 +80,6 @@ proof fn at_or_below_threshold(pools: [Pool], found: AtRisk, cents: Int) {
     pool => pool.trips.size,
     pool => min(pool.weight * 1, cents * pool.trips.size),
   )
-  prove chances(safe, cents, 1) == cents * safe.sum(pool => pool.trips.size)
   lower_threshold_raises_chances(rest, found.weight, ways, cents)
   prove chances(rest, cents, 1) >= cents * ways
 }
@@ -104,7 +91,6 @@ proof fn lower_threshold_raises_chances(pools: [Pool], weight: Int, ways: Int, c
 
   if pools.last() is some(last) {
     lower_threshold_raises_chances(pools[..pools.size - 1], weight, ways, cents)
-    prove min(last.weight, cents * last.trips.size) * weight >= last.weight * cents * ways
   }
 }
 
@@ -126,10 +112,6 @@ proof fn threshold_covers_fares(pools: [Pool], found: AtRisk) {
   require is_at_risk(pools, found), every pool in pools { pool.covers_fares() }
   claim every trip: Trip {
     if is_in(pools[found.first..], trip) { trip.fare * (found.count - 1) <= found.weight }
-  }
-
-  prove every pool in pools[found.first..] {
-    every trip in pool.trips { trip.fare * (found.count - 1) <= found.weight }
   }
 }
 
@@ -178,5 +160,4 @@ proof fn heavier_is_safe(reservoir: Reservoir, found: AtRisk, cents: Int, kept: 
   }
 
   prove kept.weight * (found.count - 1) > found.weight
-  prove every pool in reservoir.pools[found.first..] { not pool.keeps(kept) }
 }

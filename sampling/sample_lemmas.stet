@@ -19,18 +19,11 @@ proof fn lowest_threshold_is_bounded(held: Sample, at: Int) {
 
   reservoirs = held.markets.values()
   threshold_is_bounded(reservoirs[at], cents)
-  mul_monotonic(held.guaranteed, reservoirs[at].places - 1, cents)
   prove every other in 0..reservoirs.size {
     cents * (reservoirs[other].places - held.guaranteed) <= reservoirs[other].total
   } by {
     if held.ranking.has(other) {
       threshold_is_bounded(reservoirs[other], held.ranking.threshold_of(other))
-      products_grow(
-        cents,
-        reservoirs[other].places - held.guaranteed,
-        held.ranking.threshold_of(other),
-        reservoirs[other].places - 1,
-      )
     }
   }
 
@@ -45,9 +38,4 @@ proof fn spare_places_add_up(reservoirs: [Reservoir], guaranteed: Int, cents: In
   if reservoirs.size > 0 {
     spare_places_add_up(reservoirs[..reservoirs.size - 1], guaranteed, cents)
   }
-}
-
-proof fn products_grow(a: Int, b: Int, larger_a: Int, larger_b: Int) {
-  require 0 <= a <= larger_a, 0 <= b <= larger_b
-  claim a * b <= larger_a * larger_b
 }
