@@ -75,6 +75,7 @@ export fn Sampler.push(edit self, id: Int, market: Str, fare: Int) fails Refusal
   }
 
   claim if fails { identical(self, old self) }
+  claim terminates
 
   if fare < 0 { fail :negative_fare }
   if @sample.ids.has(id) { fail :duplicate_trip }
@@ -92,6 +93,7 @@ export fn Sampler.merge(edit self, rows: [Row]) fails RefusedRow {
   claim if fails refused { (old self).is_first_refused(refused, rows) }
   claim if succeeds { @accepted() == (old self).accepted() + rows }
   claim if fails { identical(self, old self) }
+  claim terminates
 
   @check_rows(rows)
 
@@ -108,6 +110,7 @@ export fn Sampler.merge(edit self, rows: [Row]) fails RefusedRow {
   }
 
   while @sample.places() > @size {
+    decreases @sample.ids.size
     invariant @sample.markets.size <= @size / @sample.guaranteed
     invariant @sample.added == old @sample.added + rows
     invariant min(@size, @sample.added.size) <= @sample.ids.size <= @sample.added.size
@@ -157,6 +160,8 @@ export fn Sampler.close_period(edit self) -> List<Row> {
 
   // An empty sampler with these settings, as this one now is, never refuses to merge the rows.
   claim @can_take(result)
+
+  claim terminates
 
   spec markets = @sample.markets.keys()
   rows = @sample.rows(edit @rng)

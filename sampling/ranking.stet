@@ -84,6 +84,7 @@ fn Ranking.width(self) -> Size { @nodes.size / 2 }
 
 // Makes room for twice as many markets.
 fn Ranking.widen(edit self) {
+  claim @nodes.size == 2 * old @nodes.size
   claim every market: Int { @has(market) == (old self).has(market) }
   claim every market: Int { @threshold_of(market) == (old self).threshold_of(market) }
 
