@@ -34,7 +34,7 @@ Start from [go/sampler/example_test.go](go/sampler/example_test.go). All money i
 
 A trip is refused if its fare is negative, its id is in the sample now, there's no room for its market, or the period's total would overflow an int64. A merge is refused whole for any such row, or for one that repeats another's id or weighs less than its fare.
 
-Feed each trip once, to one worker, since a repeat of a trip that has been dropped can't be noticed. Give workers at least the merged sample's `Size` and `Guaranteed`, since a merge can't bring back what they dropped.
+Feed each trip once, to one worker, since a repeat of a trip that has been dropped can't be noticed. Give workers the merged sample's `Guaranteed`, and at least its `Size`, since a merge can't bring back what they dropped. A worker with a larger guarantee has fewer places left for very large fares.
 
 ## Estimating from the table
 A row's weight is the fares that it stands for, including its own.

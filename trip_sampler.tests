@@ -231,6 +231,16 @@ test "a merged sample keeps the rules for the whole feed" (trips: List<(Market, 
   }
 }
 
+test "a worker needs the merged sample's guarantee to keep its very large fares" {
+  // For 10 rows with 1 guaranteed, each of metro's eight fares is above the period's limit.
+  feed =
+    List.filled_by(13, id => if id < 8 { trip(id, "metro", 1000) } else { trip(id, "village", 1) })
+  (size, guaranteed, metro_rows) = each((10, 1, 8), (12, 1, 8), (10, 5, 5))
+  var merged = Sampler(10, 1, 2)
+  merged.merge(sample_of(feed, size, guaranteed, 1))
+  expect in_market(merged.close_period(), "metro").size == metro_rows
+}
+
 test "merged weights are right on average" {
   feed = shifting_feed()
   expect_unbiased(feed, seed => merged_sample_of(feed, 5, 1, seed))

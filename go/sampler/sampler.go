@@ -151,8 +151,8 @@ func (s *Sampler) Push(trip Trip) error {
 }
 
 // Merge takes in rows that other samplers returned from ClosePeriod. It takes all of them, or returns
-// a *RowError and takes none. The samplers should have seen different trips, and have at least this
-// one's Size and Guaranteed, since a merge can't bring back a trip that they dropped.
+// a *RowError and takes none. The samplers should have seen different trips, and have this one's
+// Guaranteed and at least its Size, since a merge can't bring back a trip that they dropped.
 func (s *Sampler) Merge(rows []Row) error {
 	var pinner runtime.Pinner
 	defer pinner.Unpin()
