@@ -3,6 +3,7 @@
 ## Open questions
 - **Can the feed deliver a trip twice?** Each trip has an id, and a repeat is refused while the first copy is in the sample. A sampler of fixed size can't remember the trips that it has dropped, so a later repeat counts as a new trip and adds to its market's total. If the feed repeats trips, remove the repeats before the sampler.
 - **How many places is a market guaranteed?** The caller chooses one number for all markets. A market that arrives when `size / guaranteed` others are present is refused, since taking it could break a promise to one of them.
+- **How large is a very large fare?** The spec gives no amount, so it depends on the period: any fare above `period's total / (size - markets * guaranteed + 1)`, or above `its market's total / guaranteed`. A fixed amount couldn't be promised, since more such trips might come than there are places.
 - **Are there refunds?** A negative fare is refused, since no chance can be in proportion to it.
 
 ## Rules that must always hold
@@ -13,6 +14,7 @@
 5. Trips are chosen in proportion to fare, so an estimate from the weights is right on average.
 6. A very large fare is kept outright, with its own fare as its weight.
 7. A trip or a merge that's refused changes nothing.
+8. Each row is a trip that was accepted, with its own market and fare, and it weighs at least that fare.
 
 ## Other rules
 - Market names are compared byte for byte, so "Metro" and "metro" are two markets. An empty name is a market like any other. The Go package refuses a name that isn't UTF-8.

@@ -47,18 +47,32 @@ Each market is a VarOpt sample, worked in whole numbers ([reservoir.stet](sampli
 A push from Go takes about 0.3 µs, with 10,000 rows and 300 markets. With 10,000 rows, the job uses 20 MB for a million trips or for 300 million. The time grows with the number of different weights that one market holds: with 100,000 rows in one market, and no two fares alike, a push took 3 to 9 µs.
 
 ## What's proved, and what's tested
-These are proved of the Stet library, for every seed and any series of pushes, merges and periods. The claims are in [trip_sampler.stet](trip_sampler.stet).
+These are proved of one Stet sampler, for every seed and any series of pushes, merges and periods. The claims are in [trip_sampler.stet](trip_sampler.stet).
 - Between calls, the sample never exceeds its size. It's full once that many trips or rows have been accepted.
 - No id appears twice in a period's rows.
+- Each row is a trip that was pushed or merged in that period, with its own id, market and fare, and it weighs at least that fare.
 - Each market's weights add up exactly to the fares that were pushed for it, plus the weights that were merged.
 - Each market has its guaranteed number of rows, or as many as it was given if that's fewer.
-- A push or a merge is refused in just the cases above, and then nothing changes.
-- No call panics, unless memory runs out.
+- A very large fare is always kept, with itself as its weight. That's any fare above `period's total / (Size - markets * Guaranteed + 1)`, or above `its market's total / Guaranteed`. A merged row that weighs that much is kept unchanged too.
+- A push or a merge is refused in just the cases above, and then nothing changes. The reason that it gives is true, and a merge names the first row that it can't take.
+- An empty sampler with the same settings never refuses a closed period's rows.
+- Every call comes to an end, and none panics unless memory runs out.
+
+These are proved of each single step of the sampling. The claims are in [sampling/](sampling).
+- The market that gives up a place has the lowest threshold, rounded down to a cent, of those that are above their guarantee.
+- Its threshold is the one at which the chances min(1, weight / threshold) add up to one less than its places. The pools that it's worked out from stay in order.
+- Trips above the threshold are left alone. Any other survives in exactly weight / threshold of the possible draws, and then weighs the threshold. So a drop leaves each trip's weight the same on average.
+- When a pool's weight is rounded to whole cents, each trip gets its exact share on average over the possible draws.
+
+The last two count draws, so they're chances only if the generator's draws are even and independent. No proof says that, or that each step gets fresh draws, or puts the steps' chances together over a whole period. All of the proofs assume the claims of Stet's own libraries.
 
 These are only tested.
-- Chances are in proportion to fare, and each trip's weight is right on average, also after room shifts and after a merge.
-- Each row is a trip from the feed, with its own market and fare, and a weight of at least that fare.
-- A fare above `period's total / (Size - markets * Guaranteed + 1)` is always kept, with itself as its weight.
-- Places beyond the guarantees go where the fares are.
-- A refusal names the right reason and row.
+- Over a whole period, chances are in proportion to fare. For one market, a test follows every way that the draws can go, on 1,024 feeds of five trips.
+- Each trip's weight is right on average, also after room shifts and after a merge. Tests average 4,000 seeds on each of 13 small feeds.
+- Spare places end up shared among markets as their fares are.
+- When workers with the same settings are merged, the guarantees and the limits for very large fares hold for their whole feed.
+- A merged row never ends up lighter than it came.
+- Free trips go first, markets are listed in the order that they came, and a period doesn't repeat the draws of the one before.
 - All of the Go code, including goroutines that share a sampler.
+
+The Go package checks on every call that a market's name is UTF-8, and that the sampler hasn't been freed.

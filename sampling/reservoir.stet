@@ -146,6 +146,7 @@ pub fn Reservoir.drop_one(edit self, edit rng: Rng) -> Trip {
   claim @pools.size == risk.first + 1 and @pools[..risk.first] == (old @pools)[..risk.first]
   claim @pools[risk.first].weight == risk.weight and @pools[risk.first].trips.size == risk.count - 1
 
+  // So a trip that weighs more than the rounded threshold keeps its weight.
   claim every cents: Cents {
     every kept: WeightedTrip {
       if (old self).has_threshold(cents) and kept.weight > cents and (old self).keeps(kept) {

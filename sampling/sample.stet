@@ -117,6 +117,7 @@ pub fn Sample.add(edit self, market: Str, trip: Trip, weight: Cents) {
   @ranking.set(at, rank(@markets.value_at(at), @guaranteed))
 }
 
+// Whether this market can spare a place, and no other that can has a lower threshold.
 spec fn Sample.is_lowest(self, at: Int) -> Bool {
   @ranking.has(at) and every other: Int {
     if @ranking.has(other) { @ranking.threshold_of(at) <= @ranking.threshold_of(other) }
