@@ -246,6 +246,15 @@ test "merged weights are right on average" {
   expect_unbiased(feed, seed => merged_sample_of(feed, 5, 1, seed))
 }
 
+test "a merge favors no trip when it has the first worker's seed" {
+  feed = List.filled_by(4, id => trip(id, "metro", 1000))
+  expect_unbiased(feed, seed => {
+    var merged = Sampler(1, 1, 2 * seed)
+    merged.merge(sample_of(feed[..2], 1, 1, 2 * seed) + sample_of(feed[2..], 1, 1, 2 * seed + 1))
+    merged.close_period()
+  })
+}
+
 test "rows that fit are merged as they are" {
   rows = sample_of(shifting_feed(), 7, 1, 1)
   var sampler = Sampler(7, 1, 2)
