@@ -255,6 +255,35 @@ test "a merge favors no trip when it has the first worker's seed" {
   })
 }
 
+// Cuts the feed into stretches, and pushes each or has another sampler take it, which may do the
+// same. That gives workers, merges of merges, and restarts from saved rows. All have the same seed.
+fn nested_sample_of(feed: [Row], size: Int, seed: u64, depth: Int, edit shape: Rng) -> List<Row> {
+  var sampler = Sampler(size, 1, seed), start = 0
+  while start < feed.size {
+    end = shape.between(start + 1, feed.size)
+    if depth > 0 and shape.chance(0.7) {
+      sampler.merge(nested_sample_of(feed[start..end], size, seed, depth - 1, edit shape))
+    } else {
+      sampler.push_all(feed[start..end])
+    }
+
+    start = end
+  }
+
+  sampler.close_period()
+}
+
+test "weights are right on average however samples are merged, even with one seed for all" {
+  set_time_limit(120s)
+  layout = each(0..12)
+  size = each(3, 5)
+  feed = drawn_feed(layout)
+  expect_unbiased(feed, seed => {
+    var shape = random.new(-1 - layout)
+    nested_sample_of(feed, size, seed, 2, edit shape)
+  })
+}
+
 test "rows that fit are merged as they are" {
   rows = sample_of(shifting_feed(), 7, 1, 1)
   var sampler = Sampler(7, 1, 2)
