@@ -22,3 +22,4 @@
 - Guaranteed places that a market hasn't filled are lent to the others until it needs them.
 - A closed period lists markets in the order that they first came.
 - Closing a period doesn't restart the random numbers, so periods don't repeat each other's draws.
+- A merge stirs its rows into the random numbers, so a sampler may merge rows that were drawn with its own seed, as a job does when it restarts from saved rows.

@@ -19,7 +19,7 @@ That job samples a made-up month of a million trips on four workers, and merges 
          Millbrook   32174    20    $384742.27      $384742.27
        Pine Hollow     199    20      $1546.96        $1546.96
         Sun Valley   59812    85   $1793807.22     $1793807.22
-    Fares over $30 came to $8932193.87. The sample estimates $9243131.42.
+    Fares over $30 came to $8932193.87. The sample estimates $9124594.15.
 
 ## Use it from Go
 Start from [go/sampler/example_test.go](go/sampler/example_test.go). All money is in cents.
@@ -68,7 +68,7 @@ The last two count draws, so they're chances only if the generator's draws are e
 
 These are only tested.
 - Over a whole period, chances are in proportion to fare. For one market, a test follows every way that the draws can go, on 1,024 feeds of five trips.
-- Each trip's weight is right on average, also after room shifts and after a merge. Tests average 4,000 seeds on each of 13 small feeds.
+- Each trip's weight is right on average, also after room shifts and after merges, even of samplers that share a seed. Tests average 4,000 seeds on each of 13 small feeds.
 - Spare places end up shared among markets as their fares are.
 - When workers with the same settings are merged, the guarantees and the limits for very large fares hold for their whole feed.
 - A merged row never ends up lighter than it came.

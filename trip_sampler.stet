@@ -97,6 +97,12 @@ export fn Sampler.merge(edit self, rows: [Row]) fails RefusedRow {
 
   @check_rows(rows)
 
+  // The rows may come from a sampler with this one's seed. Repeating the draws that chose them
+  // would favor some of them, so the draws from here on depend on the rows too.
+  for row in rows {
+    @rng = random.stream(@rng.next() ^ u64.wrap(row.id), row.weight)
+  }
+
   // No trip is dropped until all are in, so the order of the rows doesn't favor any of them.
   for at, row in rows {
     invariant @sample.added == old @sample.added + rows[..at]
