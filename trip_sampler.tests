@@ -150,6 +150,11 @@ test "one huge fare wins its market only one place" {
   expect in_market(rows, "city").size == 11
 }
 
+test "a free trip doesn't take a place from another market's paid trip" {
+  paid = [trip(0, "airport", 9000)] + List.filled_by(3, id => trip(1 + id, "metro", 1000))
+  expect sample_of(paid + [trip(4, "airport", 0)], 4, 1, 1).sorted_by(row => row.id) == paid
+}
+
 test "a fare one cent above either limit is kept outright" (seed: u64) {
   // The period's total is 1,001, and 10 places are unpromised, so its limit is 1,001 / 11 = 91.
   large = trip(-1, "metro", 92)
