@@ -29,12 +29,16 @@ fn expect_rules(rows: [Row], feed: [Row], size: Int, guaranteed: Int) {
     expect row.weight >= row.fare
   }
 
+  has_every_paid_trip = rows.count(row => row.fare > 0) == feed.count(row => row.fare > 0)
   markets = Set.of(feed.map(row => row.market))
   for market in markets {
     kept = in_market(rows, market)
     offered = in_market(feed, market)
     expect kept.sum(row => row.weight) == offered.sum(row => row.fare)
     expect kept.size >= min(guaranteed, offered.size)
+
+    // Only a guarantee can keep a free trip at a paid one's expense.
+    if kept.any(row => row.fare == 0) { expect has_every_paid_trip or kept.size <= guaranteed }
 
     large_for_market = offered.sum(row => row.fare) / guaranteed
     for row in offered {
@@ -122,6 +126,17 @@ test "weights are right on average for many feeds, with or without a merge" {
   (size, guaranteed) = each((3, 1), (5, 1), (7, 2))
   expect_unbiased(feed, seed => sample_of(feed, size, guaranteed, seed))
   expect_unbiased(feed, seed => merged_sample_of(feed, size, guaranteed, seed))
+}
+
+test "feeds with free trips and ties keep the rules, with or without a merge" (
+  layout: Int,
+  seed: u64,
+) {
+  feed = drawn_feed(layout)
+  for (size, guaranteed) in [(4, 1), (6, 1), (7, 2), (10, 1), (13, 2)] {
+    expect_rules(sample_of(feed, size, guaranteed, seed), feed, size, guaranteed)
+    expect_rules(merged_sample_of(feed, size, guaranteed, seed), feed, size, guaranteed)
+  }
 }
 
 test "a new market takes its places from a busy one, and never gives them back" {

@@ -45,6 +45,11 @@ pub spec fn Reservoir.keeps(self, kept: WeightedTrip) -> Bool {
   any pool in @pools { pool.keeps(kept) }
 }
 
+// Whether a trip here stands for no fares at all.
+pub spec fn Reservoir.has_free_trip(self) -> Bool {
+  any pool in @pools { pool.weight == 0 }
+}
+
 // Adds up each trip's chance of surviving, min(1, weight / threshold), for a threshold of
 // `cents / ways`. The sum is multiplied by `cents`, to make it a whole number.
 spec fn chances(pools: [Pool], cents: Int, ways: Int) -> Int {

@@ -124,6 +124,12 @@ spec fn Sample.is_lowest(self, at: Int) -> Bool {
   }
 }
 
+spec fn Sample.can_spare_free_trip(self) -> Bool {
+  any reservoir in @markets.values() {
+    reservoir.places > @guaranteed and reservoir.has_free_trip()
+  }
+}
+
 // Takes a place from the market with the lowest threshold, among those that can spare one. That
 // keeps their thresholds close, so a fare has much the same chance in any of them.
 pub fn Sample.drop_one(edit self, edit rng: Rng) {
@@ -133,6 +139,17 @@ pub fn Sample.drop_one(edit self, edit rng: Rng) {
   claim every market in 0..@markets.size {
     if @markets.value_at(market).places < (old @markets).value_at(market).places {
       (old self).is_lowest(market)
+    }
+  }
+
+  // No paid trip loses its place while a free one could go.
+  claim every market in 0..@markets.size {
+    every trip: Trip {
+      if (old self).can_spare_free_trip()
+          and trip.fare > 0
+          and (old @markets).value_at(market).has(trip) {
+        @markets.value_at(market).has(trip)
+      }
     }
   }
 
