@@ -18,7 +18,7 @@
 
 ## Other rules
 - Market names are compared byte for byte, so "Metro" and "metro" are two markets. An empty name is a market like any other. The Go package refuses a name that isn't UTF-8.
-- A free trip is accepted. It's the first to go when its market gives up a place.
+- A free trip is accepted. It goes before any paid trip of any market, unless it fills one of its market's guaranteed places.
 - Guaranteed places that a market hasn't filled are lent to the others until it needs them.
 - A closed period lists markets in the order that they first came.
 - Closing a period doesn't restart the random numbers, so periods don't repeat each other's draws.

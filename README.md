@@ -60,7 +60,8 @@ These are proved of one Stet sampler, for every seed and any series of pushes, m
 
 These are proved of each single step of the sampling. The claims are in [sampling/](sampling).
 - The market that gives up a place has the lowest threshold, rounded down to a cent, of those that are above their guarantee.
-- Its threshold is the one at which the chances min(1, weight / threshold) add up to one less than its places. The pools that it's worked out from stay in order.
+- Its threshold is the one at which the chances min(1, weight / threshold) add up to one less than its places, or 0 if it has a row that weighs nothing. The pools that it's worked out from stay in order.
+- No paid trip is dropped while a market above its guarantee has a row that weighs nothing, as a free trip's does.
 - Trips above the threshold are left alone. Any other survives in exactly weight / threshold of the possible draws, and then weighs the threshold. So a drop leaves each trip's weight the same on average.
 - When a pool's weight is rounded to whole cents, each trip gets its exact share on average over the possible draws.
 
@@ -72,7 +73,8 @@ These are only tested.
 - Spare places end up shared among markets as their fares are.
 - When workers with the same settings are merged, the guarantees and the limits for very large fares hold for their whole feed.
 - A merged row never ends up lighter than it came.
-- Free trips go first, markets are listed in the order that they came, and a period doesn't repeat the draws of the one before.
+- If a period drops a paid trip, it ends with free trips only in guaranteed places.
+- Markets are listed in the order that they came, and a period doesn't repeat the draws of the one before.
 - All of the Go code, including goroutines that share a sampler.
 
 The Go package checks on every call that a market's name is UTF-8, and that the sampler hasn't been freed.

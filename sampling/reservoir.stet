@@ -57,9 +57,12 @@ spec fn chances(pools: [Pool], cents: Int, ways: Int) -> Int {
 }
 
 // Whether this is the threshold, rounded down to a cent. That's the highest whole number at which
-// the chances still fill all of the places but one.
+// the chances still fill all of the places but one. But it's 0 if there's a free trip, which can go
+// without any other being raised.
 pub spec fn Reservoir.has_threshold(self, cents: Int) -> Bool {
   opaque
+
+  if @has_free_trip() { return cents == 0 }
 
   cents >= 0
     and chances(@pools, cents, 1) >= (@places - 1) * cents
@@ -120,10 +123,12 @@ pub fn Reservoir.add(edit self, trip: Trip, weight: Cents) {
   @total += weight
 }
 
-// Returns the threshold that `drop_one` would use, rounded down to a cent.
+// Returns the weight that `drop_one` would raise lighter survivors to, rounded down to a cent.
 pub fn Reservoir.threshold(self) -> Cents {
   require @places >= 2
   claim @has_threshold(result)
+
+  if @pools[@pools.size - 1].weight == 0 { return 0 }
 
   at_risk = @at_risk()
   exact = at_risk.threshold()
@@ -146,6 +151,12 @@ pub fn Reservoir.drop_one(edit self, edit rng: Rng) -> Trip {
   claim every trip: Trip {
     if @has(trip) { (old self).has(trip) }
   }
+
+  claim every trip: Trip {
+    if (old self).has(trip) and trip != result { @has(trip) }
+  }
+
+  claim if (old self).has_threshold(0) { result.fare == 0 }
 
   // Trips above the threshold are left alone, and the other survivors are raised to it.
   claim @pools.size == risk.first + 1 and @pools[..risk.first] == (old @pools)[..risk.first]
@@ -175,7 +186,7 @@ pub fn Reservoir.drop_one(edit self, edit rng: Rng) -> Trip {
   prove every cents: Cents {
     every kept: WeightedTrip {
       if @has_threshold(cents) and kept.weight > cents and @keeps(kept) {
-        any pool in @pools[..at_risk.first] { pool.keeps(kept) }
+        is_safe(self, at_risk, kept)
       }
     }
   } by {
@@ -243,6 +254,9 @@ fn Reservoir.choose_loser(self, at_risk: AtRisk, edit rng: Rng) -> Size {
   require at_risk.first < @pools.size
   proved require is_at_risk(@pools, at_risk)
   claim at_risk.first <= result < @pools.size
+  claim if @has_free_trip() { @pools[result].weight == 0 }
+
+  proof free_trip_holds_every_ticket(self, at_risk)
 
   // Only free trips are at risk, and they're one pool.
   if at_risk.weight == 0 { return @pools.size - 1 }
@@ -325,6 +339,12 @@ fn remove_and_join(edit pools: List<Pool>, first: Size, loser: Size, seat: Size)
   claim pools[first].weight == joined.sum(pool => pool.weight)
   claim pools[first].trips.size == joined.sum(pool => pool.trips.size) - 1
   claim every trip in pools[first].trips { is_in(joined, trip) }
+  claim every at in first..(old pools).size {
+    every trip in (old pools)[at].trips {
+      pools[first].trips.has(trip) or (at == loser and trip == result)
+    }
+  }
+
   claim every id: Int {
     pools[first].copies(id) == joined.sum(pool => pool.copies(id)) - Int(id == result.id)
   }
@@ -345,13 +365,15 @@ fn join_from(edit pools: List<Pool>, first: Size) {
     pools[first].copies(id) == (old pools)[first..].sum(pool => pool.copies(id))
   }
 
-  claim every trip in pools[first].trips { is_in((old pools)[first..], trip) }
+  claim every trip: Trip {
+    pools[first].trips.has(trip) == is_in((old pools)[first..], trip)
+  }
 
   while pools.size > first + 1 {
     invariant pools.sum(pool => pool.weight) <= Int.max_value()
     invariant pools[..first] == (old pools)[..first]
     invariant every trip: Trip {
-      if is_in(pools[first..], trip) { is_in((old pools)[first..], trip) }
+      is_in(pools[first..], trip) == is_in((old pools)[first..], trip)
     }
 
     lightest = pools.remove(pools.size - 1)

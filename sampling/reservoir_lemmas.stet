@@ -150,14 +150,49 @@ proof fn count_between(end: Int, from: Int, to: Int) {
   claim range_list(0, end).count(n => from <= n < to) == min(to, end) - min(from, end)
 }
 
+// A free trip's pool has a whole draw's tickets, which leaves none for a paid one's.
+proof fn free_trip_holds_every_ticket(reservoir: Reservoir, found: AtRisk) {
+  require is_at_risk(reservoir.pools, found)
+  claim if reservoir.has_free_trip() {
+    every pool in reservoir.pools[found.first..] {
+      pool.weight == 0 or tickets_of(pool, found) == 0
+    }
+  }
+
+  pools = reservoir.pools
+  if pools.find_where(pool => pool.weight == 0) is some(free) {
+    prove free == pools.size - 1
+    tickets_are_in_turn(pools, found, free)
+    every_ticket_is_held(pools, found)
+    prove tickets_of(pools[free], found) >= found.weight
+    prove first_ticket(pools, free, found) == 0
+    prove every pool in pools[found.first..free] { tickets_of(pool, found) >= 0 }
+    prove every pool in pools[found.first..free] { tickets_of(pool, found) == 0 }
+  }
+}
+
+// Whether a trip is above the threshold, or else is right at it while a free trip goes.
+spec fn is_safe(reservoir: Reservoir, found: AtRisk, kept: WeightedTrip) -> Bool {
+  (any pool in reservoir.pools[..found.first] { pool.keeps(kept) })
+    or (reservoir.has_free_trip()
+      and kept.weight * (found.count - 1) == found.weight
+      and any at in found.first..reservoir.pools.size {
+        reservoir.pools[at].weight > 0 and reservoir.pools[at].trips.has(kept.trip)
+      })
+}
+
 proof fn heavier_is_safe(reservoir: Reservoir, found: AtRisk, cents: Int, kept: WeightedTrip) {
   require is_at_risk(reservoir.pools, found), reservoir.has_threshold(cents)
   require kept.weight > cents, reservoir.keeps(kept)
-  claim any pool in reservoir.pools[..found.first] { pool.keeps(kept) }
+  claim is_safe(reservoir, found, kept)
 
-  if (cents + 1) * (found.count - 1) <= found.weight {
-    at_or_below_threshold(reservoir.pools, found, cents + 1)
+  if reservoir.has_free_trip() {
+    free_trip_holds_every_ticket(reservoir, found)
+  } else {
+    if (cents + 1) * (found.count - 1) <= found.weight {
+      at_or_below_threshold(reservoir.pools, found, cents + 1)
+    }
+
+    prove kept.weight * (found.count - 1) > found.weight
   }
-
-  prove kept.weight * (found.count - 1) > found.weight
 }
