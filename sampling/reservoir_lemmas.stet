@@ -150,7 +150,7 @@ proof fn count_between(end: Int, from: Int, to: Int) {
   claim range_list(0, end).count(n => from <= n < to) == min(to, end) - min(from, end)
 }
 
-// A free trip's pool has a whole draw's tickets, which leaves none for a paid one's.
+// A free trip is sure to go, so its pool leaves no tickets for any other.
 proof fn free_trip_holds_every_ticket(reservoir: Reservoir, found: AtRisk) {
   require is_at_risk(reservoir.pools, found)
   claim if reservoir.has_free_trip() {
@@ -165,9 +165,6 @@ proof fn free_trip_holds_every_ticket(reservoir: Reservoir, found: AtRisk) {
     tickets_are_in_turn(pools, found, free)
     every_ticket_is_held(pools, found)
     prove tickets_of(pools[free], found) >= found.weight
-    prove first_ticket(pools, free, found) == 0
-    prove every pool in pools[found.first..free] { tickets_of(pool, found) >= 0 }
-    prove every pool in pools[found.first..free] { tickets_of(pool, found) == 0 }
   }
 }
 
