@@ -34,15 +34,15 @@ Start from [go/sampler/example_test.go](go/sampler/example_test.go). All money i
 
 A trip is refused if its fare is negative, its id is in the sample now, there's no room for its market, or the period's total would overflow an int64. A merge is refused whole for any such row, or for one that repeats another's id or weighs less than its fare.
 
-Feed each trip once, to one worker, since a repeat of a trip that has been dropped can't be noticed. Give workers the merged sample's `Guaranteed`, and at least its `Size`, since a merge can't bring back what they dropped. A worker with a larger guarantee has fewer places left for very large fares.
+Feed each trip once, to one worker, and merge each set of rows once, since a repeat of a trip that has been dropped can't be noticed, and is counted again. Give workers the merged sample's `Guaranteed`, and at least its `Size`, since a merge can't bring back what they dropped. A worker with a larger guarantee has fewer places left for very large fares.
 
 ## Estimating from the table
 A row's weight is the fares that it stands for, including its own.
 - For the total fare of any kind of trip, add up the weights of the rows of that kind.
-- For the total of another quantity, such as miles, add up `miles * weight / fare`, and to count trips, `weight / fare`. Skip rows whose fare is 0: free trips can't be estimated from this sample.
+- For the total of another quantity, such as miles, add up `miles * weight / fare`, and to count trips, `weight / fare`. Divide in floating point, since Go's integers would round every row down. Skip rows whose fare is 0: free trips can't be estimated from this sample.
 
 ## How it works
-Each market is a VarOpt sample, worked in whole numbers ([reservoir.stet](sampling/reservoir.stet)). Fares above a threshold are kept as they are. A smaller one survives with a chance of fare / threshold, and takes the threshold as its weight. When the table is over its size, the market with the lowest threshold gives up a place, unless it's down to its guarantee ([sample.stet](sampling/sample.stet)). While a market is gaining places, its newest trips have a better chance than its older ones had, and their weights are lower to match.
+Each market is a VarOpt sample, worked in whole numbers ([reservoir.stet](sampling/reservoir.stet)). Fares above a threshold are kept as they are. A smaller one survives with a chance of fare / threshold, and takes the threshold as its weight. When the table is over its size, the market with the lowest threshold gives up a place, unless it's down to its guarantee ([sample.stet](sampling/sample.stet)). While a market is gaining places, its newest trips have a better chance than its older ones had, and their weights are lower to match. A trip near the end of a period may even be sure of its place, so always estimate with the weights.
 
 A push from Go takes about 0.3 µs, with 10,000 rows and 300 markets. With 10,000 rows, the job uses 20 MB for a million trips or for 300 million. The time grows with the number of different weights that one market holds: with 100,000 rows in one market, and no two fares alike, a push took 3 to 9 µs.
 
@@ -68,7 +68,7 @@ These are proved of each single step of the sampling. The claims are in [samplin
 The last two count draws, so they're chances only if the generator's draws are even and independent. No proof says that, or that each step gets fresh draws, or puts the steps' chances together over a whole period. All of the proofs assume the claims of Stet's own libraries.
 
 These are only tested.
-- Over a whole period, chances are in proportion to fare. For one market, a test follows every way that the draws can go, on 1,024 feeds of five trips.
+- With one market and no merge, chances over a whole period are in proportion to fare. A test follows every way that the draws can go, on 1,024 feeds of five trips. With several markets it's only roughly so, as "How it works" says.
 - Each trip's weight is right on average, also after room shifts and after merges, even of samplers that share a seed. Tests average 4,000 seeds on each of 13 small feeds.
 - Spare places end up shared among markets as their fares are.
 - When workers with the same settings are merged, the guarantees and the limits for very large fares hold for their whole feed.
@@ -77,4 +77,4 @@ These are only tested.
 - Markets are listed in the order that they came, and a period doesn't repeat the draws of the one before.
 - All of the Go code, including goroutines that share a sampler.
 
-The Go package checks on every call that a market's name is UTF-8, and that the sampler hasn't been freed.
+The Go package checks on every call that a market's name is UTF-8, and that the sampler hasn't been freed. It checks a merge's names first, so it reports a bad name even if an earlier row has another fault.
