@@ -334,6 +334,55 @@ test "a merge can use the last market and the last cent" {
   expect sampler.close_period().sum(row => row.weight) == Int.max_value()
 }
 
+fn weighted(id: Int, market: Str, fare: Int, weight: Int) -> Row {
+  Row { id, market, fare, weight }
+}
+
+const busy_rows: List<Row> = [
+  weighted(1, "metro", 2000, 500_000),
+  weighted(2, "metro", 2000, 500_000),
+]
+
+const late_rows: List<Row> = [trip(3, "metro", 1000), trip(4, "metro", 1500)]
+
+// The late rows are so light that nearly every seed drops both.
+fn after_late_merge(seed: u64) -> Sampler {
+  var sampler = Sampler(2, 1, seed)
+  sampler.merge(busy_rows)
+  sampler.merge(late_rows)
+  sampler
+}
+
+test "a retried merge is refused, in either order" (seed: u64) {
+  var sampler = after_late_merge(seed)
+  expect sampler.merge(late_rows) fails RefusedRow { reason: :duplicate_trip, .. }
+  expect sampler.merge(late_rows.reversed()) fails RefusedRow { reason: :duplicate_trip, .. }
+
+  rows = sampler.close_period()
+  expect rows.size == 2 and rows.sum(row => row.weight) == 1_002_500
+}
+
+test "a retried merge is refused among new rows, which can then come alone" (seed: u64) {
+  var sampler = after_late_merge(seed)
+  fresh = trip(5, "metro", 700)
+  expect sampler.merge([fresh] + late_rows) fails RefusedRow {
+    index: 1 | 2,
+    reason: :duplicate_trip,
+  }
+
+  sampler.merge([fresh])
+  expect sampler.close_period().sum(row => row.weight) == 1_003_200
+}
+
+test "closing a period forgets its merges, and an empty merge can be repeated" (seed: u64) {
+  var sampler = after_late_merge(seed)
+  _ = sampler.close_period()
+  sampler.merge([])
+  sampler.merge([])
+  sampler.merge(late_rows)
+  expect sampler.close_period().sorted_by(row => row.id) == late_rows
+}
+
 type Id = Int where 0 <= it < 12
 type Offer = push(Id, Market, u8) | merge(List<(Id, Market, u8, u8)>) | close
 
