@@ -8,7 +8,7 @@ part trip_sampler_lemmas
 
 import random { Rng }
 import ./sampling/pool { Trip }
-import ./sampling/sample { Places, Row, Sample, count_in, has_trip, weight_in }
+import ./sampling/sample { Places, Row, Sample, count_in, has_id, has_trip, weight_in }
 
 pub type BadSettings = no_guaranteed_place | guarantee_exceeds_size
 
@@ -22,7 +22,13 @@ pub type Refusal =
 // The first row that a merge couldn't take.
 pub data RefusedRow { index: Size, reason: Refusal }
 
-pub type Sampler { size: Places, sample: Sample, rng: Rng }
+pub type Sampler {
+  size: Places,
+  sample: Sample,
+  rng: Rng,
+  // The rows of each merge that this period has accepted.
+  merges: ProofOnly<List<List<Row>>> = proof_only([]),
+}
   claim @sample.ids.size == min(@size, @sample.added.size)
   claim @sample.markets.size <= @size / @sample.guaranteed
   claim thresholds_stay_low(@sample, @size)
@@ -49,6 +55,8 @@ export fn Sampler.new(size: Int, guaranteed: Int, seed: u64) -> Sampler fails Ba
     result.size == size and result.sample.guaranteed == guaranteed and result.accepted().size == 0
   }
 
+  claim if succeeds { result.merges.size == 0 }
+
   // A market with no place would have no row to carry its total.
   if guaranteed < 1 { fail :no_guaranteed_place }
   if guaranteed > size { fail :guarantee_exceeds_size }
@@ -74,6 +82,7 @@ export fn Sampler.push(edit self, id: Int, market: Str, fare: Int) fails Refusal
     @accepted() == accepted + [Row { id, market, fare, weight: fare }]
   }
 
+  claim @merges == old @merges
   claim if fails { identical(self, old self) }
   claim terminates
 
@@ -92,7 +101,21 @@ export fn Sampler.merge(edit self, rows: [Row]) fails RefusedRow {
   claim succeeds == (old self).can_take(rows)
   claim if fails refused { (old self).is_first_refused(refused, rows) }
   claim if succeeds { @accepted() == (old self).accepted() + rows }
+  claim if succeeds { @merges == old @merges + [rows] }
   claim if fails { identical(self, old self) }
+
+  // No merge is counted twice, whatever its order and its other rows.
+  claim every earlier in old @merges {
+    if earlier.size > 0 and includes_ids(rows, earlier) { fails }
+  }
+
+  // A row is only called a duplicate if its id has come before.
+  claim if fails refused {
+    if refused.reason is :duplicate_trip {
+      has_id((old self).accepted() + rows[..refused.index], rows[refused.index].id)
+    }
+  }
+
   claim terminates
 
   @check_rows(rows)
@@ -125,6 +148,8 @@ export fn Sampler.merge(edit self, rows: [Row]) fails RefusedRow {
 
     @sample.drop_one(edit @rng)
   }
+
+  @merges = proof_only(@merges + [rows])
 }
 
 // Returns the sample with its adjusted weights, and begins a period with no trips and no markets.
@@ -162,7 +187,7 @@ export fn Sampler.close_period(edit self) -> List<Row> {
     if row.weight * @sample.guaranteed > weight_in(accepted, row.market) { result.has(row) }
   }
 
-  claim @accepted().size == 0
+  claim @accepted().size == 0 and @merges.size == 0
 
   // An empty sampler with these settings, as this one now is, never refuses to merge the rows.
   claim @can_take(result)
@@ -173,6 +198,7 @@ export fn Sampler.close_period(edit self) -> List<Row> {
   rows = @sample.rows(edit @rng)
   prove every row in rows { markets.has(row.market) }
   @sample = Sample(@sample.guaranteed)
+  @merges = proof_only([])
   proof single_copies_are_distinct(rows)
   proof newcomers_are_among(@sample, rows, markets)
   rows
@@ -201,6 +227,10 @@ spec fn Sampler.is_reason(self, reason: Refusal, earlier: [Row], row: Row) -> Bo
       @sample.markets.size + newcomers(@sample, earlier + [row]) > @size / @sample.guaranteed
     :total_too_large => (@accepted() + earlier + [row]).sum(each => each.weight) > Int.max_value()
   }
+}
+
+spec fn includes_ids(rows: [Row], others: [Row]) -> Bool {
+  every other in others { has_id(rows, other.id) }
 }
 
 spec fn has_distinct_ids(rows: [Row]) -> Bool {

@@ -383,6 +383,56 @@ test "closing a period forgets its merges, and an empty merge can be repeated" (
   expect sampler.close_period().sorted_by(row => row.id) == late_rows
 }
 
+// Later trips are often heavy enough to push out all of an earlier merge's rows.
+fn new_trips(count: Int, first_id: Int, edit rng: Rng) -> List<Row> {
+  List.filled_by(count, at => {
+    trip(first_id + at, Market.all[rng.below(2)].name, [0, 3, 5, 800, 90_000][rng.below(5)])
+  })
+}
+
+fn Sampler.try_merge(edit self, rows: [Row]) -> RefusedRow? {
+  @merge(rows) catch refused { return refused }
+  none
+}
+
+type JobStep = push | merge | merge_after_refusal | retry | close
+
+test "however a job retries its merges, each trip counts once" (steps: List<JobStep>, seed: u64) {
+  var sampler = Sampler(4, 1, seed), rng = random.new(seed)
+  var feed = List<Row>(), merges = List<List<Row>>()
+  for step in steps + [:close] {
+    // Ids start again in each period, and those of a refused call come again in the next.
+    fresh = new_trips(rng.below(4), feed.size, edit rng)
+    match step {
+      :push => {
+        sampler.push_all(fresh)
+        feed.extend(fresh)
+      }
+      :merge | :merge_after_refusal => {
+        if step is :merge_after_refusal {
+          expect sampler.merge(fresh + [trip(-1, "metro", -1)]) fails RefusedRow { .. }
+        }
+
+        sampler.merge(fresh)
+        feed.extend(fresh)
+        if not fresh.is_empty() { merges.push(fresh) }
+      }
+      :retry => for earlier in merges {
+        var rows = earlier + fresh
+        rng.shuffle(edit rows)
+        expect sampler.try_merge(rows) is some(refused)
+          and refused.reason is :duplicate_trip
+          and earlier.has(rows[refused.index])
+      }
+      :close => {
+        expect_rules(sampler.close_period(), feed, 4, 1)
+        feed.clear()
+        merges.clear()
+      }
+    }
+  }
+}
+
 type Id = Int where 0 <= it < 12
 type Offer = push(Id, Market, u8) | merge(List<(Id, Market, u8, u8)>) | close
 

@@ -18,6 +18,10 @@ pub spec fn weight_in(rows: [Row], market: Str) -> Int {
 
 pub spec fn count_in(rows: [Row], market: Str) -> Int { rows.count(row => row.market == market) }
 
+pub spec fn has_id(rows: [Row], id: Int) -> Bool {
+  any row in rows { row.id == id }
+}
+
 // Whether one of the rows is this trip, with the same id, market and fare.
 pub spec fn has_trip(rows: [Row], id: Int, market: Str, fare: Int) -> Bool {
   any row in rows { row.id == id and row.market == market and row.fare == fare }
@@ -43,6 +47,9 @@ pub type Sample {
   }
   claim every id: Int {
     @markets.values().sum(each => each.copies(id)) == Int(@ids.has(id))
+  }
+  claim every id: Int {
+    if @ids.has(id) { has_id(@added, id) }
   }
   claim @ids.size == @markets.values().sum(each => each.places)
   claim @total == @markets.values().sum(each => each.total)
