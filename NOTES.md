@@ -12,9 +12,12 @@
 6. A very large fare is kept outright, with its own fare as its weight.
 7. A trip or a merge that's refused changes nothing.
 8. Each row is a trip that was accepted, with its own market and fare, and it weighs at least that fare.
+9. Repeating a merge within a period never changes a market's total.
+10. An id that comes only once in a period is never called a duplicate.
 
 ## Other rules
 - The feed delivers each trip once, and removing repeated pushes is the caller's job. A repeat is refused while the first copy is in the sample, but after that it counts as a new trip.
+- A repeated merge whose rows have been dropped is recognized at the earlier merge's first id. So it's refused for another reason if the rows before that one would overflow the total, or if that row now has a negative fare or too little weight.
 - All markets have one guarantee, and a market that can't be given it is refused, even if the table is nearly empty.
 - A very large fare is one above `period's total / (size - markets * guaranteed + 1)`, or above `its market's total / guaranteed`.
 - Equal fares needn't have equal chances, so long as the weights are right on average.

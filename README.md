@@ -32,9 +32,13 @@ Start from [go/sampler/example_test.go](go/sampler/example_test.go). All money i
 | `s.Merge(rows)` | Takes in rows that other samplers returned. Rows are plain data, so workers can be on other machines. |
 | `s.Free()` | Releases the sampler's memory. |
 
-A trip is refused if its fare is negative, its id is in the sample now, there's no room for its market, or the period's total would overflow an int64. A merge is refused whole for any such row, or for one that repeats another's id or weighs less than its fare.
+A trip is refused if its fare is negative, its id is in the sample now, there's no room for its market, or the period's total would overflow an int64. A merge is refused whole for any such row, or for one that repeats another's id, weighs less than its fare, or has the first id of an earlier merge in this period.
 
-Feed each trip once, to one worker, and merge each set of rows once, since a repeat of a trip that has been dropped can't be noticed, and is counted again. Give workers the merged sample's `Guaranteed`, and at least its `Size`, since a merge can't bring back what they dropped. A worker with a larger guarantee has fewer places left for very large fares.
+So it's safe to retry a merge within a period. One that includes every id of an accepted merge is refused with `ErrDuplicateTrip`, in any order and among any other rows, unless it's refused first for another fault. To merge those other rows, leave out all of the earlier merge's rows, and not just the one that's named. The sampler keeps one id for each merge, until the period closes.
+
+Any other repeat of a trip that has been dropped may get through, and is then counted again. That includes a repeated push, part of an earlier merge, and a merge that's repeated in a later period. So feed each trip once, to one worker, and retry a merge whole.
+
+Give workers the merged sample's `Guaranteed`, and at least its `Size`, since a merge can't bring back what they dropped. A worker with a larger guarantee has fewer places left for very large fares.
 
 ## Estimating from the table
 A row's weight is the fares that it stands for, including its own.
@@ -55,6 +59,7 @@ These are proved of one Stet sampler, for every seed and any series of pushes, m
 - Each market has its guaranteed number of rows, or as many as it was given if that's fewer.
 - A very large fare is always kept, with itself as its weight. That's any fare above `period's total / (Size - markets * Guaranteed + 1)`, or above `its market's total / Guaranteed`. A merged row that weighs that much is kept unchanged too.
 - A push or a merge is refused in just the cases above, and then nothing changes. The reason that it gives is true, and a merge names the first row that it can't take.
+- A merge that includes every id of an earlier one is refused, if that one had rows and was accepted in this period. An id is only called a duplicate if it was accepted in this period, or came earlier in the same merge.
 - An empty sampler with the same settings never refuses a closed period's rows.
 - Every call comes to an end, and none panics unless memory runs out.
 
@@ -75,6 +80,7 @@ These are only tested.
 - A merged row never ends up lighter than it came.
 - If a period drops a paid trip, it ends with free trips only in guaranteed places.
 - Markets are listed in the order that they came, and a period doesn't repeat the draws of the one before.
+- The memory that a merge leaves behind doesn't grow with its number of rows.
 - All of the Go code, including goroutines that share a sampler.
 
 The Go package checks on every call that a market's name is UTF-8, and that the sampler hasn't been freed. It checks a merge's names first, so it reports a bad name even if an earlier row has another fault.

@@ -26,12 +26,24 @@ pub type Sampler {
   size: Places,
   sample: Sample,
   rng: Rng,
+  // The first id of each of this period's merges. A repeat has all of a merge's ids, so one is
+  // enough to know it by, even after the rows have been dropped.
+  merge_marks: Set<Int> = Set(),
   // The rows of each merge that this period has accepted.
   merges: ProofOnly<List<List<Row>>> = proof_only([]),
 }
   claim @sample.ids.size == min(@size, @sample.added.size)
   claim @sample.markets.size <= @size / @sample.guaranteed
   claim thresholds_stay_low(@sample, @size)
+  claim every rows in @merges { rows.size == 0 or @merge_marks.has(rows[0].id) }
+  claim every id: Int {
+    if @merge_marks.has(id) {
+      any rows in @merges { rows.size > 0 and rows[0].id == id }
+    }
+  }
+  claim every id: Int {
+    if @merge_marks.has(id) { has_id(@sample.added, id) }
+  }
   claim every method {
     @size == old @size and @sample.guaranteed == old @sample.guaranteed
   }
@@ -149,10 +161,12 @@ export fn Sampler.merge(edit self, rows: [Row]) fails RefusedRow {
     @sample.drop_one(edit @rng)
   }
 
+  if rows.first() is some(first) { @merge_marks.add(first.id) }
   @merges = proof_only(@merges + [rows])
 }
 
-// Returns the sample with its adjusted weights, and begins a period with no trips and no markets.
+// Returns the sample with its adjusted weights, and begins a period with no trips, markets or
+// merges.
 export fn Sampler.close_period(edit self) -> List<Row> {
   spec accepted = (old self).accepted()
 
@@ -198,6 +212,7 @@ export fn Sampler.close_period(edit self) -> List<Row> {
   rows = @sample.rows(edit @rng)
   prove every row in rows { markets.has(row.market) }
   @sample = Sample(@sample.guaranteed)
+  @merge_marks = Set()
   @merges = proof_only([])
   proof single_copies_are_distinct(rows)
   proof newcomers_are_among(@sample, rows, markets)
@@ -205,7 +220,7 @@ export fn Sampler.close_period(edit self) -> List<Row> {
 }
 
 spec fn Sampler.can_take(self, rows: [Row]) -> Bool {
-  (every row in rows { 0 <= row.fare <= row.weight and not @sample.ids.has(row.id) })
+  (every row in rows { 0 <= row.fare <= row.weight and not @remembers(row.id) })
     and has_distinct_ids(rows)
     and @sample.markets.size + newcomers(@sample, rows) <= @size / @sample.guaranteed
     and @accepted().sum(row => row.weight) + rows.sum(row => row.weight) <= Int.max_value()
@@ -222,12 +237,15 @@ spec fn Sampler.is_reason(self, reason: Refusal, earlier: [Row], row: Row) -> Bo
   match reason {
     :negative_fare => row.fare < 0
     :weight_below_fare => row.weight < row.fare
-    :duplicate_trip => @sample.ids.has(row.id) or earlier.any(each => each.id == row.id)
+    :duplicate_trip => @remembers(row.id) or earlier.any(each => each.id == row.id)
     :too_many_markets =>
       @sample.markets.size + newcomers(@sample, earlier + [row]) > @size / @sample.guaranteed
     :total_too_large => (@accepted() + earlier + [row]).sum(each => each.weight) > Int.max_value()
   }
 }
+
+// Whether this id is in the sample now, or began one of this period's merges.
+spec fn Sampler.remembers(self, id: Int) -> Bool { @sample.ids.has(id) or @merge_marks.has(id) }
 
 spec fn includes_ids(rows: [Row], others: [Row]) -> Bool {
   every other in others { has_id(rows, other.id) }
@@ -256,7 +274,7 @@ fn Sampler.check_rows(self, rows: [Row]) fails RefusedRow {
   var ids = Set<Int>(), new_markets = Set<Text>(), spare_cents = @spare_cents()
   for index, row in rows {
     invariant every each in rows[..index] {
-      0 <= each.fare <= each.weight and not @sample.ids.has(each.id)
+      0 <= each.fare <= each.weight and not @remembers(each.id)
     }
 
     invariant has_distinct_ids(rows[..index])
@@ -274,7 +292,7 @@ fn Sampler.check_rows(self, rows: [Row]) fails RefusedRow {
 
     // No sampler gives such a row. Most likely its weight was left out, which would lose its fare.
     if row.weight < row.fare { fail RefusedRow { index, reason: :weight_below_fare } }
-    if @sample.ids.has(row.id) or not ids.add(row.id) {
+    if @sample.ids.has(row.id) or @merge_marks.has(row.id) or not ids.add(row.id) {
       fail RefusedRow { index, reason: :duplicate_trip }
     }
 

@@ -153,6 +153,9 @@ func (s *Sampler) Push(trip Trip) error {
 // Merge takes in rows that other samplers returned from ClosePeriod. It takes all of them, or returns
 // a *RowError and takes none. The samplers should have seen different trips, and have this one's
 // Guaranteed and at least its Size, since a merge can't bring back a trip that they dropped.
+//
+// A merge that includes every ID of one that this period accepted is refused with ErrDuplicateTrip.
+// Leave out all of that merge's rows, and not just the one that's named, or the rest may count twice.
 func (s *Sampler) Merge(rows []Row) error {
 	var pinner runtime.Pinner
 	defer pinner.Unpin()
@@ -182,7 +185,7 @@ func (s *Sampler) Merge(rows []Row) error {
 	})
 }
 
-// ClosePeriod returns the sample, market by market, and begins a period with no trips and no markets.
+// ClosePeriod returns the sample, market by market, and begins a period with no trips, markets or merges.
 func (s *Sampler) ClosePeriod() ([]Row, error) {
 	var rows []Row
 	err := s.use(func(state *C.sampler_state, handle *C.trip_sampler_Sampler) error {

@@ -88,6 +88,30 @@ func TestRefusalsChangeNothing(t *testing.T) {
 	expectRows(t, s, first)
 }
 
+func TestRetriedMergeIsRefused(t *testing.T) {
+	late := []Row{{Trip{2, "metro", 0}, 0}, {Trip{3, "metro", 0}, 0}}
+	busy := Row{Trip{1, "metro", 2000}, 500_000}
+	s := newSampler(t, 1, 1)
+	expectError(t, s.Merge([]Row{busy}), nil)
+	expectError(t, s.Merge(late), nil)
+	expectError(t, s.Merge(late), ErrDuplicateTrip)
+	expectRows(t, s, busy)
+}
+
+func TestMergesAreRememberedWithoutTheirRows(t *testing.T) {
+	s := newSampler(t, 10, 1)
+	s.state.heap.limit = 1 << 20
+	rows := make([]Row, 1000)
+	for merge := range 500 {
+		for i := range rows {
+			rows[i] = Row{Trip{int64(merge*len(rows) + i), "metro", 900}, 900}
+		}
+		if err := s.Merge(rows); err != nil {
+			t.Fatal(err)
+		}
+	}
+}
+
 func TestFreedSampler(t *testing.T) {
 	s := newSampler(t, 3, 1)
 	s.Free()
