@@ -433,6 +433,60 @@ test "however a job retries its merges, each trip counts once" (steps: List<JobS
   }
 }
 
+test "a worker with a smaller guarantee can't cost a market its places" (seed: u64) {
+  feed = List.filled_by(1182, id => if id < 182 {
+    trip(id, "ferry", 5)
+  } else {
+    trip(id, "metro", 9000)
+  })
+
+  var merged = Sampler(100, 20, seed)
+  expect merged.merge(sample_of(feed, 100, 1, seed)) fails RefusedRow { index: 0, .. }
+}
+
+fn rows_with_one_ferry(weight: Int) -> List<Row> {
+  [
+    trip(4, "metro", 9000),
+    trip(5, "metro", 9000),
+    weighted(3, "ferry", 500, weight),
+    trip(6, "metro", 9000),
+  ]
+}
+
+test "a merge is refused if a market that lost trips has too few rows" (seed: u64) {
+  var sampler = Sampler(4, 2, seed)
+  expect sampler.merge(rows_with_one_ferry(1500)) fails RefusedRow { index: 2, .. }
+  expect sampler.close_period().is_empty()
+}
+
+test "one row is enough for a guarantee of one, or if its market lost nothing" (seed: u64) {
+  for (guaranteed, weight) in [(1, 1500), (2, 500)] {
+    rows = rows_with_one_ferry(weight)
+    var sampler = Sampler(4, guaranteed, seed)
+    sampler.merge(rows)
+    expect sampler.close_period().sorted_by(row => row.id) == rows.sorted_by(row => row.id)
+  }
+}
+
+test "rows that the sampler holds don't make up for a merge's missing ones" (seed: u64) {
+  var sampler = Sampler(4, 2, seed)
+  sampler.push_all([trip(8, "ferry", 500), trip(9, "ferry", 500)])
+  raised = weighted(3, "ferry", 500, 1500)
+  expect sampler.merge([raised]) fails RefusedRow { index: 0, .. }
+  sampler.merge([raised, trip(7, "ferry", 500)])
+
+  rows = sampler.close_period()
+  expect rows.size == 4 and rows.sum(row => row.weight) == 3000
+}
+
+test "a later row's fault is given before a market's missing rows" (seed: u64) {
+  var sampler = Sampler(4, 2, seed)
+  expect sampler.merge([
+    weighted(3, "ferry", 500, 1500),
+    weighted(4, "metro", -1, 0),
+  ]) fails RefusedRow { index: 1, reason: :negative_fare }
+}
+
 type Id = Int where 0 <= it < 12
 type Offer = push(Id, Market, u8) | merge(List<(Id, Market, u8, u8)>) | close
 
