@@ -190,6 +190,14 @@ export fn Sampler.close_period(edit self) -> List<Row> {
     count_in(result, market) >= min(@sample.guaranteed, count_in(accepted, market))
   }
 
+  // A market with fewer rows than that has lost no paid trip. It has every row that it was given,
+  // and none of them stands for a trip that another sampler dropped.
+  claim every row in accepted {
+    if count_in(result, row.market) < @sample.guaranteed {
+      result.has(row) and row.weight == row.fare
+    }
+  }
+
   // A fare that's very large for the period, or for its own market, is kept as it came.
   claim every row in accepted {
     if row.weight * (unpromised(old @sample, @size) + 1) > accepted.sum(each => each.weight) {

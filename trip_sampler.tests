@@ -487,6 +487,24 @@ test "a later row's fault is given before a market's missing rows" (seed: u64) {
   ]) fails RefusedRow { index: 1, reason: :negative_fare }
 }
 
+test "whatever the workers' settings, a market that's short of rows has all of its paid trips" (
+  layout: Int,
+  seed: u64,
+) {
+  var rng = random.new(layout), merged = Sampler(12, 4, seed), taken = List<Row>()
+  for worker in 0..3 {
+    feed = drawn_feed(rng.below(1000)).map(row => Row { ..row, id: 100 * worker + row.id })
+    guaranteed = rng.between(1, 5)
+    rows = sample_of(feed, 3 * guaranteed + rng.below(4), guaranteed, seed)
+    if merged.try_merge(rows) is none { taken.extend(feed) } else { expect guaranteed < 4 }
+  }
+
+  rows = merged.close_period()
+  for row in taken {
+    if row.fare > 0 and in_market(rows, row.market).size < 4 { expect rows.has(row) }
+  }
+}
+
 type Id = Int where 0 <= it < 12
 type Offer = push(Id, Market, u8) | merge(List<(Id, Market, u8, u8)>) | close
 
