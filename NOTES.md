@@ -1,8 +1,5 @@
 # Notes
 
-## Open questions
-- **Should a merge refuse rows that were drawn with other settings?** Rows don't carry their settings, so it can't tell. A worker that guarantees 1 place can leave a small market with 1 row in a merged sample that guarantees 20. The alternative is for a closed period to return its settings with its rows, and for a merge to check them.
-
 ## Rules that must always hold
 1. The sample never has more trips than its size.
 2. No trip appears twice in a sample.
@@ -14,6 +11,8 @@
 8. Each row is a trip that was accepted, with its own market and fare, and it weighs at least that fare.
 9. Repeating a merge within a period never changes a market's total.
 10. An id that comes only once in a period is never called a duplicate.
+11. A market that ends with fewer rows than its guarantee has lost no paid trip, here or in a worker.
+12. An empty sampler with the same settings never refuses a closed period's rows.
 
 ## Other rules
 - The feed delivers each trip once, and removing repeated pushes is the caller's job. A repeat is refused while the first copy is in the sample, but after that it counts as a new trip.
@@ -21,6 +20,7 @@
 - All markets have one guarantee, and a market that can't be given it is refused, even if the table is nearly empty.
 - A very large fare is one above `period's total / (size - markets * guaranteed + 1)`, or above `its market's total / guaranteed`.
 - Equal fares needn't have equal chances, so long as the weights are right on average.
+- Rows carry no settings. A merge is refused if a row weighs more than its fare, and that merge has fewer rows of its market than this sampler guarantees.
 - A negative fare is refused.
 - Market names are compared byte for byte, so "Metro" and "metro" are two markets. An empty name is a market like any other. The Go package refuses a name that isn't UTF-8.
 - A free trip is accepted. It goes before any paid trip of any market, unless it fills one of its market's guaranteed places.

@@ -32,13 +32,30 @@ Start from [go/sampler/example_test.go](go/sampler/example_test.go). All money i
 | `s.Merge(rows)` | Takes in rows that other samplers returned. Rows are plain data, so workers can be on other machines. |
 | `s.Free()` | Releases the sampler's memory. |
 
-A trip is refused if its fare is negative, its id is in the sample now, there's no room for its market, or the period's total would overflow an int64. A merge is refused whole for any such row, or for one that repeats another's id, weighs less than its fare, or has the first id of an earlier merge in this period.
+A trip is refused if its fare is negative, its id is in the sample now, there's no room for its market, or the period's total would overflow an int64. A merge is refused whole for any such row, or for one that repeats another's id, weighs less than its fare, or has the first id of an earlier merge in this period. If no row has such a fault, it's still refused if a market has too few rows, as below.
 
-So it's safe to retry a merge within a period. One that includes every id of an accepted merge is refused with `ErrDuplicateTrip`, in any order and among any other rows, unless it's refused first for another fault. To merge those other rows, leave out all of the earlier merge's rows, and not just the one that's named. The sampler keeps one id for each merge, until the period closes.
+### Retrying a merge
+It's safe to retry a merge within a period. One that includes every id of an accepted merge is refused with `ErrDuplicateTrip`, in any order and among any other rows, unless it's refused first for another fault. To merge those other rows, leave out all of the earlier merge's rows, and not just the one that's named. The sampler keeps one id for each merge, until the period closes.
 
 Any other repeat of a trip that has been dropped may get through, and is then counted again. That includes a repeated push, part of an earlier merge, and a merge that's repeated in a later period. So feed each trip once, to one worker, and retry a merge whole.
 
-Give workers the merged sample's `Guaranteed`, and at least its `Size`, since a merge can't bring back what they dropped. A worker with a larger guarantee has fewer places left for very large fares.
+### Workers' settings
+Give workers the merged sample's `Guaranteed`, and at least its `Size`, since a merge can't bring back what they dropped.
+
+A row that weighs more than its fare shows that its market has lost trips. If the merge has fewer than `Guaranteed` rows of that market, it's refused with `ErrTooFewRows`, naming the first such row. Rows that the sampler already holds don't count, so merge a market's rows together, and don't cut a table into batches of a fixed length.
+
+If a whole table is refused that way, its worker had a smaller guarantee. You can:
+- Sample that worker's trips again, with the right settings.
+- Merge the table in one call with other workers' tables that haven't been merged yet, if together they have enough rows of the market.
+- Merge all of the tables in a sampler with the worker's guarantee, and promise no more than that.
+
+Don't leave out the named row or lower its weight, since its market's total would be too low.
+
+Rows don't carry their settings, so a merge can't notice these:
+- A worker with a smaller size, which can leave fewer rows, and may have dropped very large fares.
+- A worker with a larger guarantee, which had fewer places left for very large fares.
+- A market that lost only free trips, which can end with fewer rows than its guarantee.
+- A worker with a smaller guarantee, if the merge has enough rows anyway. It may have dropped a fare that's very large for its market.
 
 ## Estimating from the table
 A row's weight is the fares that it stands for, including its own.
@@ -57,8 +74,9 @@ These are proved of one Stet sampler, for every seed and any series of pushes, m
 - Each row is a trip that was pushed or merged in that period, with its own id, market and fare, and it weighs at least that fare.
 - Each market's weights add up exactly to the fares that were pushed for it, plus the weights that were merged.
 - Each market has its guaranteed number of rows, or as many as it was given if that's fewer.
+- A market that ends with fewer rows than its guarantee has every trip and row that it was given, and each weighs just its fare. So no merged row of it stands for a paid trip that a worker dropped.
 - A very large fare is always kept, with itself as its weight. That's any fare above `period's total / (Size - markets * Guaranteed + 1)`, or above `its market's total / Guaranteed`. A merged row that weighs that much is kept unchanged too.
-- A push or a merge is refused in just the cases above, and then nothing changes. The reason that it gives is true, and a merge names the first row that it can't take.
+- A push or a merge is refused in just the cases above, and then nothing changes. The reason that it gives is true, and a merge names the first row that has a fault. Too few rows is the reason only if there's no other.
 - A merge that includes every id of an earlier one is refused, if that one had rows and was accepted in this period. An id is only called a duplicate if it was accepted in this period, or came earlier in the same merge.
 - An empty sampler with the same settings never refuses a closed period's rows.
 - Every call comes to an end, and none panics unless memory runs out.
@@ -77,6 +95,7 @@ These are only tested.
 - Each trip's weight is right on average, also after room shifts and after merges, even of samplers that share a seed. Tests average 4,000 seeds on each of 13 small feeds.
 - Spare places end up shared among markets as their fares are.
 - When workers with the same settings are merged, the guarantees and the limits for very large fares hold for their whole feed.
+- When workers with any settings are merged, a market that ends short of its guarantee has all of the paid trips from the feeds of those that were accepted.
 - A merged row never ends up lighter than it came.
 - If a period drops a paid trip, it ends with free trips only in guaranteed places.
 - Markets are listed in the order that they came, and a period doesn't repeat the draws of the one before.

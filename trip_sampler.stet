@@ -18,8 +18,9 @@ pub type Refusal =
   | duplicate_trip
   | too_many_markets
   | total_too_large
+  | too_few_rows
 
-// The first row that a merge couldn't take.
+// The first row that a merge couldn't take. It's only `too_few_rows` if no row has another fault.
 pub data RefusedRow { index: Size, reason: Refusal }
 
 pub type Sampler {
@@ -35,6 +36,7 @@ pub type Sampler {
   claim @sample.ids.size == min(@size, @sample.added.size)
   claim @sample.markets.size <= @size / @sample.guaranteed
   claim thresholds_stay_low(@sample, @size)
+  claim every row in @sample.added { not is_short(row, @sample.added, @sample.guaranteed) }
   claim every rows in @merges { rows.size == 0 or @merge_marks.has(rows[0].id) }
   claim every id: Int {
     if @merge_marks.has(id) {
@@ -111,7 +113,14 @@ export fn Sampler.push(edit self, id: Int, market: Str, fare: Int) fails Refusal
 // changes.
 export fn Sampler.merge(edit self, rows: [Row]) fails RefusedRow {
   claim succeeds == (old self).can_take(rows)
-  claim if fails refused { (old self).is_first_refused(refused, rows) }
+  claim if fails refused {
+    if (old self).can_take_each(rows) {
+      is_first_short(refused, rows, @sample.guaranteed)
+    } else {
+      (old self).is_first_refused(refused, rows)
+    }
+  }
+
   claim if succeeds { @accepted() == (old self).accepted() + rows }
   claim if succeeds { @merges == old @merges + [rows] }
   claim if fails { identical(self, old self) }
@@ -131,6 +140,7 @@ export fn Sampler.merge(edit self, rows: [Row]) fails RefusedRow {
   claim terminates
 
   @check_rows(rows)
+  check_guarantees(rows, @sample.guaranteed)
 
   // The rows may come from a sampler with this one's seed. Repeating the draws that chose them
   // would favor some of them, so the draws from here on depend on the rows too.
@@ -228,6 +238,11 @@ export fn Sampler.close_period(edit self) -> List<Row> {
 }
 
 spec fn Sampler.can_take(self, rows: [Row]) -> Bool {
+  @can_take_each(rows) and every row in rows { not is_short(row, rows, @sample.guaranteed) }
+}
+
+// Whether no row has a fault of its own, or clashes with the sample or the rows before it.
+spec fn Sampler.can_take_each(self, rows: [Row]) -> Bool {
   (every row in rows { 0 <= row.fare <= row.weight and not @remembers(row.id) })
     and has_distinct_ids(rows)
     and @sample.markets.size + newcomers(@sample, rows) <= @size / @sample.guaranteed
@@ -236,7 +251,7 @@ spec fn Sampler.can_take(self, rows: [Row]) -> Bool {
 
 spec fn Sampler.is_first_refused(self, refused: RefusedRow, rows: [Row]) -> Bool {
   refused.index < rows.size
-    and @can_take(rows[..refused.index])
+    and @can_take_each(rows[..refused.index])
     and @is_reason(refused.reason, rows[..refused.index], rows[refused.index])
 }
 
@@ -249,7 +264,20 @@ spec fn Sampler.is_reason(self, reason: Refusal, earlier: [Row], row: Row) -> Bo
     :too_many_markets =>
       @sample.markets.size + newcomers(@sample, earlier + [row]) > @size / @sample.guaranteed
     :total_too_large => (@accepted() + earlier + [row]).sum(each => each.weight) > Int.max_value()
+    :too_few_rows => false  // That takes the whole merge to tell.
   }
+}
+
+// Whether this row shows that its market has lost trips, while `rows` can't fill its guarantee.
+spec fn is_short(row: Row, rows: [Row], guaranteed: Int) -> Bool {
+  row.weight > row.fare and count_in(rows, row.market) < guaranteed
+}
+
+spec fn is_first_short(refused: RefusedRow, rows: [Row], guaranteed: Int) -> Bool {
+  refused.reason is :too_few_rows
+    and refused.index < rows.size
+    and is_short(rows[refused.index], rows, guaranteed)
+    and every row in rows[..refused.index] { not is_short(row, rows, guaranteed) }
 }
 
 // Whether this id is in the sample now, or began one of this period's merges.
@@ -276,7 +304,7 @@ spec fn newcomers(held: Sample, rows: [Row]) -> Int {
 }
 
 fn Sampler.check_rows(self, rows: [Row]) fails RefusedRow {
-  claim succeeds == @can_take(rows)
+  claim succeeds == @can_take_each(rows)
   claim if fails refused { @is_first_refused(refused, rows) }
 
   var ids = Set<Int>(), new_markets = Set<Text>(), spare_cents = @spare_cents()
@@ -309,6 +337,26 @@ fn Sampler.check_rows(self, rows: [Row]) fails RefusedRow {
 
     if row.weight > spare_cents { fail RefusedRow { index, reason: :total_too_large } }
     spare_cents -= row.weight
+  }
+}
+
+// A row that weighs more than its fare shows that its market has lost trips. A merge can't bring
+// those back, so it has to have enough rows of that market to fill the guarantee.
+fn check_guarantees(rows: [Row], guaranteed: Places) fails RefusedRow {
+  claim succeeds == every row in rows { not is_short(row, rows, guaranteed) }
+  claim if fails refused { is_first_short(refused, rows, guaranteed) }
+
+  var counts = Map<Text, Int>()
+  for at, row in rows {
+    invariant every market: Text { (counts.get(market) else 0) == count_in(rows[..at], market) }
+
+    counts.increment(row.market)
+  }
+
+  for index, row in rows {
+    if row.weight > row.fare and counts[row.market] < guaranteed {
+      fail RefusedRow { index, reason: :too_few_rows }
+    }
   }
 }
 

@@ -441,7 +441,10 @@ test "a worker with a smaller guarantee can't cost a market its places" (seed: u
   })
 
   var merged = Sampler(100, 20, seed)
-  expect merged.merge(sample_of(feed, 100, 1, seed)) fails RefusedRow { index: 0, .. }
+  expect merged.merge(sample_of(feed, 100, 1, seed)) fails RefusedRow {
+    index: 0,
+    reason: :too_few_rows,
+  }
 }
 
 fn rows_with_one_ferry(weight: Int) -> List<Row> {
@@ -455,7 +458,11 @@ fn rows_with_one_ferry(weight: Int) -> List<Row> {
 
 test "a merge is refused if a market that lost trips has too few rows" (seed: u64) {
   var sampler = Sampler(4, 2, seed)
-  expect sampler.merge(rows_with_one_ferry(1500)) fails RefusedRow { index: 2, .. }
+  expect sampler.merge(rows_with_one_ferry(1500)) fails RefusedRow {
+    index: 2,
+    reason: :too_few_rows,
+  }
+
   expect sampler.close_period().is_empty()
 }
 
@@ -472,11 +479,44 @@ test "rows that the sampler holds don't make up for a merge's missing ones" (see
   var sampler = Sampler(4, 2, seed)
   sampler.push_all([trip(8, "ferry", 500), trip(9, "ferry", 500)])
   raised = weighted(3, "ferry", 500, 1500)
-  expect sampler.merge([raised]) fails RefusedRow { index: 0, .. }
+  expect sampler.merge([raised]) fails RefusedRow { index: 0, reason: :too_few_rows }
   sampler.merge([raised, trip(7, "ferry", 500)])
 
   rows = sampler.close_period()
   expect rows.size == 4 and rows.sum(row => row.weight) == 3000
+}
+
+test "a merge names the first raised row of any market that has too few" {
+  rows = [
+    trip(1, "ferry", 500),
+    weighted(2, "metro", 500, 900),
+    weighted(3, "village", 0, 1),
+    weighted(4, "ferry", 500, 900),
+    trip(5, "metro", 500),
+    trip(6, "metro", 500),
+  ]
+  var sampler = Sampler(9, 3, 1)
+  expect sampler.merge(rows) fails RefusedRow { index: 2, reason: :too_few_rows }
+}
+
+test "a merge can't notice that a worker lost only free trips" {
+  feed = [trip(1, "ferry", 0), trip(2, "ferry", 0), trip(3, "metro", 700)]
+  var merged = Sampler(4, 2, 1)
+  merged.merge(sample_of(feed, 2, 1, 1))
+  expect in_market(merged.close_period(), "ferry").size == 1
+}
+
+// Callers rely on a seed to repeat a table, so these ids and weights are recorded.
+test "a seed's merged sample stays the same, even after refused merges" {
+  feed = shifting_feed()
+  first = sample_of(feed[..12], 7, 2, 1)
+  var merged = Sampler(7, 2, 3)
+  merged.merge(first)
+  expect merged.merge(first) fails RefusedRow { reason: :duplicate_trip, .. }
+  expect merged.merge([weighted(99, "city", 5, 6)]) fails RefusedRow { reason: :too_few_rows, .. }
+  merged.merge(sample_of(feed[12..], 7, 2, 2))
+  expect merged.close_period().map(row => (row.id, row.weight))
+    == [(19, 200), (22, 72), (16, 72), (10, 44), (11, 44), (15, 2), (13, 1)]
 }
 
 test "a later row's fault is given before a market's missing rows" (seed: u64) {
@@ -510,7 +550,8 @@ type Offer = push(Id, Market, u8) | merge(List<(Id, Market, u8, u8)>) | close
 
 // With so few ids, trips are often repeated, before or after their first copy is dropped.
 test "any series of calls gives rows that were accepted" (offers: List<Offer>, seed: u64) {
-  var sampler = Sampler(7, 2, seed), accepted = List<Row>()
+  guaranteed = each(1, 2)
+  var sampler = Sampler(7, guaranteed, seed), accepted = List<Row>()
   for offer in offers + [:close] {
     match offer {
       :push(id, market, fare) => {
@@ -539,7 +580,7 @@ test "any series of calls gives rows that were accepted" (offers: List<Offer>, s
           )
         }
 
-        var next = Sampler(7, 2, seed)
+        var next = Sampler(7, guaranteed, seed)
         expect next.merge(rows) succeeds
         accepted.clear()
       }

@@ -70,6 +70,9 @@ pub type Sample {
   claim every row in @added {
     if row.weight * @guaranteed > total_of(@markets, row.market) { is_kept(@markets, row) }
   }
+  claim every row in @added {
+    if places_of(@markets, row.market) < @guaranteed { is_kept(@markets, row) }
+  }
 
 // Whether the trip has a place, and the very weight that it came with.
 spec fn is_kept(markets: Map<Text, Reservoir>, row: Row) -> Bool {

@@ -47,6 +47,7 @@ var (
 	ErrDuplicateTrip   = errors.New("the trip would be in the sample twice")
 	ErrTooManyMarkets  = errors.New("the sample has no room to guarantee places to another market")
 	ErrTotalTooLarge   = errors.New("the period's total would not fit in an int64")
+	ErrTooFewRows      = errors.New("the market has lost trips, and has too few rows to fill its guaranteed places")
 	ErrMarketNotUTF8   = errors.New("the market's name is not valid UTF-8")
 )
 
@@ -68,6 +69,7 @@ var refusalErrors = [...]error{
 	C.trip_sampler_Refusal_duplicate_trip:    ErrDuplicateTrip,
 	C.trip_sampler_Refusal_too_many_markets:  ErrTooManyMarkets,
 	C.trip_sampler_Refusal_total_too_large:   ErrTotalTooLarge,
+	C.trip_sampler_Refusal_too_few_rows:      ErrTooFewRows,
 }
 
 // Settings describe a sample. A period has room for Size / Guaranteed markets.
@@ -153,6 +155,9 @@ func (s *Sampler) Push(trip Trip) error {
 // Merge takes in rows that other samplers returned from ClosePeriod. It takes all of them, or returns
 // a *RowError and takes none. The samplers should have seen different trips, and have this one's
 // Guaranteed and at least its Size, since a merge can't bring back a trip that they dropped.
+//
+// Pass a market's rows together. If one weighs more than its fare, and this call has fewer than
+// Guaranteed rows of that market, the merge is refused with ErrTooFewRows.
 //
 // A merge that includes every ID of one that this period accepted is refused with ErrDuplicateTrip.
 // Leave out all of that merge's rows, and not just the one that's named, or the rest may count twice.

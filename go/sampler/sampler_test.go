@@ -88,6 +88,16 @@ func TestRefusalsChangeNothing(t *testing.T) {
 	expectRows(t, s, first)
 }
 
+func TestTooFewRowsHasItsOwnError(t *testing.T) {
+	s := newSampler(t, 4, 2)
+	err := s.Merge([]Row{{Trip{4, "metro", 9000}, 9000}, {Trip{3, "ferry", 500}, 1500}})
+	var refused *RowError
+	if !errors.As(err, &refused) || *refused != (RowError{1, ErrTooFewRows}) {
+		t.Errorf("got error %v, want too few rows at row 1", err)
+	}
+	expectRows(t, s)
+}
+
 func TestRetriedMergeIsRefused(t *testing.T) {
 	late := []Row{{Trip{2, "metro", 0}, 0}, {Trip{3, "metro", 0}, 0}}
 	busy := Row{Trip{1, "metro", 2000}, 500_000}
