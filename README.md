@@ -32,7 +32,7 @@ Start from [go/sampler/example_test.go](go/sampler/example_test.go). All money i
 | `s.Merge(rows)` | Takes in rows that other samplers returned. Rows are plain data, so workers can be on other machines. |
 | `s.Free()` | Releases the sampler's memory. |
 
-A trip is refused if its fare is negative, its id is in the sample now, there's no room for its market, or the period's total would overflow an int64. A merge is refused whole for any such row, or for one that repeats another's id, weighs less than its fare, or has the first id of an earlier merge in this period. If no row has such a fault, it's still refused if a market has too few rows, as below.
+A trip is refused if its fare is negative, its id is in the sample now, there's no room for its market, or the period's total would overflow an int64. A merge is refused whole for any such row, or for one that repeats another's id, weighs less than its fare, or has the id of the first row of an earlier merge in this period. If no row has such a fault, it's still refused if a market has too few rows, as below.
 
 ### Retrying a merge
 It's safe to retry a merge within a period. One that includes every id of an accepted merge is refused with `ErrDuplicateTrip`, in any order and among any other rows, unless it's refused first for another fault. To merge those other rows, leave out all of the earlier merge's rows, and not just the one that's named. The sampler keeps one id for each merge, until the period closes.

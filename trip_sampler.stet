@@ -90,6 +90,7 @@ export fn Sampler.push(edit self, id: Int, market: Str, fare: Int) fails Refusal
       or accepted.sum(row => row.weight) + fare > Int.max_value())
   claim if fails reason {
     (old self).is_reason(reason, [], Row { id, market, fare, weight: fare })
+      and (reason is not :duplicate_trip or (old @sample.ids).has(id))
   }
 
   claim if succeeds {
