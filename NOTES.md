@@ -1,5 +1,9 @@
 # Notes
 
+## Open questions
+- Should rows from a settled market count toward the 30 that keep a line from being rough? The ticket says that they do, so they do. But then all of one market's fares plus a few rows of another isn't rough, though its whole error rests on those few.
+- Should a merge refuse a free row that has weight? It accepts one today, and an estimate then refuses a table that still has it. Only a row that was made by hand can be like that.
+
 ## Rules that must always hold
 1. The sample never has more trips than its size.
 2. No trip appears twice in a sample.
@@ -13,6 +17,12 @@
 10. An id that comes only once in a period is never called a duplicate.
 11. A market that ends with fewer rows than its guarantee has lost no paid trip, here or in a worker.
 12. An empty sampler with the same settings never refuses a closed period's rows.
+13. However a table's rows are grouped, the groups' estimates add up exactly to the whole table's, which stays the same.
+14. With fares as values, each estimate is exactly its rows' weights added up.
+15. An estimate is less than 1 from the exact sum of its paid rows' shares, each `value * weight / fare`.
+16. The order of a table's rows never changes its lines.
+17. A line that's settled, or has no thinned row, has a margin of 0. A line is rough just if it isn't settled, and fewer than 30 of its thinned rows have a value other than 0.
+18. Unless a line is rough, the truth is within its margin in about 95 samples of 100.
 
 ## Other rules
 - The feed delivers each trip once, and removing repeated pushes is the caller's job. A repeat is refused while the first copy is in the sample, but after that it counts as a new trip.
@@ -28,3 +38,8 @@
 - A closed period lists markets in the order that they first came.
 - Closing a period doesn't restart the random numbers, so periods don't repeat each other's draws.
 - A merge stirs its rows into the random numbers, so a sampler may merge rows that were drawn with its own seed, as a job does when it restarts from saved rows.
+- If the whole table's sum is halfway between two whole numbers, or groups' fractions tie, the same rows always round the same way.
+- A share is too large if its exact value is outside an int64's range, even by a fraction, and even if other shares would cancel it. A sum may go outside that range on the way to an estimate that fits.
+- If a row of an estimate has several faults, the reason is the first of these: its market's name, its group's name, a negative fare, a weight below the fare, a repeated id, and weight on a free row.
+- Group names are compared byte for byte, and an empty one is a group like any other. A group of only free rows has a line, and it's settled.
+- A table's weights needn't add up to an int64 to be estimated from, so long as its shares, estimates and margins fit.
