@@ -4,9 +4,11 @@
 // A panic would lose the whole period's sample.
 must not panic
 
-part trip_sampler_lemmas
+part estimates, trip_sampler_lemmas
 
 import random { Rng }
+import ./estimating/rounding { round_together }
+import ./estimating/shares { ValuedRow, sum_of_shares }
 import ./sampling/pool { Trip }
 import ./sampling/sample { Places, Row, Sample, count_in, has_id, has_trip, weight_in }
 
@@ -19,8 +21,10 @@ pub type Refusal =
   | too_many_markets
   | total_too_large
   | too_few_rows
+  | free_row_has_weight
 
-// The first row that a merge couldn't take. It's only `too_few_rows` if no row has another fault.
+// The first row that a merge or an estimate couldn't take. It's only `too_few_rows` if no row has
+// another fault.
 pub data RefusedRow { index: Size, reason: Refusal }
 
 pub type Sampler {
@@ -265,7 +269,8 @@ spec fn Sampler.is_reason(self, reason: Refusal, earlier: [Row], row: Row) -> Bo
     :too_many_markets =>
       @sample.markets.size + newcomers(@sample, earlier + [row]) > @size / @sample.guaranteed
     :total_too_large => (@accepted() + earlier + [row]).sum(each => each.weight) > Int.max_value()
-    :too_few_rows => false  // That takes the whole merge to tell.
+    :too_few_rows => false         // That takes the whole merge to tell.
+    :free_row_has_weight => false  // Only an estimate refuses that.
   }
 }
 
