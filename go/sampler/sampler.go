@@ -16,6 +16,12 @@ typedef struct {
   trip_sampler_NothingOrRefusedRow merged;
   trip_sampler_RowList drained;
 } sampler_state;
+
+// The same, for one call of Estimate.
+typedef struct {
+  trip_sampler_Heap heap;
+  trip_sampler_EstimatesOrRefusedRowOrTooLarge answer;
+} estimate_state;
 */
 import "C"
 
@@ -51,6 +57,14 @@ var (
 	ErrMarketNotUTF8   = errors.New("the market's name is not valid UTF-8")
 )
 
+// Estimate refuses these, and also ErrNegativeFare, ErrWeightBelowFare, ErrDuplicateTrip and
+// ErrMarketNotUTF8.
+var (
+	ErrFreeRowHasWeight = errors.New("the trip is free, but has a weight")
+	ErrGroupNotUTF8     = errors.New("the group's name is not valid UTF-8")
+	ErrTooLarge         = errors.New("a share, an estimate or a margin is too large for an int64")
+)
+
 // After these, the sampler can't be used again.
 var (
 	ErrFreed = errors.New("the sampler has been freed")
@@ -64,12 +78,13 @@ var settingsErrors = [...]error{
 }
 
 var refusalErrors = [...]error{
-	C.trip_sampler_Refusal_negative_fare:     ErrNegativeFare,
-	C.trip_sampler_Refusal_weight_below_fare: ErrWeightBelowFare,
-	C.trip_sampler_Refusal_duplicate_trip:    ErrDuplicateTrip,
-	C.trip_sampler_Refusal_too_many_markets:  ErrTooManyMarkets,
-	C.trip_sampler_Refusal_total_too_large:   ErrTotalTooLarge,
-	C.trip_sampler_Refusal_too_few_rows:      ErrTooFewRows,
+	C.trip_sampler_Refusal_negative_fare:       ErrNegativeFare,
+	C.trip_sampler_Refusal_weight_below_fare:   ErrWeightBelowFare,
+	C.trip_sampler_Refusal_duplicate_trip:      ErrDuplicateTrip,
+	C.trip_sampler_Refusal_too_many_markets:    ErrTooManyMarkets,
+	C.trip_sampler_Refusal_total_too_large:     ErrTotalTooLarge,
+	C.trip_sampler_Refusal_too_few_rows:        ErrTooFewRows,
+	C.trip_sampler_Refusal_free_row_has_weight: ErrFreeRowHasWeight,
 }
 
 // Settings describe a sample. A period has room for Size / Guaranteed markets.
@@ -92,7 +107,7 @@ type Row struct {
 	Weight int64 // The fares that this trip stands for, including its own, in cents.
 }
 
-// A RowError names the row that made Merge refuse.
+// A RowError names the row that made Merge or Estimate refuse.
 type RowError struct {
 	Index int
 	Err   error
@@ -170,8 +185,7 @@ func (s *Sampler) Merge(rows []Row) error {
 		if !utf8.ValidString(row.Market) {
 			return &RowError{i, ErrMarketNotUTF8}
 		}
-		market := C.trip_sampler_Text{data: chars(row.Market), size: C.size_t(len(row.Market))}
-		pinner.Pin(market.data)
+		market := lendText(row.Market, &pinner)
 		converted[i] = C.trip_sampler_Row{
 			id: C.int64_t(row.ID), market: market, fare: C.int64_t(row.Fare), weight: C.int64_t(row.Weight),
 		}
@@ -237,15 +251,85 @@ func chars(text string) *C.char {
 	return (*C.char)(unsafe.Pointer(unsafe.StringData(text)))
 }
 
-// copyRows never reads the pointer of an empty list or text, which may not be one that Go can hold.
+// lendText lets the library read text in place, until it's unpinned.
+func lendText(text string, pinner *runtime.Pinner) C.trip_sampler_Text {
+	pinner.Pin(chars(text))
+	return C.trip_sampler_Text{data: chars(text), size: C.size_t(len(text))}
+}
+
+// copyText never reads the pointer of an empty text, which may not be one that Go can hold.
+func copyText(text *C.trip_sampler_Text) string {
+	if text.size == 0 {
+		return ""
+	}
+	return string(unsafe.Slice((*byte)(unsafe.Pointer(text.data)), text.size))
+}
+
+// copyRows never reads the pointer of an empty list, for the same reason.
 func copyRows(list *C.trip_sampler_RowList) []Row {
 	rows := make([]Row, list.size)
 	for i := range rows {
 		row := &unsafe.Slice(list.data, list.size)[i]
-		rows[i] = Row{Trip{ID: int64(row.id), Fare: int64(row.fare)}, int64(row.weight)}
-		if row.market.size > 0 {
-			rows[i].Market = string(unsafe.Slice((*byte)(unsafe.Pointer(row.market.data)), row.market.size))
-		}
+		rows[i] = Row{Trip{int64(row.id), copyText(&row.market), int64(row.fare)}, int64(row.weight)}
 	}
 	return rows
+}
+
+// estimate calls the library, which needs every name to be UTF-8. It isn't in estimate.go, because
+// cgo calls the header's types inconsistent if two files use them.
+func estimate(rows []ValuedRow) (Estimates, error) {
+	var pinner runtime.Pinner
+	defer pinner.Unpin()
+	converted := make([]C.trip_sampler_ValuedRow, len(rows))
+	for i, row := range rows {
+		converted[i] = C.trip_sampler_ValuedRow{
+			id: C.int64_t(row.ID), market: lendText(row.Market, &pinner),
+			fare: C.int64_t(row.Fare), weight: C.int64_t(row.Weight),
+			group: lendText(row.Group, &pinner), value: C.int64_t(row.Value),
+		}
+	}
+
+	state := (*C.estimate_state)(C.calloc(1, C.sizeof_estimate_state))
+	if state == nil {
+		return Estimates{}, fmt.Errorf("%w: out of memory", ErrLost)
+	}
+	defer C.free(unsafe.Pointer(state))
+	defer C.trip_sampler_free_heap(&state.heap)
+	runtime.LockOSThread()
+	defer runtime.UnlockOSThread()
+
+	slice := C.trip_sampler_ValuedRowSlice{data: unsafe.SliceData(converted), size: C.size_t(len(converted))}
+	if C.trip_sampler_try_estimate(&state.heap, slice, &state.answer) != C.trip_sampler_RETURNED {
+		return Estimates{}, lost()
+	}
+	if state.answer.kind == C.trip_sampler_EstimatesOrRefusedRowOrTooLarge_failed {
+		return Estimates{}, estimateError((*C.trip_sampler_RefusedRowOrTooLarge)(unsafe.Pointer(&state.answer.anon0)))
+	}
+	return copyEstimates((*C.trip_sampler_Estimates)(unsafe.Pointer(&state.answer.anon0))), nil
+}
+
+func estimateError(failure *C.trip_sampler_RefusedRowOrTooLarge) error {
+	if failure.kind == C.trip_sampler_RefusedRowOrTooLarge_TooLarge {
+		return ErrTooLarge
+	}
+	refused := (*C.trip_sampler_RefusedRow)(unsafe.Pointer(&failure.anon0))
+	return &RowError{int(refused.index), refusalErrors[refused.reason]}
+}
+
+// Like copyRows, copyEstimates never reads the pointer of an empty list.
+func copyEstimates(answer *C.trip_sampler_Estimates) Estimates {
+	groups := make([]GroupLine, answer.groups.size)
+	for i := range groups {
+		group := &unsafe.Slice(answer.groups.data, answer.groups.size)[i]
+		groups[i] = GroupLine{copyText(&group.name), copyLine(&group.line)}
+	}
+	return Estimates{groups, copyLine(&answer.whole)}
+}
+
+func copyLine(line *C.trip_sampler_Line) Line {
+	return Line{
+		PaidRows: int(line.paid_rows),
+		FreeRows: int(line.free_rows),
+		Estimate: int64(line.estimate),
+	}
 }

@@ -1,0 +1,93 @@
+package sampler
+
+import (
+	"errors"
+	"math"
+	"slices"
+	"sync"
+	"testing"
+)
+
+// faresByMarket has three thinned rows and a very large fare in metro, and no thinned row in ferry.
+func faresByMarket() []ValuedRow {
+	return []ValuedRow{
+		{Row{Trip{1, "metro", 1000}, 4000}, "metro", 1000},
+		{Row{Trip{2, "metro", 2000}, 4000}, "metro", 2000},
+		{Row{Trip{3, "metro", 3000}, 4001}, "metro", 3000},
+		{Row{Trip{4, "metro", 90_000}, 90_000}, "metro", 90_000},
+		{Row{Trip{5, "ferry", 500}, 500}, "ferry", 500},
+		{Row{Trip{6, "ferry", 0}, 0}, "ferry", 0},
+	}
+}
+
+func expectLines(t *testing.T, rows []ValuedRow, whole Line, groups ...GroupLine) {
+	t.Helper()
+	if got, err := Estimate(rows); err != nil || got.Whole != whole || !slices.Equal(got.Groups, groups) {
+		t.Errorf("got %v and error %v, want %v and %v", got, err, groups, whole)
+	}
+}
+
+func expectFaultyRow(t *testing.T, rows []ValuedRow, index int, reason error) {
+	t.Helper()
+	got, err := Estimate(rows)
+	var refused *RowError
+	if !errors.As(err, &refused) || *refused != (RowError{index, reason}) || got.Groups != nil || got.Whole != (Line{}) {
+		t.Errorf("got %v and error %v, want no lines and row %d: %v", got, err, index, reason)
+	}
+}
+
+func TestGoroutinesEstimateAtOnce(t *testing.T) {
+	rows := faresByMarket()
+	var group sync.WaitGroup
+	for range 8 {
+		group.Go(func() {
+			for range 100 {
+				expectLines(t, rows, Line{PaidRows: 5, FreeRows: 1, Estimate: 102_501},
+					GroupLine{"ferry", Line{PaidRows: 1, FreeRows: 1, Estimate: 500}},
+					GroupLine{"metro", Line{PaidRows: 4, Estimate: 102_001}})
+			}
+		})
+	}
+	group.Wait()
+}
+
+func TestEstimatesCrossUnchanged(t *testing.T) {
+	expectLines(t, nil, Line{})
+	rows := []ValuedRow{
+		{Row{Trip{math.MinInt64, "", 1}, 1}, "São Paulo", math.MaxInt64},
+		{Row{Trip{math.MaxInt64, "a\x00b", math.MaxInt64}, math.MaxInt64}, "", math.MinInt64},
+		{Row{Trip{0, "São Paulo", 0}, 0}, "a\x00b", 7},
+	}
+	expectLines(t, rows, Line{PaidRows: 2, FreeRows: 1, Estimate: -1},
+		GroupLine{"", Line{PaidRows: 1, Estimate: math.MinInt64}},
+		GroupLine{"São Paulo", Line{PaidRows: 1, Estimate: math.MaxInt64}},
+		GroupLine{"a\x00b", Line{FreeRows: 1}})
+}
+
+func TestEstimateNamesTheFirstFaultyRow(t *testing.T) {
+	faults := map[error]func(*ValuedRow){
+		ErrNegativeFare:     func(row *ValuedRow) { row.Fare = -1 },
+		ErrWeightBelowFare:  func(row *ValuedRow) { row.Weight = row.Fare - 1 },
+		ErrDuplicateTrip:    func(row *ValuedRow) { row.ID = 1 },
+		ErrFreeRowHasWeight: func(row *ValuedRow) { row.Fare = 0 },
+		ErrMarketNotUTF8:    func(row *ValuedRow) { row.Market = "\xff" },
+		ErrGroupNotUTF8:     func(row *ValuedRow) { row.Group = "\xff" },
+	}
+	for reason, spoilFirst := range faults {
+		for _, spoilLater := range faults {
+			rows := faresByMarket()
+			spoilFirst(&rows[1])
+			spoilLater(&rows[3])
+			expectFaultyRow(t, rows, 1, reason)
+
+			rows[0].Value = math.MaxInt64 // A faulty row comes before a share that's too large.
+			expectFaultyRow(t, rows, 1, reason)
+		}
+	}
+}
+
+func TestTooLargeNamesNoRow(t *testing.T) {
+	if _, err := Estimate([]ValuedRow{{Row{Trip{1, "metro", 3}, 9000000000000000001}, "a", 4}}); err != ErrTooLarge {
+		t.Errorf("got error %v, want %v", err, ErrTooLarge)
+	}
+}
