@@ -2,15 +2,16 @@
 
 part of trip_sampler
 
-// What a table says about some of its rows.
-pub data Line { paid_rows: Size, free_rows: Size, estimate: Int }
+// What a table says about some of its rows. Unless it's rough, the truth is within `margin` of the
+// estimate in about 95 samples of 100.
+pub data Line { paid_rows: Size, free_rows: Size, estimate: Int, margin: Int, is_rough: Bool }
 
 pub data GroupLine { name: Text, line: Line }
 
 // The groups are in byte order of name.
 pub data Estimates { groups: List<GroupLine>, whole: Line }
 
-// A share or an estimate wouldn't fit in an Int.
+// A share, an estimate or a margin wouldn't fit in an Int.
 pub data TooLarge {}
 
 // Estimates the total of the rows' values over all paid trips, for each group and for the whole
@@ -19,8 +20,11 @@ export fn estimate(rows: [ValuedRow]) -> Estimates fails RefusedRow | TooLarge {
   check_table(rows)
   if not rows.all(row => row.share_fits()) { fail TooLarge {} }
 
-  whole = line_for(rows, sum_of_shares(rows).nearest())
-  Estimates { groups: group_lines(rows), whole }
+  // Margins add up floats, whose rounding would depend on the order that the rows came in.
+  by_id = rows.sorted_by(row => row.id)
+  markets = markets_of(by_id)
+  whole = line_for(by_id, sum_of_shares(by_id).nearest(), markets)
+  Estimates { groups: group_lines(by_id, markets), whole }
 }
 
 fn check_table(rows: [ValuedRow]) fails RefusedRow {
@@ -35,8 +39,9 @@ fn check_table(rows: [ValuedRow]) fails RefusedRow {
   }
 }
 
-fn group_lines(rows: [ValuedRow]) -> List<GroupLine> fails TooLarge {
-  proved require every row in rows { row.share_fits() }
+fn group_lines(rows: [ValuedRow], markets: Map<Text, margins.Market>) -> List<GroupLine>
+    fails TooLarge {
+  proved require every row in rows { row.share_fits() and markets.has(row.market) }
 
   var groups = rows.group_by(row => row.group).entry_list()
   groups.sort_by(group => group.key[..])
@@ -44,16 +49,22 @@ fn group_lines(rows: [ValuedRow]) -> List<GroupLine> fails TooLarge {
 
   var lines = List<GroupLine>()
   for at, group in groups {
-    lines.push(GroupLine { name: group.key, line: line_for(group.value, estimates[at]) })
+    lines.push(GroupLine { name: group.key, line: line_for(group.value, estimates[at], markets) })
   }
 
   lines
 }
 
-fn line_for(rows: [ValuedRow], rounded_sum: i128) -> Line fails TooLarge {
+fn line_for(rows: [ValuedRow], rounded_sum: i128, markets: Map<Text, margins.Market>) -> Line
+    fails TooLarge {
+  proved require every row in rows { markets.has(row.market) }
+
+  margin = margin_for(rows, markets) else fail TooLarge {}
   Line {
     paid_rows: rows.count(row => row.is_paid()),
     free_rows: rows.count(row => not row.is_paid()),
     estimate: Int.of(rounded_sum) else fail TooLarge {},
+    margin: margin.width,
+    is_rough: margin.is_rough,
   }
 }

@@ -77,7 +77,58 @@ test "thirds that make a whole number are estimated as that number" {
 }
 
 test "an empty table has no groups, and a line of zeros" {
-  expect lines_of([]) == [Line { paid_rows: 0, free_rows: 0, estimate: 0 }]
+  expect lines_of([])
+    == [Line { paid_rows: 0, free_rows: 0, estimate: 0, margin: 0, is_rough: false }]
+}
+
+fn margins_of(rows: [ValuedRow]) -> List<Int> { lines_of(rows).map(line => line.margin) }
+
+fn roughness_of(rows: [ValuedRow]) -> List<Bool> { lines_of(rows).map(line => line.is_rough) }
+
+test "a whole market's fares are settled" {
+  expect margins_of(fares_by_market()) == [0, 0, 0]
+  expect roughness_of(fares_by_market()) == [false, false, false]
+}
+
+test "a count of trips is only settled where none was dropped" {
+  expect margins_of(trips_by_market()) == [0, 4, 4]
+  expect roughness_of(trips_by_market()) == [false, true, true]
+}
+
+test "part of a thinned market isn't settled, even if its margin is 0" {
+  rows = fares_by_kind()
+  expect margins_of(rows) == [11_399, 0, 9157, 0]
+  expect roughness_of(rows) == [true, true, true, false]
+  expect estimate(rows).whole == estimate(fares_by_market()).whole
+  expect estimate(rows.reversed()) == estimate(rows)
+}
+
+fn sixty_rows(in_first_group: Int) -> List<ValuedRow> {
+  List.filled_by(60, id => metro(id, 1000, 5000, if id < in_first_group { "a" } else { "b" }, 1000))
+}
+
+test "it takes 30 thinned rows with a value for a line not to be rough" {
+  expect estimates_of(sixty_rows(30)) == [150_000, 150_000, 300_000]
+  expect roughness_of(sixty_rows(30)) == [false, false, false]
+  expect estimates_of(sixty_rows(29)) == [145_000, 155_000, 300_000]
+  expect roughness_of(sixty_rows(29)) == [true, false, false]
+
+  var rows = sixty_rows(30)
+  rows[0].value = 0
+  rows[59].weight = 1000
+  expect roughness_of(rows) == [true, true, false]
+}
+
+test "a market's only thinned row is compared with 0" {
+  // 1.96 * sqrt(4000 * 3000) is 6789.6.
+  rows = [metro(1, 1000, 4000, "a", 1000), metro(2, 9000, 9000, "b", 9000)]
+  expect margins_of(rows) == [6790, 0, 0]
+}
+
+test "a margin has to fit" {
+  heavy = 9_000_000_000_000_000_001
+  expect margins_of([metro(1, 3, heavy, "a", 3)]) == [0, 0]
+  expect estimate([metro(1, 3, heavy, "a", 2)]) fails TooLarge {}
 }
 
 test "an estimate names the first faulty row" {
@@ -160,8 +211,72 @@ test "estimates are the exact sums, rounded by their fractions" (drawn: List<Dra
   expect least_raised >= most_dropped
 }
 
+// The README's formula, worked out from every row of each market. Returns the margin before it's
+// rounded, and whether the line is rough.
+fn plain_margin(rows: [ValuedRow], is_in_line: fn(ValuedRow) -> Bool) -> (F64, Bool) {
+  var is_settled = true, evidence = 0, variance = 0.0, step = 0.0
+  for market in Name.all {
+    paid = rows.filter(row => row.market == market.name and row.fare > 0)
+    thinned = paid.filter(row => row.weight > row.fare).map(row => Term {
+      noise: F64(row.weight * (row.weight - row.fare)),
+      rate: if is_in_line(row) { F64(row.value) / F64(row.fare) } else { 0.0 },
+    })
+
+    valued = thinned.filter(term => term.rate != 0.0)
+    evidence += valued.size
+    if thinned.is_empty() or not paid.any(is_in_line) { continue }
+    if paid.all(row => is_in_line(row) and row.value == row.fare) { continue }
+
+    is_settled = false
+    variance += plain_variance(thinned)
+    if 0 < valued.size < thinned.size {
+      step = max(step, mean_rate(valued).powi(2) * total_noise(valued) / F64(valued.size))
+    }
+  }
+
+  (1.96 * (variance + 2.0 * step).sqrt(), not is_settled and evidence < 30)
+}
+
+data Term { noise: F64, rate: F64 }
+
+fn total_noise(terms: [Term]) -> F64 { terms.sum(term => term.noise) }
+
+fn mean_rate(terms: [Term]) -> F64 {
+  terms.sum(term => term.noise * term.rate) / total_noise(terms)
+}
+
+fn plain_variance(terms: [Term]) -> F64 {
+  if terms is [only] { return only.noise * only.rate.powi(2) }
+
+  terms.sum(term => term.noise * (term.rate - mean_rate(terms)).powi(2))
+    / (1.0 - terms.sum(term => term.noise.powi(2)) / total_noise(terms).powi(2))
+}
+
+fn expect_margin(line: Line, rows: [ValuedRow], is_in_line: fn(ValuedRow) -> Bool) {
+  (width, is_rough) = plain_margin(rows, is_in_line)
+  expect line.is_rough == is_rough
+
+  // The two round their floats differently, which can show in the last few digits.
+  expect -0.1 < F64(line.margin) - width < 1.1
+}
+
+test "margins follow the README's formula" (drawn: List<DrawnRow>) {
+  rows = table_of(drawn)
+  answer = estimate(rows)
+  expect_margin(answer.whole, rows, _ => true)
+  for group in answer.groups {
+    expect_margin(group.line, rows, row => row.group == group.name)
+  }
+}
+
 test "the rows' order never changes the answer" (drawn: List<DrawnRow>, seed: u64) {
   var rows = table_of(drawn), rng = random.new(seed)
+
+  // Small values make ties, and large ones make a margin show every bit of its float.
+  if each(false, true) {
+    for edit row in rows { row.value = rng.below(1 << 48) }
+  }
+
   answer = estimate(rows)
   rng.shuffle(edit rows)
   expect estimate(rows) == answer

@@ -40,3 +40,32 @@ func Example() {
 	// 3 metro 1800 3200
 	// 5 village 400 400
 }
+
+func ExampleEstimate() {
+	table := []sampler.Row{
+		{Trip: sampler.Trip{ID: 1, Market: "metro", Fare: 1000}, Weight: 4000},
+		{Trip: sampler.Trip{ID: 2, Market: "metro", Fare: 2000}, Weight: 4000},
+		{Trip: sampler.Trip{ID: 3, Market: "metro", Fare: 3000}, Weight: 4001},
+		{Trip: sampler.Trip{ID: 4, Market: "metro", Fare: 90000}, Weight: 90000},
+		{Trip: sampler.Trip{ID: 5, Market: "ferry", Fare: 500}, Weight: 500},
+		{Trip: sampler.Trip{ID: 6, Market: "ferry", Fare: 0}, Weight: 0},
+	}
+
+	// A value of 1 counts paid trips.
+	var rows []sampler.ValuedRow
+	for _, row := range table {
+		rows = append(rows, sampler.ValuedRow{Row: row, Group: row.Market, Value: 1})
+	}
+	trips, err := sampler.Estimate(rows)
+	if err != nil {
+		log.Fatal(err)
+	}
+	for _, group := range trips.Groups {
+		fmt.Println(group.Name, group.Estimate, "±", group.Margin, "rough:", group.Rough)
+	}
+	fmt.Println("in all", trips.Whole.Estimate, "±", trips.Whole.Margin, "rough:", trips.Whole.Rough)
+	// Output:
+	// ferry 1 ± 0 rough: false
+	// metro 8 ± 4 rough: true
+	// in all 9 ± 4 rough: true
+}

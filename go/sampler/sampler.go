@@ -331,5 +331,7 @@ func copyLine(line *C.trip_sampler_Line) Line {
 		PaidRows: int(line.paid_rows),
 		FreeRows: int(line.free_rows),
 		Estimate: int64(line.estimate),
+		Margin:   int64(line.margin),
+		Rough:    bool(line.is_rough),
 	}
 }

@@ -1,0 +1,115 @@
+// How far an estimate may be from the truth. README.md gives the formula.
+//
+// A market's weights always add up to its true total, so sampling only moves weight among its
+// thinned rows. That changes an estimate as far as those rows differ in their value per cent of
+// fare.
+
+import ./shares { ValuedRow }
+
+// A normal error is within this many standard deviations 95 times in 100.
+const deviations = 1.96
+
+// A line is rough if it has fewer rows of evidence than this, unless it's settled.
+const enough_evidence = 30
+
+// Whether the row stands for trips that were dropped, as well as its own.
+fn is_thinned(row: ValuedRow) -> Bool { row.weight > row.fare }
+
+// Whether the row adds something to its line for trips that were dropped.
+fn is_evidence(row: ValuedRow) -> Bool { is_thinned(row) and row.value != 0 }
+
+// Estimates the variance of the row's weight, from its chance of fare / weight.
+fn noise(row: ValuedRow) -> F64 { F64(row.weight) * F64(i128(row.weight) - row.fare) }
+
+fn rate(row: ValuedRow) -> F64 { F64(row.value) / F64(row.fare) }
+
+// What the whole table has of one market.
+pub type Market {
+  paid_rows: Size = 0,
+  thinned_rows: Size = 0,
+  noise: F64 = 0.0,
+  // The sum, over each pair of rows, of one's noise times the other's.
+  noise_of_pairs: F64 = 0.0,
+}
+
+pub fn markets_of(rows: [ValuedRow]) -> Map<Text, Market> {
+  var markets = Map<Text, Market>()
+  for row in rows {
+    edit market = markets.get_or_insert(row.market, Market {})
+    market.paid_rows += Int(row.is_paid())
+    market.thinned_rows += Int(is_thinned(row))
+    market.noise_of_pairs += market.noise * noise(row)
+    market.noise += noise(row)
+  }
+
+  markets
+}
+
+// Whether sampling can't have changed what these rows, which are a line's in this market, add up
+// to.
+fn Market.settles(self, rows: [ValuedRow]) -> Bool {
+  not rows.any(row => row.is_paid())
+    or @thinned_rows == 0
+    or rows.count(row => row.is_paid() and row.value == row.fare) == @paid_rows
+}
+
+// What a market adds to a line's variance. If it has thinned rows that aren't the line's evidence,
+// then `per_row` is what a typical row would add by changing sides.
+data Variance { total: F64 = 0.0, per_row: F64 = 0.0 }
+
+// This only visits the line's own rows, so many small groups cost no more than one large one.
+fn Market.variance(self, rows: [ValuedRow]) -> Variance {
+  evidence = rows.filter(is_evidence)
+  first = evidence.first() else return Variance {}
+
+  // One row has no other to be compared with, so its rate is compared with 0. That errs wide.
+  if @thinned_rows == 1 { return Variance { total: @noise * rate(first).powi(2) } }
+
+  // The mean starts from one of the rates, so that equal rates have no spread at all.
+  own_noise = evidence.sum(noise)
+  mean = rate(first) + evidence.sum(row => noise(row) * (rate(row) - rate(first))) / own_noise
+  spread_within = evidence.sum(row => noise(row) * (rate(row) - mean).powi(2))
+
+  // To this line, the market's other rows have a rate of 0.
+  spread_from_others = mean.powi(2) * own_noise * (@noise - own_noise) / @noise
+
+  // The spread is about the rows' own mean, which makes it too small. For n rows with the same
+  // noise, this is the usual n / (n - 1).
+  correction = @noise.powi(2) / (2.0 * @noise_of_pairs)
+
+  Variance {
+    total: (spread_within + spread_from_others) * correction,
+    per_row: if evidence.size < @thinned_rows {
+      mean.powi(2) * own_noise / F64(evidence.size)
+    } else {
+      0.0
+    },
+  }
+}
+
+pub data Margin { width: Int, is_rough: Bool }
+
+// Returns the margin of the line that has these rows, or none if it wouldn't fit in an Int. The
+// rows have to be in the order that `markets_of` had them, so that rounding can't make their noise
+// add up to more than their market's.
+pub fn margin_for(rows: [ValuedRow], markets: Map<Text, Market>) -> Margin? {
+  proved require every row in rows { markets.has(row.market) }
+
+  var is_settled = true, total = 0.0, largest_per_row = 0.0
+  for name, in_market in rows.group_by(row => row.market) {
+    if markets[name].settles(in_market) { continue }
+
+    is_settled = false
+    variance = markets[name].variance(in_market)
+    total += variance.total
+    largest_per_row = max(largest_per_row, variance.per_row)
+  }
+
+  // The error may rest on a few rows, as when a line has nearly all of a market. A sample that has
+  // too few of those also has too small a variance, so allow for two more.
+  width = deviations * (total + 2.0 * largest_per_row).sqrt()
+  Margin {
+    width: try width.ceil().to_int(),
+    is_rough: not is_settled and rows.count(is_evidence) < enough_evidence,
+  }
+}
