@@ -5,7 +5,10 @@ set -e
 stet build trip_sampler.stet --lib c -o go/sampler/lib
 cd go
 go vet ./...
-go test -race -count=1 ./...
+go test -race -count=1 -skip AtScale ./...
+
+# These share nothing between goroutines, and the race detector would make them far slower.
+go test -count=1 -run AtScale ./...
 
 # A large month, through the built job. The summary's last two columns are each market's true total
 # and its sum of weights.

@@ -185,7 +185,8 @@ func (s *Sampler) Merge(rows []Row) error {
 		if !utf8.ValidString(row.Market) {
 			return &RowError{i, ErrMarketNotUTF8}
 		}
-		market := lendText(row.Market, &pinner)
+		market := C.trip_sampler_Text{data: chars(row.Market), size: C.size_t(len(row.Market))}
+		pinner.Pin(market.data)
 		converted[i] = C.trip_sampler_Row{
 			id: C.int64_t(row.ID), market: market, fare: C.int64_t(row.Fare), weight: C.int64_t(row.Weight),
 		}
@@ -251,12 +252,6 @@ func chars(text string) *C.char {
 	return (*C.char)(unsafe.Pointer(unsafe.StringData(text)))
 }
 
-// lendText lets the library read text in place, until it's unpinned.
-func lendText(text string, pinner *runtime.Pinner) C.trip_sampler_Text {
-	pinner.Pin(chars(text))
-	return C.trip_sampler_Text{data: chars(text), size: C.size_t(len(text))}
-}
-
 // copyText never reads the pointer of an empty text, which may not be one that Go can hold.
 func copyText(text *C.trip_sampler_Text) string {
 	if text.size == 0 {
@@ -280,14 +275,7 @@ func copyRows(list *C.trip_sampler_RowList) []Row {
 func estimate(rows []ValuedRow) (Estimates, error) {
 	var pinner runtime.Pinner
 	defer pinner.Unpin()
-	converted := make([]C.trip_sampler_ValuedRow, len(rows))
-	for i, row := range rows {
-		converted[i] = C.trip_sampler_ValuedRow{
-			id: C.int64_t(row.ID), market: lendText(row.Market, &pinner),
-			fare: C.int64_t(row.Fare), weight: C.int64_t(row.Weight),
-			group: lendText(row.Group, &pinner), value: C.int64_t(row.Value),
-		}
-	}
+	converted := convertValuedRows(rows, &pinner)
 
 	state := (*C.estimate_state)(C.calloc(1, C.sizeof_estimate_state))
 	if state == nil {
@@ -306,6 +294,31 @@ func estimate(rows []ValuedRow) (Estimates, error) {
 		return Estimates{}, estimateError((*C.trip_sampler_RefusedRowOrTooLarge)(unsafe.Pointer(&state.answer.anon0)))
 	}
 	return copyEstimates((*C.trip_sampler_Estimates)(unsafe.Pointer(&state.answer.anon0))), nil
+}
+
+// convertValuedRows copies the names into one buffer, and pins that. Pinning each name where it lies
+// took over 10 s for a million rows that shared 100,000 strings.
+func convertValuedRows(rows []ValuedRow, pinner *runtime.Pinner) []C.trip_sampler_ValuedRow {
+	size := 1 // The spare byte is for an empty name at the end to point to.
+	for _, row := range rows {
+		size += len(row.Market) + len(row.Group)
+	}
+	unused := make([]byte, size)
+	pinner.Pin(&unused[0])
+	store := func(name string) C.trip_sampler_Text {
+		text := C.trip_sampler_Text{data: (*C.char)(unsafe.Pointer(&unused[0])), size: C.size_t(len(name))}
+		unused = unused[copy(unused, name):]
+		return text
+	}
+
+	converted := make([]C.trip_sampler_ValuedRow, len(rows))
+	for i, row := range rows {
+		converted[i] = C.trip_sampler_ValuedRow{
+			id: C.int64_t(row.ID), market: store(row.Market), fare: C.int64_t(row.Fare), weight: C.int64_t(row.Weight),
+			group: store(row.Group), value: C.int64_t(row.Value),
+		}
+	}
+	return converted
 }
 
 func estimateError(failure *C.trip_sampler_RefusedRowOrTooLarge) error {
