@@ -80,6 +80,48 @@ func TestSeedDecidesTheTable(t *testing.T) {
 	}
 }
 
+func summaryFor(t *testing.T, month feed) string {
+	t.Helper()
+	var summary strings.Builder
+	if err := run(month, 4, sampler.Settings{Size: 1000, Guaranteed: 20, Seed: 1}, io.Discard, &summary); err != nil {
+		t.Fatal(err)
+	}
+	return summary.String()
+}
+
+func TestSummaryIsTheOneInTheReadme(t *testing.T) {
+	want := `
+        market   trips  estimate        margin  rows    true total  sum of weights
+      Eastgate  267290    253492         25312   190   $4041427.48     $4041427.48
+  Grand Harbor  640476    625731         32621   665  $14478543.29    $14478543.29
+  Little Ferry      49        39     5 (rough)    20       $318.39         $318.39
+     Millbrook   32174     28004  8283 (rough)    20    $384742.27      $384742.27
+   Pine Hollow     199       171    51 (rough)    20      $1546.96        $1546.96
+    Sun Valley   59812     60886          9176    85   $1793807.22     $1793807.22
+Fares over $30 came to $8932193.87. The sample estimates $9124594.15, with a margin of $623049.52.
+`
+	if got := "\n" + summaryFor(t, 1_000_000); got != want {
+		t.Errorf("got %s", got)
+	}
+}
+
+func TestSummaryOfATableWithEveryTripIsExact(t *testing.T) {
+	for _, month := range []feed{0, 500} {
+		got := summaryFor(t, month)
+		if strings.Contains(got, "rough") || !strings.Contains(got, "with a margin of $0.00.") {
+			t.Errorf("got %s", got)
+		}
+	}
+}
+
+func TestSummaryWarnsIfNoFareOverThirtyDollarsWasKept(t *testing.T) {
+	var summary strings.Builder
+	rows := []sampler.Row{{Trip: sampler.Trip{Market: "Eastgate", Fare: 3000}, Weight: 9000}}
+	if err := writeSummary(&summary, 100, rows); err != nil || !strings.Contains(summary.String(), "kept no such trip") {
+		t.Errorf("got error %v and %s", err, summary.String())
+	}
+}
+
 func TestRefusedTripStopsTheJob(t *testing.T) {
 	var table strings.Builder
 	err := run(month, 2, sampler.Settings{Size: 59, Guaranteed: 10}, &table, io.Discard)
