@@ -22,7 +22,7 @@ export fn estimate(rows: [ValuedRow]) -> Estimates fails RefusedRow | TooLarge {
 
   // Margins add up floats, whose rounding would depend on the order that the rows came in.
   by_id = rows.sorted_by(row => row.id)
-  markets = markets_of(by_id)
+  markets = Markets(by_id)
   whole = line_for(by_id, sum_of_shares(by_id).nearest(), markets)
   Estimates { groups: group_lines(by_id, markets), whole }
 }
@@ -39,9 +39,8 @@ fn check_table(rows: [ValuedRow]) fails RefusedRow {
   }
 }
 
-fn group_lines(rows: [ValuedRow], markets: Map<Text, margins.Market>) -> List<GroupLine>
-    fails TooLarge {
-  proved require every row in rows { row.share_fits() and markets.has(row.market) }
+fn group_lines(rows: [ValuedRow], markets: Markets) -> List<GroupLine> fails TooLarge {
+  proved require every row in rows { row.share_fits() and markets.all_rows.has(row) }
 
   var groups = rows.group_by(row => row.group).entry_list()
   groups.sort_by(group => group.key[..])
@@ -55,11 +54,10 @@ fn group_lines(rows: [ValuedRow], markets: Map<Text, margins.Market>) -> List<Gr
   lines
 }
 
-fn line_for(rows: [ValuedRow], rounded_sum: i128, markets: Map<Text, margins.Market>) -> Line
-    fails TooLarge {
-  proved require every row in rows { markets.has(row.market) }
+fn line_for(rows: [ValuedRow], rounded_sum: i128, markets: Markets) -> Line fails TooLarge {
+  proved require every row in rows { markets.all_rows.has(row) }
 
-  margin = margin_for(rows, markets) else fail TooLarge {}
+  margin = markets.margin_for(rows) else fail TooLarge {}
   Line {
     paid_rows: rows.count(row => row.is_paid()),
     free_rows: rows.count(row => not row.is_paid()),

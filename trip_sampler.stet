@@ -7,7 +7,7 @@ must not panic
 part estimates, trip_sampler_lemmas
 
 import random { Rng }
-import ./estimating/margins { margin_for, markets_of }
+import ./estimating/margins { Markets }
 import ./estimating/rounding { round_together }
 import ./estimating/shares { ValuedRow, sum_of_shares }
 import ./sampling/pool { Trip }

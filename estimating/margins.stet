@@ -24,7 +24,7 @@ fn noise(row: ValuedRow) -> F64 { F64(row.weight) * F64(i128(row.weight) - row.f
 fn rate(row: ValuedRow) -> F64 { F64(row.value) / F64(row.fare) }
 
 // What the whole table has of one market.
-pub type Market {
+type Market {
   paid_rows: Size = 0,
   thinned_rows: Size = 0,
   noise: F64 = 0.0,
@@ -32,17 +32,57 @@ pub type Market {
   noise_of_pairs: F64 = 0.0,
 }
 
-pub fn markets_of(rows: [ValuedRow]) -> Map<Text, Market> {
-  var markets = Map<Text, Market>()
-  for row in rows {
-    edit market = markets.get_or_insert(row.market, Market {})
+pub type Markets { by_name: Map<Text, Market>, pub readonly all_rows: ProofOnly<List<ValuedRow>> }
+  claim every row in @all_rows { @by_name.has(row.market) }
+  claim every name: Text { is_counted(@by_name, name, @all_rows) }
+
+spec fn is_counted(by_name: Map<Text, Market>, name: Str, rows: [ValuedRow]) -> Bool {
+  if by_name.get(name) is some(market) {
+    market.paid_rows == paid_in(rows, name) and market.thinned_rows == thinned_in(rows, name)
+  } else {
+    paid_in(rows, name) == 0 and thinned_in(rows, name) == 0
+  }
+}
+
+spec fn paid_in(rows: [ValuedRow], market: Str) -> Int {
+  rows.count(row => row.market == market and row.fare > 0)
+}
+
+spec fn thinned_in(rows: [ValuedRow], market: Str) -> Int {
+  rows.count(row => row.market == market and row.weight > row.fare)
+}
+
+spec fn valued_at_fare_in(rows: [ValuedRow], market: Str) -> Int {
+  rows.count(row => row.market == market and row.fare > 0 and row.value == row.fare)
+}
+
+// A line's `rows` are some of `all_rows`, so it has all of a market's paid rows if it has as many.
+spec fn is_settled_in(market: Str, rows: [ValuedRow], all_rows: [ValuedRow]) -> Bool {
+  paid_in(rows, market) == 0
+    or thinned_in(all_rows, market) == 0
+    or valued_at_fare_in(rows, market) == paid_in(all_rows, market)
+}
+
+pub spec fn is_settled(rows: [ValuedRow], all_rows: [ValuedRow]) -> Bool {
+  every row in rows { is_settled_in(row.market, rows, all_rows) }
+}
+
+pub fn Markets.new(rows: [ValuedRow]) -> Markets {
+  claim result.all_rows == rows
+
+  var by_name = Map<Text, Market>()
+  for at, row in rows {
+    invariant every each in rows[..at] { by_name.has(each.market) }
+    invariant every name: Text { is_counted(by_name, name, rows[..at]) }
+
+    edit market = by_name.get_or_insert(row.market, Market {})
     market.paid_rows += Int(row.is_paid())
     market.thinned_rows += Int(is_thinned(row))
     market.noise_of_pairs += market.noise * noise(row)
     market.noise += noise(row)
   }
 
-  markets
+  Markets { by_name, all_rows: proof_only(rows) }
 }
 
 // Whether sampling can't have changed what these rows, which are a line's in this market, add up
@@ -90,26 +130,51 @@ fn Market.variance(self, rows: [ValuedRow]) -> Variance {
 pub data Margin { width: Int, is_rough: Bool }
 
 // Returns the margin of the line that has these rows, or none if it wouldn't fit in an Int. The
-// rows have to be in the order that `markets_of` had them, so that rounding can't make their noise
+// rows have to be in the order that `Markets.new` had them, so that rounding can't make their noise
 // add up to more than their market's.
-pub fn margin_for(rows: [ValuedRow], markets: Map<Text, Market>) -> Margin? {
-  proved require every row in rows { markets.has(row.market) }
+pub fn Markets.margin_for(self, rows: [ValuedRow]) -> Margin? {
+  proved require every row in rows { @all_rows.has(row) }
+  claim if is_settled(rows, @all_rows) or rows.count(row => row.weight > row.fare) == 0 {
+    result is some(margin) and margin.width == 0
+  }
 
-  var is_settled = true, total = 0.0, largest_per_row = 0.0
-  for name, in_market in rows.group_by(row => row.market) {
-    if markets[name].settles(in_market) { continue }
+  claim if result is some(margin) {
+    margin.is_rough
+      == (not is_settled(rows, @all_rows)
+        and rows.count(row => row.weight > row.fare and row.value != 0) < 30)
+  }
 
-    is_settled = false
-    variance = markets[name].variance(in_market)
+  parts = rows.group_by(row => row.market)
+  var all_settle = true, total = 0.0, largest_per_row = 0.0
+  for at in 0..parts.size {
+    invariant all_settle
+      == every each in 0..at { is_settled_in(parts.key_at(each), rows, @all_rows) }
+
+    name = parts.key_at(at)
+    own = parts.value_at(at)
+    market = @by_name[name]
+    prove is_counted(@by_name, name, @all_rows)
+    proof counts_in_part(name, own, rows)
+    if market.settles(own) { continue }
+
+    all_settle = false
+    variance = market.variance(own)
     total += variance.total
     largest_per_row = max(largest_per_row, variance.per_row)
   }
 
+  prove all_settle == is_settled(rows, @all_rows)
+  evidence = rows.count(is_evidence)
+  if all_settle or evidence == 0 { return Margin { width: 0, is_rough: not all_settle } }
+
   // The error may rest on a few rows, as when a line has nearly all of a market. A sample that has
   // too few of those also has too small a variance, so allow for two more.
   width = deviations * (total + 2.0 * largest_per_row).sqrt()
-  Margin {
-    width: try width.ceil().to_int(),
-    is_rough: not is_settled and rows.count(is_evidence) < enough_evidence,
-  }
+  Margin { width: try width.ceil().to_int(), is_rough: evidence < enough_evidence }
+}
+
+proof fn counts_in_part(name: Str, own: [ValuedRow], rows: [ValuedRow]) {
+  require own == rows.filter(row => row.market == name)
+  claim own.any(row => row.is_paid()) == (paid_in(rows, name) > 0)
+  claim own.count(row => row.is_paid() and row.value == row.fare) == valued_at_fare_in(rows, name)
 }
