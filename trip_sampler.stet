@@ -4,12 +4,12 @@
 // A panic would lose the whole period's sample.
 must not panic
 
-part estimates, trip_sampler_lemmas
+part estimates, estimates_lemmas, trip_sampler_lemmas
 
 import random { Rng }
-import ./estimating/margins { Markets }
-import ./estimating/rounding { round_together }
-import ./estimating/shares { ValuedRow, sum_of_shares }
+import ./estimating/margins { Markets, is_settled }
+import ./estimating/rounding { Amount, nearest_to, round_together, ticks_in_one }
+import ./estimating/shares { ValuedRow, share_in_ticks, sum_of_shares, ticks_in }
 import ./sampling/pool { Trip }
 import ./sampling/sample { Places, Row, Sample, count_in, has_id, has_trip, weight_in }
 

@@ -1,0 +1,51 @@
+// The steps behind the claims about estimates.
+
+part of trip_sampler
+
+proof fn fares_share_out_as_weights(rows: [ValuedRow]) {
+  claim if rows.all(has_fare_as_value) {
+    ticks_in(rows) == ticks_in_one * rows.sum(row => row.weight)
+  }
+
+  if rows.all(has_fare_as_value) {
+    sum_scaled(rows, ticks_in_one, row => row.weight, row => share_in_ticks(row))
+  }
+}
+
+proof fn order_is_ignored(
+  line: Line,
+  rows: [ValuedRow],
+  reordered: [ValuedRow],
+  all_rows: [ValuedRow],
+  all_reordered: [ValuedRow],
+) {
+  require is_permutation(rows, reordered), is_permutation(all_rows, all_reordered)
+  require describes(line, rows, all_rows)
+  claim describes(line, reordered, all_reordered)
+
+  prove is_settled(rows, all_rows) == is_settled(reordered, all_reordered)
+  prove ticks_in(rows) == ticks_in(reordered)
+  prove rows.all(has_fare_as_value) == reordered.all(has_fare_as_value)
+}
+
+proof fn groups_have_every_tick(rows: [ValuedRow], groups: Map<Text, List<ValuedRow>>) {
+  require every row in rows { groups.has(row.group) }
+  require every name, group in groups { identical(group, rows.filter(row => row.group == name)) }
+  claim groups.entry_list().sum(group => ticks_in(group.value)) == ticks_in(rows)
+
+  sum_by_groups(rows, row => row.group, groups, row => share_in_ticks(row))
+  sum_same(
+    groups.entry_list(),
+    group => ticks_in(group.value),
+    group => group.value.sum(row => share_in_ticks(row)),
+  )
+}
+
+proof fn groups_have_every_row(rows: [ValuedRow], groups: Map<Text, List<ValuedRow>>) {
+  require every row in rows { groups.has(row.group) }
+  require every name, group in groups { identical(group, rows.filter(row => row.group == name)) }
+  claim groups.entry_list().sum(group => group.value.size) == rows.size
+
+  sum_by_groups(rows, row => row.group, groups, _ => 1)
+  sum_same(groups.entry_list(), group => group.value.size, group => group.value.sum(_ => 1))
+}
