@@ -152,6 +152,8 @@ fn group_lines(rows: [ValuedRow], markets: Markets) -> List<GroupLine> fails Too
     invariant lines.size == at
     invariant lines.sum(each => each.line.estimate) == estimates[..at].sum()
     invariant every done in 0..at { lines[done].name == groups[done].key }
+
+    // `line_for` proves this of each line as it's added.
     invariant every each in lines {
       describes(each.line, in_group(rows, each.name), markets.all_rows)
     }

@@ -6,10 +6,6 @@ proof fn fares_share_out_as_weights(rows: [ValuedRow]) {
   claim if rows.all(has_fare_as_value) {
     ticks_in(rows) == ticks_in_one * rows.sum(row => row.weight)
   }
-
-  if rows.all(has_fare_as_value) {
-    sum_scaled(rows, ticks_in_one, row => row.weight, row => share_in_ticks(row))
-  }
 }
 
 proof fn order_is_ignored(
@@ -34,11 +30,6 @@ proof fn groups_have_every_tick(rows: [ValuedRow], groups: Map<Text, List<Valued
   claim groups.entry_list().sum(group => ticks_in(group.value)) == ticks_in(rows)
 
   sum_by_groups(rows, row => row.group, groups, row => share_in_ticks(row))
-  sum_same(
-    groups.entry_list(),
-    group => ticks_in(group.value),
-    group => group.value.sum(row => share_in_ticks(row)),
-  )
 }
 
 proof fn groups_have_every_row(rows: [ValuedRow], groups: Map<Text, List<ValuedRow>>) {
@@ -47,5 +38,4 @@ proof fn groups_have_every_row(rows: [ValuedRow], groups: Map<Text, List<ValuedR
   claim groups.entry_list().sum(group => group.value.size) == rows.size
 
   sum_by_groups(rows, row => row.group, groups, _ => 1)
-  sum_same(groups.entry_list(), group => group.value.size, group => group.value.sum(_ => 1))
 }
