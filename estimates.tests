@@ -13,6 +13,10 @@ fn small_table(group: fn(Row) -> Text, value: fn(Row) -> Int) -> List<ValuedRow>
     Row { id: 6, market: "ferry", fare: 0, weight: 0 },
   ]
 
+  with_values(rows, group, value)
+}
+
+fn with_values(rows: [Row], group: fn(Row) -> Text, value: fn(Row) -> Int) -> List<ValuedRow> {
   rows.map(row => {
     Row { id, market, fare, weight } = row
     ValuedRow { id, market, fare, weight, group: group(row), value: value(row) }
@@ -123,6 +127,12 @@ test "a market's only thinned row is compared with 0" {
   // 1.96 * sqrt(4000 * 3000) is 6789.6.
   rows = [metro(1, 1000, 4000, "a", 1000), metro(2, 9000, 9000, "b", 9000)]
   expect margins_of(rows) == [6790, 0, 0]
+}
+
+test "a far heavier row in the same market doesn't swell a light row's margin" {
+  // The light row's noise is 2, and 1.96 * sqrt(2 * 2 + 2 * 2) is 5.5.
+  rows = [metro(1, 1, 2, "light", 1), metro(2, 1_000_000, 2_000_000, "other", 1_000_000)]
+  expect margins_of(rows)[0] == 6
 }
 
 test "a margin has to fit" {
@@ -249,7 +259,7 @@ fn plain_variance(terms: [Term]) -> F64 {
   if terms is [only] { return only.noise * only.rate.powi(2) }
 
   terms.sum(term => term.noise * (term.rate - mean_rate(terms)).powi(2))
-    / (1.0 - terms.sum(term => term.noise.powi(2)) / total_noise(terms).powi(2))
+    / max(0.5, 1.0 - terms.sum(term => term.noise.powi(2)) / total_noise(terms).powi(2))
 }
 
 fn expect_margin(line: Line, rows: [ValuedRow], is_in_line: fn(ValuedRow) -> Bool) {
@@ -280,4 +290,15 @@ test "the rows' order never changes the answer" (drawn: List<DrawnRow>, seed: u6
   answer = estimate(rows)
   rng.shuffle(edit rows)
   expect estimate(rows) == answer
+}
+
+test "a closed period's rows give each market's true total" (trips: List<(Name, u16)>, seed: u64) {
+  var sampler = Sampler(each(3, 7), 1, seed)
+  for id, (market, fare) in trips { sampler.push(id, market.name, fare) }
+  rows = with_values(sampler.close_period(), row => row.market, row => row.fare)
+
+  for group in estimate(rows).groups {
+    total = trips.filter(trip => trip.0.name == group.name).sum(trip => Int(trip.1))
+    expect (group.line.estimate, group.line.margin, group.line.is_rough) == (total, 0, false)
+  }
 }

@@ -114,8 +114,9 @@ fn Market.variance(self, rows: [ValuedRow]) -> Variance {
   spread_from_others = mean.powi(2) * own_noise * (@noise - own_noise) / @noise
 
   // The spread is about the rows' own mean, which makes it too small. For n rows with the same
-  // noise, this is the usual n / (n - 1).
-  correction = @noise.powi(2) / (2.0 * @noise_of_pairs)
+  // noise, this is the usual n / (n - 1). It would have no bound where one row has nearly all of
+  // the noise, so it stops at what two equal rows get.
+  correction = min(@noise.powi(2) / (2.0 * @noise_of_pairs), 2.0)
 
   Variance {
     total: (spread_within + spread_from_others) * correction,

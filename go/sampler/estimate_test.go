@@ -2,7 +2,10 @@ package sampler
 
 import (
 	"errors"
+	"fmt"
 	"math"
+	"math/big"
+	"math/rand/v2"
 	"slices"
 	"sync"
 	"testing"
@@ -62,6 +65,37 @@ func TestEstimatesCrossUnchanged(t *testing.T) {
 		GroupLine{"", Line{PaidRows: 1, Estimate: math.MinInt64}},
 		GroupLine{"São Paulo", Line{PaidRows: 1, Estimate: math.MaxInt64}},
 		GroupLine{"a\x00b", Line{FreeRows: 1}})
+}
+
+// These sums are far too large for a float64 to hold to the nearest whole number.
+func TestLargeEstimatesMatchExactFractions(t *testing.T) {
+	random := rand.New(rand.NewPCG(1, 2))
+	distance := func(exact *big.Rat, line Line) *big.Rat {
+		return new(big.Rat).Abs(new(big.Rat).Sub(exact, big.NewRat(line.Estimate, 1)))
+	}
+	for range 500 {
+		var rows []ValuedRow
+		var whole big.Rat
+		var groups [5]big.Rat
+		for id := range int64(20) {
+			fare := 1 + random.Int64N(1<<random.IntN(62))
+			weight, value := fare+random.Int64N(2*fare), random.Int64N(1<<57)-1<<56
+			rows = append(rows, ValuedRow{Row{Trip{id, fmt.Sprint(id % 3), fare}, weight}, fmt.Sprint(id % 5), value})
+			share := new(big.Rat).Mul(big.NewRat(value, 1), big.NewRat(weight, fare))
+			whole.Add(&whole, share)
+			groups[id%5].Add(&groups[id%5], share)
+		}
+
+		answer, err := Estimate(rows)
+		if err != nil || distance(&whole, answer.Whole).Cmp(big.NewRat(1, 2)) > 0 {
+			t.Fatalf("got %v and error %v, want %s", answer.Whole, err, whole.FloatString(3))
+		}
+		for i := range groups {
+			if distance(&groups[i], answer.Groups[i].Line).Cmp(big.NewRat(1, 1)) >= 0 {
+				t.Fatalf("got %v, want %s", answer.Groups[i], groups[i].FloatString(3))
+			}
+		}
+	}
 }
 
 func TestEstimateNamesTheFirstFaultyRow(t *testing.T) {
