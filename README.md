@@ -12,14 +12,14 @@ You need Stet, Go 1.25 or later, and a C compiler.
 
 That job samples a made-up month of a million trips on four workers, and merges their samples into 1,000 rows (`-h` lists its options). It then compares them with the whole feed:
 
-            market   trips  rows    true total  sum of weights
-          Eastgate  267290   190   $4041427.48     $4041427.48
-      Grand Harbor  640476   665  $14478543.29    $14478543.29
-      Little Ferry      49    20       $318.39         $318.39
-         Millbrook   32174    20    $384742.27      $384742.27
-       Pine Hollow     199    20      $1546.96        $1546.96
-        Sun Valley   59812    85   $1793807.22     $1793807.22
-    Fares over $30 came to $8932193.87. The sample estimates $9124594.15.
+            market   trips  estimate        margin  rows    true total  sum of weights
+          Eastgate  267290    253492         25312   190   $4041427.48     $4041427.48
+      Grand Harbor  640476    625731         32621   665  $14478543.29    $14478543.29
+      Little Ferry      49        39     5 (rough)    20       $318.39         $318.39
+         Millbrook   32174     28004  8283 (rough)    20    $384742.27      $384742.27
+       Pine Hollow     199       171    51 (rough)    20      $1546.96        $1546.96
+        Sun Valley   59812     60886          9176    85   $1793807.22     $1793807.22
+    Fares over $30 came to $8932193.87. The sample estimates $9124594.15, with a margin of $623049.52.
 
 ## Use it from Go
 Start from [go/sampler/example_test.go](go/sampler/example_test.go). All money is in cents.
@@ -31,6 +31,7 @@ Start from [go/sampler/example_test.go](go/sampler/example_test.go). All money i
 | `s.ClosePeriod()` | Returns the sampled rows, each with a `Weight`, and starts an empty period. |
 | `s.Merge(rows)` | Takes in rows that other samplers returned. Rows are plain data, so workers can be on other machines. |
 | `s.Free()` | Releases the sampler's memory. |
+| `sampler.Estimate(rows)` | Estimates totals from a table, by group, with [margins of error](#estimating-from-the-table). |
 
 A trip is refused if its fare is negative, its id is in the sample now, there's no room for its market, or the period's total would overflow an int64. A merge is refused whole for any such row, or for one that repeats another's id, weighs less than its fare, or has the id of the first row of an earlier merge in this period. If no row has such a fault, it's still refused if a market has too few rows, as below.
 
@@ -58,9 +59,61 @@ Rows don't carry their settings, so a merge can't notice these:
 - A worker with a smaller guarantee, if the merge has enough rows anyway. It may have dropped a fare that's very large for its market.
 
 ## Estimating from the table
-A row's weight is the fares that it stands for, including its own.
-- For the total fare of any kind of trip, add up the weights of the rows of that kind.
-- For the total of another quantity, such as miles, add up `miles * weight / fare`, and to count trips, `weight / fare`. Divide in floating point, since Go's integers would round every row down. Skip rows whose fare is 0: free trips can't be estimated from this sample.
+`sampler.Estimate` needs no sampler, so a saved table will do. Give each row a group and a value: its fare, 1 to count trips, or any other whole number that adds up. This is from `ExampleEstimate` in [example_test.go](go/sampler/example_test.go), which has its six-row table. Run it with `go test ./sampler -v -run ExampleEstimate`.
+
+```go
+var rows []sampler.ValuedRow
+for _, row := range table {
+	rows = append(rows, sampler.ValuedRow{Row: row, Group: row.Market, Value: 1})
+}
+trips, err := sampler.Estimate(rows)
+if err != nil {
+	log.Fatal(err)
+}
+for _, group := range trips.Groups {
+	fmt.Println(group.Name, group.Estimate, "±", group.Margin, "rough:", group.Rough)
+}
+fmt.Println("in all", trips.Whole.Estimate, "±", trips.Whole.Margin, "rough:", trips.Whole.Rough)
+// Output:
+// ferry 1 ± 0 rough: false
+// metro 8 ± 4 rough: true
+// in all 9 ± 4 rough: true
+```
+
+There's a line for each group, in byte order of name, and one for the whole table. The rows' order doesn't matter.
+
+| Field | What it is |
+|-|-|
+| `PaidRows`, `FreeRows` | How many rows the line has. Free rows add nothing, so estimates are of paid trips alone. |
+| `Estimate` | The sum of the paid rows' shares, each `value * weight / fare`. The whole table's is rounded to the nearest whole number. Groups are rounded down, and then those with the largest fractions go up, until they add up to it. |
+| `Margin` | Unless the line is rough, the truth is within this of the estimate in about 95 samples of 100. |
+| `Rough` | The margin can't be trusted, even if it's 0. The line isn't settled, and fewer than 30 of its thinned rows have a value other than 0. |
+
+A row's weight is the fares that it stands for, including its own, and it's *thinned* if that's more than its fare. A line is *settled* if, in each market where it has a paid row, either no row is thinned, or the line has all of the paid rows with their fares as values. Its margin is then 0.
+
+There are two limits.
+- **Pass the whole table,** with unwanted rows in a group of their own. If you leave rows out, what's left of a market looks like all of it, and its margin can be far too small.
+- **A table can't show a kind of trip of which it kept none.** So a margin of 0, or a group with no line, doesn't prove that there were none. Their fares are in the other rows' weights.
+
+The call returns a `*RowError` for the first row that has a negative fare, a weight below its fare, a repeated id or a market that isn't UTF-8, with a merge's reasons, or that's free but has weight (`ErrFreeRowHasWeight`), or whose group isn't UTF-8 (`ErrGroupNotUTF8`). If no row is faulty, it returns `ErrTooLarge` when a share, an estimate or a margin wouldn't fit in an int64.
+
+A million rows, in 300 markets and 100,000 groups, take about 2 s and 700 MB.
+
+### The margin's formula
+    margin = 1.96 * sqrt(the sum of the markets' V + 2 * the largest S of any market), rounded up
+
+A market in which the line is settled adds nothing. In any other, each thinned row has a noise `a = weight * (weight - fare)`, and a rate `r`, which is `value / fare` if the row is in the line, and otherwise 0. Over all of that market's thinned rows:
+
+    m = Σ a r / Σ a
+    V = Σ a (r - m)² / max(1/2, 1 - Σ a² / (Σ a)²)
+
+V follows Deville's estimate of variance for a sample of fixed size. Only differences among rates count, since a market's total is exact, and a trip that was nearly sure to be kept has little noise.
+
+S is what one typical row adds: `(Σ a r)² / (k Σ a)`, over the k thinned rows whose rate isn't 0. It's 0 if that's all of the market's thinned rows, or none. It matters when the error rests on a few rows, as when a line has nearly all of a market.
+
+**A market with just one thinned row** has no other rate to compare with, so its V is `a r²`, as if its total weren't known. That errs wide, and several times too wide if most markets are like that, so set `Guaranteed` above 1.
+
+The margin only knows the rows that were kept. It covers less often if much of a total comes from rare trips with low fares: a count of trips from about 60 rows, with very uneven fares, was covered in about 90 samples of 100.
 
 ## How it works
 Each market is a VarOpt sample, worked in whole numbers ([reservoir.stet](sampling/reservoir.stet)). Fares above a threshold are kept as they are. A smaller one survives with a chance of fare / threshold, and takes the threshold as its weight. When the table is over its size, the market with the lowest threshold gives up a place, unless it's down to its guarantee ([sample.stet](sampling/sample.stet)). While a market is gaining places, its newest trips have a better chance than its older ones had, and their weights are lower to match. A trip near the end of a period may even be sure of its place, so always estimate with the weights.
@@ -90,6 +143,15 @@ These are proved of each single step of the sampling. The claims are in [samplin
 
 The last two count draws, so they're chances only if the generator's draws are even and independent. No proof says that, or that each step gets fresh draws, or puts the steps' chances together over a whole period. All of the proofs assume the claims of Stet's own libraries.
 
+These are proved of Stet's `estimate`, for any table that it answers. The claims are in [estimates.stet](estimates.stet).
+- The groups' estimates add up exactly to the whole table's, which depends on neither the grouping nor the rows' order.
+- Each estimate is less than 1 from its exact sum. The whole table's is the nearest whole number, once each share is rounded down to a multiple of 1/2^64.
+- With fares as values, each estimate is exactly its rows' weights added up.
+- Each group has one line, in byte order of name, and each line has the right numbers of paid and free rows.
+- A line that's settled, or has no thinned row, has a margin of 0. A line is rough in just the case above.
+
+It's also proved that it names a row just when one has a faulty fare, weight or id, that it names the first with a true reason, and that it ends and doesn't panic unless memory runs out. That it only says "too large" when it should is tested.
+
 These are only tested.
 - With one market and no merge, chances over a whole period are in proportion to fare. A test follows every way that the draws can go, on 1,024 feeds of five trips. With several markets it's only roughly so, as "How it works" says.
 - Each trip's weight is right on average, also after room shifts and after merges, even of samplers that share a seed. Tests average 4,000 seeds on each of 13 small feeds.
@@ -100,6 +162,8 @@ These are only tested.
 - If a period drops a paid trip, it ends with free trips only in guaranteed places.
 - Markets are listed in the order that they came, and a period doesn't repeat the draws of the one before.
 - The memory that a merge leaves behind doesn't grow with its number of rows.
+- Margins follow the formula, in floating point. On one feed of 4,000 trips, sampled in four ways with 1,000 seeds each, five lines' margins cover the truth at least 920 times, and average at most 2.5 times the root-mean-square error.
+- The groups that are rounded up are those with the largest fractions, and the rows' order changes no group's estimate and no margin.
 - All of the Go code, including goroutines that share a sampler.
 
-The Go package checks on every call that a market's name is UTF-8, and that the sampler hasn't been freed. It checks a merge's names first, so it reports a bad name even if an earlier row has another fault.
+The Go package checks on every call that the names of markets and groups are UTF-8, and that the sampler hasn't been freed. It checks a merge's names first, so it reports a bad name even if an earlier row has another fault. An estimate names the first faulty row, whatever its fault.
