@@ -4,6 +4,8 @@
 // thinned rows. That changes an estimate as far as those rows differ in their value per cent of
 // fare.
 
+part margins_lemmas
+
 import ./shares { ValuedRow }
 
 // A normal error is within this many standard deviations 95 times in 100.
@@ -172,10 +174,4 @@ pub fn Markets.margin_for(self, rows: [ValuedRow]) -> Margin? {
   // too few of those also has too small a variance, so allow for two more.
   width = deviations * (total + 2.0 * largest_per_row).sqrt()
   Margin { width: try width.ceil().to_int(), is_rough: evidence < enough_evidence }
-}
-
-proof fn counts_in_part(name: Str, own: [ValuedRow], rows: [ValuedRow]) {
-  require own == rows.filter(row => row.market == name)
-  claim own.any(row => row.is_paid()) == (paid_in(rows, name) > 0)
-  claim own.count(row => row.is_paid() and row.value == row.fare) == valued_at_fare_in(rows, name)
 }
