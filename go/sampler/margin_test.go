@@ -56,11 +56,11 @@ func sampleByTurns(t *testing.T, feed []Trip, size, workers int, seed uint64) []
 	return onePeriod(t, settings, func(s *Sampler) { expectError(t, s.Merge(rows), nil) })
 }
 
-// A question asks for the total of a value over one group's trips, or all of them if group is "".
+// A question asks for the total of a value in each of some groups. "" is the whole table.
 type question struct {
 	name    string
 	groupOf func(Trip) string
-	group   string
+	groups  []string
 	value   func(Trip) int64
 }
 
@@ -70,24 +70,22 @@ func fareOf(trip Trip) int64      { return trip.Fare }
 func oneEach(Trip) int64          { return 1 }
 
 var questions = []question{
-	{"the first thousand's fares", thousandOf, "0", fareOf},
-	{"the last thousand's fares", thousandOf, "3", fareOf},
-	{"the first thousand's trips", thousandOf, "0", oneEach},
-	{"all trips", thousandOf, "", oneEach},
+	{"fares by thousand", thousandOf, []string{"0", "3"}, fareOf},
+	{"trips by thousand", thousandOf, []string{"0", ""}, oneEach},
 	// At size 400, this error rests on the four or so rows that are left out.
-	{"nearly all fares", isRare, "false", fareOf},
+	{"fares by rarity", isRare, []string{"false"}, fareOf},
 }
 
-func (q question) truth(feed []Trip) (total int64) {
+func (q question) truth(feed []Trip, group string) (total int64) {
 	for _, trip := range feed {
-		if q.group == "" || q.groupOf(trip) == q.group {
+		if group == "" || q.groupOf(trip) == group {
 			total += q.value(trip)
 		}
 	}
 	return total
 }
 
-func (q question) ask(t *testing.T, table []Row) Line {
+func (q question) ask(t *testing.T, table []Row) Estimates {
 	rows := make([]ValuedRow, len(table))
 	for i, row := range table {
 		rows[i] = ValuedRow{row, q.groupOf(row.Trip), q.value(row.Trip)}
@@ -96,16 +94,21 @@ func (q question) ask(t *testing.T, table []Row) Line {
 	if err != nil {
 		t.Fatal(err)
 	}
-	if q.group == "" {
+	return answer
+}
+
+func lineOf(answer Estimates, name string) Line {
+	if name == "" {
 		return answer.Whole
 	}
-	at := slices.IndexFunc(answer.Groups, func(group GroupLine) bool { return group.Name == q.group })
+	at := slices.IndexFunc(answer.Groups, func(group GroupLine) bool { return group.Name == name })
 	return answer.Groups[at].Line
 }
 
-func expectGoodMargins(t *testing.T, name string, lines []Line, truth int64) {
+func expectGoodMargins(t *testing.T, name string, answers []Estimates, group string, truth int64) {
 	covered, margins, squares := 0, 0.0, 0.0
-	for _, line := range lines {
+	for _, answer := range answers {
+		line := lineOf(answer, group)
 		miss := math.Abs(float64(line.Estimate - truth))
 		if miss <= float64(line.Margin) && !line.Rough {
 			covered++
@@ -113,10 +116,10 @@ func expectGoodMargins(t *testing.T, name string, lines []Line, truth int64) {
 		margins += float64(line.Margin)
 		squares += miss * miss
 	}
-	width := margins / math.Sqrt(squares*float64(len(lines)))
-	t.Logf("%s: covered %d times, with a margin of %.2f times the error", name, covered, width)
+	width := margins / math.Sqrt(squares*float64(len(answers)))
+	t.Logf("%s, group %q: covered %d times, with a margin of %.2f times the error", name, group, covered, width)
 	if covered < 920 || width > 2.5 {
-		t.Errorf("%s: want at least 920 times, and at most 2.5", name)
+		t.Errorf("%s, group %q: want at least 920 times, and at most 2.5", name, group)
 	}
 }
 
@@ -125,15 +128,17 @@ func TestAtScaleMarginsCoverTheTruth(t *testing.T) {
 	for _, way := range []struct{ size, workers int }{{400, 1}, {400, 4}, {3000, 1}, {3000, 4}} {
 		t.Run(fmt.Sprintf("%+v", way), func(t *testing.T) {
 			t.Parallel()
-			lines := make([][]Line, len(questions))
+			answers := make([][]Estimates, len(questions))
 			for seed := range uint64(1000) {
 				table := sampleByTurns(t, feed, way.size, way.workers, seed)
 				for i, q := range questions {
-					lines[i] = append(lines[i], q.ask(t, table))
+					answers[i] = append(answers[i], q.ask(t, table))
 				}
 			}
 			for i, q := range questions {
-				expectGoodMargins(t, q.name, lines[i], q.truth(feed))
+				for _, group := range q.groups {
+					expectGoodMargins(t, q.name, answers[i], group, q.truth(feed, group))
+				}
 			}
 		})
 	}
