@@ -1,15 +1,14 @@
 # Notes
 
 ## Open questions
-- Should rows from a settled market count toward the 30 that keep a line from being rough? The ticket says that they do, so they do. But then all of one market's fares plus a few rows of another isn't rough, though its whole error rests on those few.
-- Should a merge refuse a free row that has weight? It accepts one today, and an estimate then refuses a table that still has it. Only a row that was made by hand can be like that.
+- What should happen when a period has too many dear trips, which are those at or above the sampler's amount? The ticket says that all are kept. But they may not fit in the size (rule 1) beside the guaranteed places (rule 4) and a row to carry each market's other fares (rule 3). Those rules win: nothing is refused, and the cheapest dear trips are sampled with the others until the rest fit. Such a table has the dearest trips, but says little about any others. Should it keep more places for them, or should the call be refused?
 
 ## Rules that must always hold
 1. The sample never has more trips than its size.
 2. No trip appears twice in a sample.
 3. Each market's adjusted weights add up to its true fare total, to the cent.
 4. A market never loses its guaranteed places to a busier one.
-5. Trips are chosen in proportion to fare, so an estimate from the weights is right on average.
+5. Trips that aren't kept outright are chosen in proportion to fare, so an estimate from the weights is right on average.
 6. A very large fare is kept outright, with its own fare as its weight.
 7. A trip or a merge that's refused changes nothing.
 8. Each row is a trip that was accepted, with its own market and fare, and it weighs at least that fare.
@@ -21,17 +20,23 @@
 14. With fares as values, each estimate is exactly its rows' weights added up.
 15. An estimate is less than 1 from the exact sum of its paid rows' shares, each `value * weight / fare`.
 16. The order of a table's rows never changes its lines.
-17. A line that's settled, or has no thinned row, has a margin of 0. A line is rough just if it isn't settled, and fewer than 30 of its thinned rows have a value other than 0.
+17. A line that's settled, or has no thinned row, has a margin of 0. A line is rough just if it isn't settled, and fewer than 30 of its thinned rows have a value other than 0 and are in a market where it isn't settled.
 18. Unless a line is rough, the truth is within its margin in about 95 samples of 100.
+19. A dear trip is in the period's table, with its own fare as its weight, or if it was merged, with the weight that it came with. The one exception is a period in which no table could have them all and keep rules 1, 3 and 4.
+20. With no amount, a seed and a series of calls give the table that they gave before there was such a setting.
 
 ## Other rules
 - The feed delivers each trip once, and removing repeated pushes is the caller's job. A repeat is refused while the first copy is in the sample, but after that it counts as a new trip.
 - A repeated merge whose rows have been dropped is recognized at the earlier merge's first id. So it's refused for another reason if the rows before that one would overflow the total, or if that row now has a negative fare or too little weight.
 - All markets have one guarantee, and a market that can't be given it is refused, even if the table is nearly empty.
 - A very large fare is one above `period's total / (size - markets * guaranteed + 1)`, or above `its market's total / guaranteed`.
+- A dear trip takes one of the table's places, and counts toward its market's guarantee.
+- When dear trips don't all fit, the one that's given up to sampling has the lowest fare in any market that has more than its guaranteed places. A merged row's weight plays no part in that.
+- A merged row whose weight is very large, but whose fare isn't, can lose its place to dear trips.
 - Equal fares needn't have equal chances, so long as the weights are right on average.
 - Rows carry no settings. A merge is refused if a row weighs more than its fare, and that merge has fewer rows of its market than this sampler guarantees.
 - A negative fare is refused.
+- A merge accepts a free row that has weight, though an estimate refuses a table that still has it.
 - Market names are compared byte for byte, so "Metro" and "metro" are two markets. An empty name is a market like any other. The Go package refuses a name that isn't UTF-8.
 - A free trip is accepted. It goes before any paid trip of any market, unless it fills one of its market's guaranteed places.
 - Guaranteed places that a market hasn't filled are lent to the others until it needs them.
