@@ -87,9 +87,9 @@ There's a line for each group, in byte order of name, and one for the whole tabl
 | `PaidRows`, `FreeRows` | How many rows the line has. Free rows add nothing, so estimates are of paid trips alone. |
 | `Estimate` | The sum of the paid rows' shares, each `value * weight / fare`. The whole table's is rounded to the nearest whole number. Groups are rounded down, and then those with the largest fractions go up, until they add up to it. |
 | `Margin` | Unless the line is rough, the truth is within this of the estimate in about 95 samples of 100. |
-| `Rough` | The margin can't be trusted, even if it's 0. The line isn't settled, and fewer than 30 of its thinned rows have a value other than 0. |
+| `Rough` | The margin can't be trusted, even if it's 0. The line isn't settled, and fewer than 30 of its thinned rows have a value other than 0. Rows in a market where it's settled don't count. |
 
-A row's weight is the fares that it stands for, including its own, and it's *thinned* if that's more than its fare. A line is *settled* if, in each market where it has a paid row, either no row is thinned, or the line has all of the paid rows with their fares as values. Its margin is then 0.
+A row's weight is the fares that it stands for, including its own, and it's *thinned* if that's more than its fare. A line is *settled* in a market if none of that market's rows is thinned, or the line has all of its paid rows with their fares as values. If that's so wherever it has a paid row, the line is settled, and its margin is 0.
 
 There are two limits.
 - **Pass the whole table,** with unwanted rows in a group of their own. If you leave rows out, what's left of a market looks like all of it, and its margin can be far too small.

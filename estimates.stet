@@ -78,8 +78,7 @@ spec fn describes(line: Line, rows: [ValuedRow], all_rows: [ValuedRow]) -> Bool 
     and is_close(line.estimate, rows)
     and (if rows.all(has_fare_as_value) { line.estimate == rows.sum(row => row.weight) })
     and (if settled or rows.count(row => row.weight > row.fare) == 0 { line.margin == 0 })
-    and line.is_rough
-      == (not settled and rows.count(row => row.weight > row.fare and row.value != 0) < 30)
+    and line.is_rough == (not settled and evidence_in(rows, all_rows) < 30)
 }
 
 // Whether a number is less than 1 from the exact sum of the shares, wherever among its ticks that

@@ -123,6 +123,27 @@ test "it takes 30 thinned rows with a value for a line not to be rough" {
   expect roughness_of(rows) == [true, true, false]
 }
 
+test "rows in a market where a line is settled don't count toward its 30" {
+  rows = List.filled_by(32, id => {
+    Row { id, market: if id < 30 { "metro" } else { "bay" }, fare: 1000, weight: 5000 }
+  })
+
+  fares = with_values(rows, row => if row.id == 31 { "b" } else { "a" }, row => row.fare)
+  expect estimates_of(fares) == [155_000, 5000, 160_000]
+  expect roughness_of(fares) == [true, true, false]
+  expect margins_of(fares) == [15_183, 15_183, 0]
+
+  trips = fares.map(row => ValuedRow { ..row, value: 1 })
+  expect estimates_of(trips) == [155, 5, 160]
+  expect roughness_of(trips) == [false, true, false]
+}
+
+test "rows in several markets that aren't settled count together" {
+  var rows = sixty_rows(30)
+  for edit row in rows { row.market = "market {row.id % 3}" }
+  expect roughness_of(rows) == [false, false, false]
+}
+
 test "a market's only thinned row is compared with 0" {
   // 1.96 * sqrt(4000 * 3000) is 6789.6.
   rows = [metro(1, 1000, 4000, "a", 1000), metro(2, 9000, 9000, "b", 9000)]
@@ -232,12 +253,12 @@ fn plain_margin(rows: [ValuedRow], is_in_line: fn(ValuedRow) -> Bool) -> (F64, B
       rate: if is_in_line(row) { F64(row.value) / F64(row.fare) } else { 0.0 },
     })
 
-    valued = thinned.filter(term => term.rate != 0.0)
-    evidence += valued.size
     if thinned.is_empty() or not paid.any(is_in_line) { continue }
     if paid.all(row => is_in_line(row) and row.value == row.fare) { continue }
 
     is_settled = false
+    valued = thinned.filter(term => term.rate != 0.0)
+    evidence += valued.size
     variance += plain_variance(thinned)
     if 0 < valued.size < thinned.size {
       step = max(step, mean_rate(valued).powi(2) * total_noise(valued) / F64(valued.size))

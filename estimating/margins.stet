@@ -69,6 +69,14 @@ pub spec fn is_settled(rows: [ValuedRow], all_rows: [ValuedRow]) -> Bool {
   every row in rows { is_settled_in(row.market, rows, all_rows) }
 }
 
+// Counts the rows toward the 30 that keep their line from being rough. Those in a market where it's
+// settled say nothing about its error.
+pub spec fn evidence_in(rows: [ValuedRow], all_rows: [ValuedRow]) -> Int {
+  rows.count(row => {
+    row.weight > row.fare and row.value != 0 and not is_settled_in(row.market, rows, all_rows)
+  })
+}
+
 pub fn Markets.new(rows: [ValuedRow]) -> Markets {
   claim result.all_rows == rows
 
@@ -142,13 +150,11 @@ pub fn Markets.margin_for(self, rows: [ValuedRow]) -> Margin? {
   }
 
   claim if result is some(margin) {
-    margin.is_rough
-      == (not is_settled(rows, @all_rows)
-        and rows.count(row => row.weight > row.fare and row.value != 0) < 30)
+    margin.is_rough == (not is_settled(rows, @all_rows) and evidence_in(rows, @all_rows) < 30)
   }
 
   parts = rows.group_by(row => row.market)
-  var all_settle = true, total = 0.0, largest_per_row = 0.0
+  var all_settle = true, evidence = 0, total = 0.0, largest_per_row = 0.0
   for at in 0..parts.size {
     invariant all_settle
       == every each in 0..at { is_settled_in(parts.key_at(each), rows, @all_rows) }
@@ -161,13 +167,13 @@ pub fn Markets.margin_for(self, rows: [ValuedRow]) -> Margin? {
     if market.settles(own) { continue }
 
     all_settle = false
+    evidence += own.count(is_evidence)
     variance = market.variance(own)
     total += variance.total
     largest_per_row = max(largest_per_row, variance.per_row)
   }
 
   prove all_settle == is_settled(rows, @all_rows)
-  evidence = rows.count(is_evidence)
   if all_settle or evidence == 0 { return Margin { width: 0, is_rough: not all_settle } }
 
   // The error may rest on a few rows, as when a line has nearly all of a market. A sample that has
