@@ -1,5 +1,5 @@
-// One market's part of the sample. It shrinks by the step of VarOpt sampling (Cohen, Duffield,
-// Kaplan, Lund and Thorup, 2009), in whole numbers.
+// One market's sampled trips. They shrink by the step of VarOpt sampling (Cohen, Duffield, Kaplan,
+// Lund and Thorup, 2009), in whole numbers.
 //
 // To drop a trip, that step finds the *threshold* at which the chances min(1, weight / threshold)
 // add up to one less than the number of trips. Each trip survives with its chance. The survivors
@@ -195,6 +195,16 @@ pub fn Reservoir.drop_one(edit self, edit rng: Rng) -> Trip {
 
   dropped = remove_and_join(edit @pools, at_risk.first, loser, seat)
   @places -= 1
+  dropped
+}
+
+// Gives up the only place, and returns its trip. That has to weigh nothing, as no other is left to
+// take its weight.
+pub fn Reservoir.drop_last(edit self) -> Trip {
+  require @places == 1, @total == 0
+
+  dropped = @pools[0].trips[0]
+  self = Reservoir()
   dropped
 }
 
