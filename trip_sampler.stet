@@ -13,7 +13,7 @@ import ./estimating/shares { ValuedRow, share_in_ticks, sum_of_shares, ticks_in 
 import ./sampling/pool { Trip }
 import ./sampling/sample { Places, Row, Sample, count_in, has_id, has_trip, weight_in }
 
-pub type BadSettings = no_guaranteed_place | guarantee_exceeds_size
+pub type BadSettings = no_guaranteed_place | guarantee_exceeds_size | negative_amount
 
 pub type Refusal =
   | negative_fare
@@ -52,7 +52,9 @@ pub type Sampler {
     if @merge_marks.has(id) { has_id(@sample.added, id) }
   }
   claim every method {
-    @size == old @size and @sample.guaranteed == old @sample.guaranteed
+    @size == old @size
+      and @sample.guaranteed == old @sample.guaranteed
+      and @sample.keep_from == old @sample.keep_from
   }
 
 // Every trip and row that this period has accepted. A pushed trip's weight is its fare.
@@ -67,20 +69,28 @@ spec fn thresholds_stay_low(held: Sample, size: Int) -> Bool {
 
 // Makes a sampler that keeps up to `size` trips, of which each market is sure of `guaranteed`. So a
 // period has room for `size / guaranteed` markets. Give each worker a different seed.
-export fn Sampler.new(size: Int, guaranteed: Int, seed: u64) -> Sampler fails BadSettings {
-  claim succeeds == (1 <= guaranteed <= size)
+//
+// A trip whose fare is at least `keep_from` is dear, unless that's 0. Dear trips are kept with the
+// weights that they came with. If they don't all fit, the cheapest are sampled with the others.
+export fn Sampler.new(size: Int, guaranteed: Int, seed: u64, keep_from: Int = 0) -> Sampler
+    fails BadSettings {
+  claim succeeds == (1 <= guaranteed <= size and keep_from >= 0)
   claim if fails reason { (reason is :no_guaranteed_place) == (guaranteed < 1) }
+  claim if fails reason { (reason is :negative_amount) == (1 <= guaranteed <= size) }
   claim if succeeds {
     result.size == size and result.sample.guaranteed == guaranteed and result.accepted().size == 0
   }
 
-  claim if succeeds { result.merges.size == 0 }
+  claim if succeeds {
+    result.sample.keep_from == keep_from and result.merges.size == 0
+  }
 
   // A market with no place would have no row to carry its total.
   if guaranteed < 1 { fail :no_guaranteed_place }
   if guaranteed > size { fail :guarantee_exceeds_size }
+  if keep_from < 0 { fail :negative_amount }
 
-  Sampler { size, sample: Sample(guaranteed), rng: random.new(seed) }
+  Sampler { size, sample: Sample(guaranteed, keep_from), rng: random.new(seed) }
 }
 
 // Offers a trip to the sample. If it's refused, nothing changes.
@@ -112,7 +122,7 @@ export fn Sampler.push(edit self, id: Int, market: Str, fare: Int) fails Refusal
   if fare > @spare_cents() { fail :total_too_large }
 
   @sample.add(market, Trip { id, fare }, fare)
-  if @sample.places() > @size { @sample.drop_one(edit @rng) }
+  if @sample.places() > @size { @sample.shrink(edit @rng) }
 }
 
 // Takes in rows that other samplers returned from `close_period`. If any is refused, nothing
@@ -174,7 +184,7 @@ export fn Sampler.merge(edit self, rows: [Row]) fails RefusedRow {
     invariant @sample.guaranteed == old @sample.guaranteed
     invariant thresholds_stay_low(@sample, @size)
 
-    @sample.drop_one(edit @rng)
+    @sample.shrink(edit @rng)
   }
 
   if rows.first() is some(first) { @merge_marks.add(first.id) }
@@ -235,7 +245,7 @@ export fn Sampler.close_period(edit self) -> List<Row> {
   spec markets = @sample.markets.keys()
   rows = @sample.rows(edit @rng)
   prove every row in rows { markets.has(row.market) }
-  @sample = Sample(@sample.guaranteed)
+  @sample = Sample(@sample.guaranteed, @sample.keep_from)
   @merge_marks = Set()
   @merges = proof_only([])
   proof single_copies_are_distinct(rows)

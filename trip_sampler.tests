@@ -14,8 +14,8 @@ fn Sampler.push_all(edit self, feed: [Row]) {
   for row in feed { @push(row.id, row.market, row.fare) }
 }
 
-fn sample_of(feed: [Row], size: Int, guaranteed: Int, seed: u64) -> List<Row> {
-  var sampler = Sampler(size, guaranteed, seed)
+fn sample_of(feed: [Row], size: Int, guaranteed: Int, seed: u64, keep_from: Int = 0) -> List<Row> {
+  var sampler = Sampler(size, guaranteed, seed, keep_from)
   sampler.push_all(feed)
   sampler.close_period()
 }
@@ -586,4 +586,75 @@ test "any series of calls gives rows that were accepted" (offers: List<Offer>, s
       }
     }
   }
+}
+
+test "a negative amount is refused, after the other settings" {
+  expect Sampler(3, 1, 1, keep_from: -1) fails :negative_amount
+  expect Sampler(3, 0, 1, keep_from: -1) fails :no_guaranteed_place
+  expect Sampler(3, 4, 1, keep_from: -1) fails :guarantee_exceeds_size
+}
+
+fn hundred_trips() -> List<Row> { List.filled_by(100, at => trip(1 + at, "metro", 1000)) }
+
+test "a fare at the amount is kept outright, first or last, in every period" (seed: u64) {
+  dear = trip(101, "metro", 5000)
+  feed = each([dear] + hundred_trips(), hundred_trips() + [dear])
+  var sampler = Sampler(3, 1, seed, keep_from: 5000)
+  for _ in 0..2 {
+    sampler.push_all(feed)
+    rows = sampler.close_period()
+    expect rows.has(dear)
+    expect rows.map(row => row.weight).sorted() == [5000, 50_000, 50_000]
+  }
+}
+
+test "a fare one cent below the amount is sampled" {
+  feed = [trip(101, "metro", 4999)] + hundred_trips()
+  var times_kept = 0
+  for seed in 0..1000 {
+    rows = sample_of(feed, 3, 1, u64(seed), keep_from: 5000)
+    expect rows.map(row => row.weight).sorted() == [34_999, 35_000, 35_000]
+    times_kept += rows.count(row => row.id == 101)
+  }
+
+  expect 100 <= times_kept <= 190
+}
+
+test "a merged row's fare decides if it's kept, and not its weight" (seed: u64) {
+  dear = weighted(1, "metro", 5000, 6000)
+
+  // Without the amount, a weight of 79,000 would be very large.
+  weight = each(40_000, 79_000)
+  var sampler = Sampler(2, 1, seed, keep_from: 5000)
+  sampler.merge([
+    dear,
+    weighted(2, "metro", 1000, weight),
+    weighted(3, "metro", 1000, 80_000 - weight),
+  ])
+  rows = sampler.close_period().sorted_by(row => row.id)
+  expect rows.size == 2 and rows[0] == dear
+  expect rows[1] is Row { id: 2 | 3, fare: 1000, weight: 80_000, .. }
+}
+
+test "when dear trips don't all fit, the cheapest are sampled" (seed: u64) {
+  var feed =
+    List.filled_by(10, id => trip(id, if id % 2 == 0 { "metro" } else { "city" }, 5000 + id))
+  var rng = random.new(seed)
+  rng.shuffle(edit feed)
+  rows = sample_of(feed, 5, 1, seed, keep_from: 5000)
+  expect_rules(rows, feed, 5, 1)
+  expect rows.filter(row => row.weight == row.fare).map(row => row.id).sorted() == [7, 8, 9]
+}
+
+test "dear trips can't take a late market's guaranteed places" (seed: u64) {
+  feed =
+    List.filled_by(9, id => if id < 6 { trip(id, "metro", 5000) } else { trip(id, "village", 1) })
+  rows = sample_of(feed, 6, 2, seed, keep_from: 5000)
+  expect_rules(rows, feed, 6, 2)
+  expect in_market(rows, "metro").map(row => row.weight).sorted() == [5000, 5000, 5000, 15_000]
+}
+
+test "a dear trip is sampled if its market's only place has to carry other fares too" (seed: u64) {
+  feed = [trip(1, "metro", 5000), trip(2, "metro", each(0, 1))]
+  expect_rules(sample_of(feed, 1, 1, seed, keep_from: 5000), feed, 1, 1)
 }

@@ -5,6 +5,8 @@ import random { Rng }
 import ./pool { Cents, Trip, WeightedTrip }
 import ./reservoir { Reservoir }
 
+pub spec fn is_dear(fare: Int, keep_from: Int) -> Bool { 0 < keep_from <= fare }
+
 pub type Market {
   // The amount, or 0 if no trip is dear.
   pub readonly keep_from: Cents,
@@ -20,6 +22,36 @@ pub type Market {
   claim is_heap(@set_aside.items(), is_cheaper)
 
 fn is_cheaper(a: WeightedTrip, b: WeightedTrip) -> Bool { a.trip.fare < b.trip.fare }
+
+// Counts the trips that have this id.
+pub spec fn Market.copies(self, id: Int) -> Int {
+  claim result >= 0
+
+  @set_aside.items().count(kept => kept.trip.id == id) + @sampled.copies(id)
+}
+
+pub spec fn Market.has(self, trip: Trip) -> Bool {
+  @sampled.has(trip) or any kept in @set_aside.items() { kept.trip == trip }
+}
+
+// Whether the trip has exactly that weight, and is still set aside if it's dear.
+pub spec fn Market.keeps(self, kept: WeightedTrip) -> Bool {
+  if is_dear(kept.trip.fare, @keep_from) {
+    @set_aside.items().has(kept)
+  } else {
+    @sampled.keeps(kept)
+  }
+}
+
+pub spec fn Market.has_free_trip(self) -> Bool { @sampled.has_free_trip() }
+
+pub spec fn Market.has_threshold(self, cents: Int) -> Bool {
+  if @sampled.places == 1 {
+    @sampled.total == 0 and cents == 0
+  } else {
+    @sampled.places >= 2 and @sampled.has_threshold(cents)
+  }
+}
 
 pub fn Market.new(keep_from: Cents) -> Market { Market { keep_from } }
 
@@ -50,6 +82,16 @@ pub fn Market.threshold(self) -> Cents {
   require @can_drop()
 
   if @sampled.places == 1 { 0 } else { @sampled.threshold() }
+}
+
+// No trip that's set aside weighs less than the amount.
+pub spec fn capped(cents: Int, keep_from: Int) -> Int {
+  if keep_from > 0 { min(cents, keep_from) } else { cents }
+}
+
+pub proof fn threshold_is_bounded(market: Market, cents: Int) {
+  require market.has_threshold(cents)
+  claim cents >= 0 and capped(cents, market.keep_from) * (market.places - 1) <= market.total
 }
 
 // Gives up one of the sampled trips' places, and returns the trip that lost it.

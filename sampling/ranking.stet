@@ -53,6 +53,8 @@ pub fn Ranking.set(edit self, market: Size, threshold: Cents?) {
   }
 }
 
+pub fn Ranking.is_empty(self) -> Bool { @nodes[1] == unranked }
+
 // Returns the market with the lowest threshold, or the first of those that tie.
 pub fn Ranking.lowest(self) -> Size? {
   claim if result is some(market) { @has(market) }

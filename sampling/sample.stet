@@ -1,11 +1,11 @@
-// All of the markets' reservoirs, and the rule for which of them gives up a place.
+// All of the markets' parts of the sample, and the rule for which of them gives up a place.
 
 part sample_lemmas
 
 import random { Rng }
+import ./market { Market, threshold_is_bounded }
 import ./pool { Cents, Trip, WeightedTrip }
 import ./ranking { Ranking }
-import ./reservoir { Reservoir, threshold_is_bounded }
 
 pub type Places = Int where it >= 1
 
@@ -29,13 +29,16 @@ pub spec fn has_trip(rows: [Row], id: Int, market: Str, fare: Int) -> Bool {
 
 pub type Sample {
   pub readonly guaranteed: Places,
-  // A market is never removed, so its position here is also its position in the ranking.
-  pub readonly markets: Map<Text, Reservoir> = Map(),
+  pub readonly keep_from: Cents,
+  // A market is never removed, so its position here is also its position in the rankings.
+  pub readonly markets: Map<Text, Market> = Map(),
   // The trips that have a place now.
   pub readonly ids: Set<Int> = Set(),
   pub readonly total: Cents = 0,
-  // The markets that have more than their guaranteed places.
+  // Of the markets that have more than their guaranteed places, these can drop a sampled trip.
   ranking: Ranking = Ranking(),
+  // And these have a dear trip set aside. They're ranked by the lowest such fare.
+  dear_ranking: Ranking = Ranking(),
   // Every trip that was added, with the weight that it came with.
   pub readonly added: ProofOnly<List<Row>> = proof_only([]),
   // The highest threshold at which any trip was dropped, rounded down to a cent.
@@ -55,9 +58,12 @@ pub type Sample {
   claim @total == @markets.values().sum(each => each.total)
   claim @total == @added.sum(row => row.weight)
   claim every market: Text { @markets.has(market) == (count_in(@added, market) > 0) }
-  claim every market, reservoir in @markets { is_drawn_from(@added, market, reservoir) }
+  claim every market, held in @markets { is_drawn_from(@added, market, held) }
   claim every at: Int {
-    @ranking.has(at) == (0 <= at < @markets.size and @markets.value_at(at).places > @guaranteed)
+    @ranking.has(at)
+      == (0 <= at < @markets.size
+        and @markets.value_at(at).places > @guaranteed
+        and @markets.value_at(at).can_drop())
   }
   claim every at in 0..@markets.size {
     if @ranking.has(at) {
@@ -75,36 +81,35 @@ pub type Sample {
   }
 
 // Whether the trip has a place, and the very weight that it came with.
-spec fn is_kept(markets: Map<Text, Reservoir>, row: Row) -> Bool {
-  markets.get(row.market) is some(reservoir) and keeps_row(reservoir, row)
+spec fn is_kept(markets: Map<Text, Market>, row: Row) -> Bool {
+  markets.get(row.market) is some(held) and keeps_row(held, row)
 }
 
-spec fn keeps_row(reservoir: Reservoir, row: Row) -> Bool {
-  row.fare >= 0 and row.weight >= 0 and reservoir.keeps(WeightedTrip {
-    trip: Trip { id: row.id, fare: row.fare },
-    weight: row.weight,
-  })
+spec fn keeps_row(held: Market, row: Row) -> Bool {
+  row.fare >= 0
+    and row.weight >= 0
+    and held.keeps(WeightedTrip { trip: Trip { id: row.id, fare: row.fare }, weight: row.weight })
 }
 
-spec fn is_drawn_from(added: [Row], market: Str, reservoir: Reservoir) -> Bool {
+spec fn is_drawn_from(added: [Row], market: Str, held: Market) -> Bool {
   every trip: Trip {
-    if reservoir.has(trip) { has_trip(added, trip.id, market, trip.fare) }
+    if held.has(trip) { has_trip(added, trip.id, market, trip.fare) }
   }
 }
 
-spec fn total_of(markets: Map<Text, Reservoir>, market: Str) -> Int {
-  if markets.get(market) is some(reservoir) { reservoir.total } else { 0 }
+spec fn total_of(markets: Map<Text, Market>, market: Str) -> Int {
+  if markets.get(market) is some(held) { held.total } else { 0 }
 }
 
-spec fn places_of(markets: Map<Text, Reservoir>, market: Str) -> Int {
-  if markets.get(market) is some(reservoir) { reservoir.places } else { 0 }
+spec fn places_of(markets: Map<Text, Market>, market: Str) -> Int {
+  if markets.get(market) is some(held) { held.places } else { 0 }
 }
 
-pub fn Sample.new(guaranteed: Places) -> Sample {
+pub fn Sample.new(guaranteed: Places, keep_from: Cents) -> Sample {
   claim result.added.size == 0 and result.ids.size == 0 and result.markets.size == 0
   claim result.guaranteed == guaranteed and result.highest_threshold == 0
 
-  Sample { guaranteed }
+  Sample { guaranteed, keep_from }
 }
 
 pub fn Sample.places(self) -> Size { @ids.size }
@@ -119,12 +124,13 @@ pub fn Sample.add(edit self, market: Str, trip: Trip, weight: Cents) {
   claim @markets.size == old @markets.size + Int(not (old @markets).has(market))
   claim @highest_threshold == old @highest_threshold
 
-  at = @markets.position_or_insert(market, Reservoir())
+  at = @markets.position_or_insert(market, Market(@keep_from))
   @markets.value_at(at).add(trip, weight)
   @ids.add(trip.id)
   @total += weight
   @added = proof_only(@added + [Row { id: trip.id, market, fare: trip.fare, weight }])
   @ranking.set(at, rank(@markets.value_at(at), @guaranteed))
+  @dear_ranking.set(at, dear_rank(@markets.value_at(at), @guaranteed))
 }
 
 // Whether this market can spare a place, and no other that can has a lower threshold.
@@ -135,14 +141,28 @@ spec fn Sample.is_lowest(self, at: Int) -> Bool {
 }
 
 spec fn Sample.can_spare_free_trip(self) -> Bool {
-  any reservoir in @markets.values() {
-    reservoir.places > @guaranteed and reservoir.has_free_trip()
-  }
+  any held in @markets.values() { held.places > @guaranteed and held.has_free_trip() }
+}
+
+// Gives up a place. If no sampled trip can go, the dear trips don't all fit, so the cheapest are
+// sampled too. That keeps the size, the totals and the guarantees, which come before the amount.
+pub fn Sample.shrink(edit self, edit rng: Rng) {
+  proved require @ids.size > @markets.size * @guaranteed
+
+  while @ranking.is_empty() { @release_cheapest() }
+  @drop_one(edit rng)
+}
+
+fn Sample.release_cheapest(edit self) {
+  at = @dear_ranking.lowest() else never
+  @markets.value_at(at).release_cheapest()
+  @ranking.set(at, rank(@markets.value_at(at), @guaranteed))
+  @dear_ranking.set(at, dear_rank(@markets.value_at(at), @guaranteed))
 }
 
 // Takes a place from the market with the lowest threshold, among those that can spare one. That
 // keeps their thresholds close, so a fare has much the same chance in any of them.
-pub fn Sample.drop_one(edit self, edit rng: Rng) {
+fn Sample.drop_one(edit self, edit rng: Rng) {
   proved require @ids.size > @markets.size * @guaranteed
   claim @ids.size == old @ids.size - 1 and @markets.size == old @markets.size
   claim @added == old @added and @guaranteed == old @guaranteed
@@ -174,7 +194,7 @@ pub fn Sample.drop_one(edit self, edit rng: Rng) {
   @highest_threshold = proof_only(max(@highest_threshold, threshold))
   dropped = @markets.value_at(at).drop_one(edit rng)
 
-  // The dropped trip had a copy in its reservoir, so its id is among those held.
+  // The dropped trip had a copy in its market, so its id is among those held.
   prove @ids.has(dropped.id) by {
     prove before[at].copies(dropped.id) >= 1
     prove before.sum(each => each.copies(dropped.id)) >= before[at].copies(dropped.id)
@@ -182,6 +202,7 @@ pub fn Sample.drop_one(edit self, edit rng: Rng) {
 
   @ids.swap_remove(dropped.id)
   @ranking.set(at, rank(@markets.value_at(at), @guaranteed))
+  @dear_ranking.set(at, dear_rank(@markets.value_at(at), @guaranteed))
 }
 
 // Returns the trips market by market, in the order that the markets first came.
@@ -225,40 +246,45 @@ pub fn Sample.rows(self, edit rng: Rng) -> List<Row> {
   rows
 }
 
-spec fn is_before(markets: Map<Text, Reservoir>, market: Str, end: Int) -> Bool {
+spec fn is_before(markets: Map<Text, Market>, market: Str, end: Int) -> Bool {
   markets.position(market) is some(at) and at < end
 }
 
-fn market_rows(market: Str, reservoir: Reservoir, edit rng: Rng) -> List<Row> {
-  claim result.size == reservoir.places and result.sum(row => row.weight) == reservoir.total
+fn market_rows(market: Str, held: Market, edit rng: Rng) -> List<Row> {
+  claim result.size == held.places and result.sum(row => row.weight) == held.total
   claim every row in result {
     row.market == market
       and 0 <= row.fare <= row.weight
-      and reservoir.has(Trip { id: row.id, fare: row.fare })
+      and held.has(Trip { id: row.id, fare: row.fare })
   }
 
   claim every row: Row {
-    if row.market == market and keeps_row(reservoir, row) { result.has(row) }
+    if row.market == market and keeps_row(held, row) { result.has(row) }
   }
 
-  claim every id: Int { result.count(row => row.id == id) == reservoir.copies(id) }
+  claim every id: Int { result.count(row => row.id == id) == held.copies(id) }
   claim every name: Text {
-    weight_in(result, name) == if name == market { reservoir.total } else { 0 }
+    weight_in(result, name) == if name == market { held.total } else { 0 }
   }
 
   claim every name: Text {
-    count_in(result, name) == if name == market { reservoir.places } else { 0 }
+    count_in(result, name) == if name == market { held.places } else { 0 }
   }
 
-  reservoir.share_out(edit rng).map(kept => {
+  held.share_out(edit rng).map(kept => {
     Row { id: kept.trip.id, market, fare: kept.trip.fare, weight: kept.weight }
   })
 }
 
-// Returns a market's threshold, or none if it can't spare a place.
-fn rank(reservoir: Reservoir, guaranteed: Places) -> Cents? {
-  claim (result is not none) == (reservoir.places > guaranteed)
-  claim if result is some(cents) { reservoir.has_threshold(cents) }
+// Returns a market's threshold, or none if it can't spare a sampled trip's place.
+fn rank(held: Market, guaranteed: Places) -> Cents? {
+  claim (result is not none) == (held.places > guaranteed and held.can_drop())
+  claim if result is some(cents) { held.has_threshold(cents) }
 
-  if reservoir.places > guaranteed { reservoir.threshold() } else { none }
+  if held.places > guaranteed and held.can_drop() { held.threshold() } else { none }
+}
+
+// Returns the lowest fare that a market has set aside, or none if it can't spare such a place.
+fn dear_rank(held: Market, guaranteed: Places) -> Cents? {
+  if held.places > guaranteed { held.cheapest_set_aside() } else { none }
 }

@@ -2,9 +2,9 @@
 
 part of sample
 
-proof fn one_has_spare(reservoirs: [Reservoir], guaranteed: Int) {
-  require reservoirs.sum(each => each.places) > reservoirs.size * guaranteed
-  claim any each in reservoirs { each.places > guaranteed }
+proof fn one_has_spare(markets: [Market], guaranteed: Int) {
+  require markets.sum(each => each.places) > markets.size * guaranteed
+  claim any each in markets { each.places > guaranteed }
 }
 
 // Every place beyond a guarantee stands for at least the lowest threshold, and together they can't
@@ -17,25 +17,25 @@ proof fn lowest_threshold_is_bounded(held: Sample, at: Int) {
   claim cents >= 0 and cents * held.guaranteed <= held.markets.value_at(at).total
   claim cents * (held.ids.size - held.markets.size * held.guaranteed) <= held.total
 
-  reservoirs = held.markets.values()
-  threshold_is_bounded(reservoirs[at], cents)
-  prove every other in 0..reservoirs.size {
-    cents * (reservoirs[other].places - held.guaranteed) <= reservoirs[other].total
+  markets = held.markets.values()
+  threshold_is_bounded(markets[at], cents)
+  prove every other in 0..markets.size {
+    cents * (markets[other].places - held.guaranteed) <= markets[other].total
   } by {
     if held.ranking.has(other) {
-      threshold_is_bounded(reservoirs[other], held.ranking.threshold_of(other))
+      threshold_is_bounded(markets[other], held.ranking.threshold_of(other))
     }
   }
 
-  spare_places_add_up(reservoirs, held.guaranteed, cents)
+  spare_places_add_up(markets, held.guaranteed, cents)
 }
 
-proof fn spare_places_add_up(reservoirs: [Reservoir], guaranteed: Int, cents: Int) {
-  require every each in reservoirs { cents * (each.places - guaranteed) <= each.total }
-  claim cents * (reservoirs.sum(each => each.places) - reservoirs.size * guaranteed)
-    <= reservoirs.sum(each => each.total)
+proof fn spare_places_add_up(markets: [Market], guaranteed: Int, cents: Int) {
+  require every each in markets { cents * (each.places - guaranteed) <= each.total }
+  claim cents * (markets.sum(each => each.places) - markets.size * guaranteed)
+    <= markets.sum(each => each.total)
 
-  if reservoirs.size > 0 {
-    spare_places_add_up(reservoirs[..reservoirs.size - 1], guaranteed, cents)
+  if markets.size > 0 {
+    spare_places_add_up(markets[..markets.size - 1], guaranteed, cents)
   }
 }

@@ -44,6 +44,7 @@ var _ string
 var (
 	ErrNoGuaranteedPlace    = errors.New("each market must be guaranteed at least one place")
 	ErrGuaranteeExceedsSize = errors.New("a market's guaranteed places exceed the sample's size")
+	ErrNegativeAmount       = errors.New("the amount to keep fares from is negative")
 )
 
 // Push and Merge refuse these inputs, and leave the sampler as it was.
@@ -75,6 +76,7 @@ var (
 var settingsErrors = [...]error{
 	C.trip_sampler_BadSettings_no_guaranteed_place:    ErrNoGuaranteedPlace,
 	C.trip_sampler_BadSettings_guarantee_exceeds_size: ErrGuaranteeExceedsSize,
+	C.trip_sampler_BadSettings_negative_amount:        ErrNegativeAmount,
 }
 
 var refusalErrors = [...]error{
@@ -92,6 +94,10 @@ type Settings struct {
 	Size       int    // The most trips that the sample holds.
 	Guaranteed int    // The places that each market is sure of, if it has that many trips.
 	Seed       uint64 // The same seed and calls give the same sample. Give each worker its own.
+
+	// Trips whose fares are at least this many cents are kept outright, unless it's 0. They take places
+	// from the others, and if they don't all fit, the cheapest of them are sampled too.
+	KeepFrom int64
 }
 
 // A Trip is one record of the feed.
@@ -130,8 +136,8 @@ func New(settings Settings) (*Sampler, error) {
 	}
 	s := &Sampler{state: state}
 	err := s.use(func(state *C.sampler_state, _ *C.trip_sampler_Sampler) error {
-		status := C.trip_sampler_try_Sampler_new(&state.heap,
-			C.int64_t(settings.Size), C.int64_t(settings.Guaranteed), C.uint64_t(settings.Seed), &state.made)
+		status := C.trip_sampler_try_Sampler_new(&state.heap, C.int64_t(settings.Size), C.int64_t(settings.Guaranteed),
+			C.uint64_t(settings.Seed), C.int64_t(settings.KeepFrom), &state.made)
 		if status != C.trip_sampler_RETURNED {
 			return lost()
 		}
@@ -169,7 +175,7 @@ func (s *Sampler) Push(trip Trip) error {
 
 // Merge takes in rows that other samplers returned from ClosePeriod. It takes all of them, or returns
 // a *RowError and takes none. The samplers should have seen different trips, and have this one's
-// Guaranteed and at least its Size, since a merge can't bring back a trip that they dropped.
+// Guaranteed and KeepFrom, and at least its Size, since a merge can't bring back what they dropped.
 //
 // Pass a market's rows together. If one weighs more than its fare, and this call has fewer than
 // Guaranteed rows of that market, the merge is refused with ErrTooFewRows.

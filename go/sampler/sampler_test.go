@@ -40,6 +40,10 @@ func TestBadSettings(t *testing.T) {
 	expectError(t, err, ErrNoGuaranteedPlace)
 	_, err = New(Settings{Size: 2, Guaranteed: 3})
 	expectError(t, err, ErrGuaranteeExceedsSize)
+	_, err = New(Settings{Size: 3, Guaranteed: 1, KeepFrom: -1})
+	expectError(t, err, ErrNegativeAmount)
+	_, err = New(Settings{Size: 3, KeepFrom: -1})
+	expectError(t, err, ErrNoGuaranteedPlace)
 }
 
 func TestValuesCrossUnchanged(t *testing.T) {
