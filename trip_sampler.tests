@@ -232,12 +232,19 @@ test "a trip that has been dropped counts again if it's repeated" {
 }
 
 // Deals the feed to three workers. The first takes in the others' samples halfway through its own.
-fn merged_sample_of(feed: [Row], size: Int, guaranteed: Int, seed: u64) -> List<Row> {
-  var seeds = random.new(seed), first = Sampler(size, guaranteed, seeds.next())
+fn merged_sample_of(
+  feed: [Row],
+  size: Int,
+  guaranteed: Int,
+  seed: u64,
+  keep_from: Int = 0,
+) -> List<Row> {
+  var seeds = random.new(seed), first = Sampler(size, guaranteed, seeds.next(), keep_from)
   own = feed.filter(row => row.id % 3 == 0)
   first.push_all(own[..own.size / 2])
   for worker in 1..3 {
-    first.merge(sample_of(feed.filter(row => row.id % 3 == worker), size, guaranteed, seeds.next()))
+    share = feed.filter(row => row.id % 3 == worker)
+    first.merge(sample_of(share, size, guaranteed, seeds.next(), keep_from))
   }
 
   first.push_all(own[own.size / 2..])
@@ -551,7 +558,8 @@ type Offer = push(Id, Market, u8) | merge(List<(Id, Market, u8, u8)>) | close
 // With so few ids, trips are often repeated, before or after their first copy is dropped.
 test "any series of calls gives rows that were accepted" (offers: List<Offer>, seed: u64) {
   guaranteed = each(1, 2)
-  var sampler = Sampler(7, guaranteed, seed), accepted = List<Row>()
+  keep_from = each(0, 1, 128)
+  var sampler = Sampler(7, guaranteed, seed, keep_from), accepted = List<Row>()
   for offer in offers + [:close] {
     match offer {
       :push(id, market, fare) => {
@@ -580,7 +588,7 @@ test "any series of calls gives rows that were accepted" (offers: List<Offer>, s
           )
         }
 
-        var next = Sampler(7, guaranteed, seed)
+        var next = Sampler(7, guaranteed, seed, keep_from)
         expect next.merge(rows) succeeds
         accepted.clear()
       }
@@ -657,4 +665,44 @@ test "dear trips can't take a late market's guaranteed places" (seed: u64) {
 test "a dear trip is sampled if its market's only place has to carry other fares too" (seed: u64) {
   feed = [trip(1, "metro", 5000), trip(2, "metro", each(0, 1))]
   expect_rules(sample_of(feed, 1, 1, seed, keep_from: 5000), feed, 1, 1)
+}
+
+// The size of the smallest table that has all of the dear trips, and keeps the rules.
+fn smallest_table(feed: [Row], guaranteed: Int, keep_from: Int) -> Int {
+  feed.group_by(row => row.market).values().sum(offered => {
+    dear = offered.count(row => row.fare >= keep_from)
+    has_other_fares = offered.any(row => 0 < row.fare < keep_from)
+    max(min(guaranteed, offered.size), dear + Int(has_other_fares))
+  })
+}
+
+test "any amount keeps the rules, and every dear trip if they fit" (layout: Int, seed: u64) {
+  feed = drawn_feed(layout)
+  for keep_from in [1, 3, 8, 20, 90] {
+    for guaranteed in 1..=3 {
+      needed = smallest_table(feed, guaranteed, keep_from)
+      for size in 3 * guaranteed..=max(3 * guaranteed, needed + 1) {
+        for rows in [
+          sample_of(feed, size, guaranteed, seed, keep_from),
+          merged_sample_of(feed, size, guaranteed, seed, keep_from),
+        ] {
+          expect_rules(rows, feed, size, guaranteed)
+          expect feed.all(row => row.fare < keep_from or rows.has(row)) == (size >= needed)
+        }
+      }
+    }
+  }
+}
+
+test "weights are right on average, whether or not the dear trips fit" {
+  set_time_limit(120s)
+  feed = drawn_feed(each(0..6))
+  (size, guaranteed, keep_from) = each((4, 1, 5), (7, 1, 13), (7, 2, 8))
+  expect_unbiased(feed, seed => sample_of(feed, size, guaranteed, seed, keep_from))
+  expect_unbiased(feed, seed => merged_sample_of(feed, size, guaranteed, seed, keep_from))
+}
+
+test "an amount that no fare reaches changes nothing" (layout: Int, seed: u64) {
+  feed = drawn_feed(layout)
+  expect merged_sample_of(feed, 5, 1, seed, keep_from: 91) == merged_sample_of(feed, 5, 1, seed)
 }

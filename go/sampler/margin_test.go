@@ -37,8 +37,8 @@ func onePeriod(t *testing.T, settings Settings, fill func(*Sampler)) []Row {
 }
 
 // sampleByTurns gives the trips to the workers by turns, and merges their rows if there are several.
-func sampleByTurns(t *testing.T, feed []Trip, size, workers int, seed uint64) []Row {
-	settings := Settings{Size: size, Guaranteed: 20, Seed: seed * uint64(workers+1)}
+func sampleByTurns(t *testing.T, feed []Trip, workers int, settings Settings) []Row {
+	settings.Seed *= uint64(workers + 1)
 	var rows []Row
 	for worker := range workers {
 		rows = append(rows, onePeriod(t, settings, func(s *Sampler) {
@@ -130,7 +130,7 @@ func TestAtScaleMarginsCoverTheTruth(t *testing.T) {
 			t.Parallel()
 			answers := make([][]Estimates, len(questions))
 			for seed := range uint64(1000) {
-				table := sampleByTurns(t, feed, way.size, way.workers, seed)
+				table := sampleByTurns(t, feed, way.workers, Settings{Size: way.size, Guaranteed: 20, Seed: seed})
 				for i, q := range questions {
 					answers[i] = append(answers[i], q.ask(t, table))
 				}

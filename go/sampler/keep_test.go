@@ -1,0 +1,59 @@
+package sampler
+
+import (
+	"strconv"
+	"testing"
+	"time"
+)
+
+func TestAtScaleFortyDearTripsAreAllKept(t *testing.T) {
+	feed := make([]Trip, 100_000)
+	for id := range int64(len(feed)) {
+		feed[id] = Trip{id, "metro", 500 + id*7919%4001}
+		if id%2500 == 0 {
+			feed[id].Fare = 100_000
+		}
+		if id%101 == 0 {
+			feed[id].Market = "ferry"
+		}
+	}
+	isDear := func(trip Trip) string { return strconv.FormatBool(trip.Fare == 100_000) }
+
+	for seed := range uint64(10) {
+		for _, workers := range []int{1, 4} {
+			table := sampleByTurns(t, feed, workers, Settings{Size: 1000, Guaranteed: 20, Seed: seed, KeepFrom: 100_000})
+			for _, row := range table {
+				if row.Fare == 100_000 && row.Weight != 100_000 {
+					t.Errorf("%v doesn't weigh its fare", row)
+				}
+			}
+			line := lineOf(question{groupOf: isDear, value: fareOf}.ask(t, table), "true")
+			if len(table) != 1000 || line.PaidRows != 40 || line.Estimate != 4_000_000 || line.Margin != 0 {
+				t.Errorf("the table has %d rows, and the dear trips' line is %+v", len(table), line)
+			}
+		}
+	}
+}
+
+// Every trip is dear and no two fares are alike, so each push past the size gives one up to sampling.
+func TestAtScaleTooManyDearTripsLeaveTheDearest(t *testing.T) {
+	const trips, size = 1_000_000, 300_000
+	feed := make([]Trip, trips)
+	for id := range int64(trips) {
+		feed[id] = Trip{id, "metro", 1 + id*7919%trips}
+	}
+	start := time.Now()
+	table := sampleByTurns(t, feed, 1, Settings{Size: size, Guaranteed: 20, KeepFrom: 1})
+	took := time.Since(start)
+
+	dearest, total := 0, int64(0)
+	for _, row := range table {
+		total += row.Weight
+		if row.Fare > trips-size+1 && row.Weight == row.Fare {
+			dearest++
+		}
+	}
+	if len(table) != size || dearest != size-1 || total != trips*(trips+1)/2 || took > 10*time.Second {
+		t.Errorf("got %d rows that weigh %d, with %d of the dearest, in %v", len(table), total, dearest, took)
+	}
+}
