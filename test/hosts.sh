@@ -19,3 +19,14 @@ go build -o "$work/monthly" ./monthly
 test "$(wc -l < "$work/table")" -eq 10001
 test "$(cut -d, -f1 "$work/table" | sort -u | wc -l)" -eq 10001
 test "$(grep -c '\([$][0-9.]*\)  *\1$' "$work/summary")" -eq 6
+
+# With no amount, the table is the one that the job wrote before it had -keep.
+"$work/monthly" > "$work/table" 2> "$work/summary"
+test "$(cksum < "$work/table")" = "3638150348 31720"
+grep -qF 'The sample estimates $9124594.15,' "$work/summary"
+"$work/monthly" -keep 0 2> /dev/null | cmp - "$work/table"
+
+# This prints the number of dear rows, how many of them weigh their fare, and their total weight.
+"$work/monthly" -keep 15000 > "$work/table" 2> "$work/summary"
+dear=$(awk -F, 'NR > 1 && $3 >= 15000 { rows++; exact += $3 == $4; cents += $4 } END { print rows, exact, cents }' "$work/table")
+test "$dear" = "135 135 48845455"

@@ -25,6 +25,7 @@ func main() {
 	flag.IntVar(&settings.Size, "size", 1000, "rows in the table")
 	flag.IntVar(&settings.Guaranteed, "guaranteed", 20, "rows that each market is sure of")
 	flag.Uint64Var(&settings.Seed, "seed", 1, "seed for the sampling")
+	flag.Int64Var(&settings.KeepFrom, "keep", 0, "keep every fare of at least this many cents (0 turns this off)")
 	flag.Parse()
 
 	if err := run(feed(*trips), *workers, settings, os.Stdout, os.Stderr); err != nil {
@@ -44,7 +45,7 @@ func run(month feed, workers int, settings sampler.Settings, table, summary io.W
 	if err := writeTable(table, rows); err != nil {
 		return err
 	}
-	return writeSummary(summary, month, rows)
+	return writeSummary(summary, month, rows, settings.KeepFrom)
 }
 
 func sampleMonth(month feed, workers int, settings sampler.Settings) ([]sampler.Row, error) {
@@ -138,7 +139,7 @@ func ask(rows []sampler.Row, q question) (map[string]sampler.Line, error) {
 	return lines, nil
 }
 
-func writeSummary(out io.Writer, month feed, rows []sampler.Row) error {
+func writeSummary(out io.Writer, month feed, rows []sampler.Row, keepFrom int64) error {
 	trips, err := ask(rows, tripsByMarket)
 	if err != nil {
 		return err
@@ -149,15 +150,23 @@ func writeSummary(out io.Writer, month feed, rows []sampler.Row) error {
 	}
 
 	actual, sampled, trueOverThirty := newTotals(), newTotals(), int64(0)
+	isDear := func(trip sampler.Trip) bool { return keepFrom > 0 && trip.Fare >= keepFrom }
+	dearTrips, keptOutright := 0, 0
 	for id := range int64(month) {
 		trip := month.trip(id)
 		actual.add(trip, trip.Fare)
 		if group, fare := faresByPrice(trip); group == overThirtyDollars {
 			trueOverThirty += fare
 		}
+		if isDear(trip) {
+			dearTrips++
+		}
 	}
 	for _, row := range rows {
 		sampled.add(row.Trip, row.Weight)
+		if isDear(row.Trip) && row.Weight == row.Fare {
+			keptOutright++
+		}
 	}
 
 	columns := tabwriter.NewWriter(out, 0, 0, 2, ' ', tabwriter.AlignRight)
@@ -173,6 +182,10 @@ func writeSummary(out io.Writer, month feed, rows []sampler.Row) error {
 		dollars(trueOverThirty), dollars(line.Estimate), dollars(line.Margin), roughMark(line.Rough))
 	if line.PaidRows == 0 {
 		fmt.Fprintln(columns, "It kept no such trip, which doesn't prove that there were none.")
+	}
+	if keptOutright < dearTrips {
+		fmt.Fprintf(columns, "Only %d of the %d fares of %s or more could be kept outright. Raise -keep or -size.\n",
+			keptOutright, dearTrips, dollars(keepFrom))
 	}
 	return columns.Flush()
 }

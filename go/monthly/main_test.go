@@ -117,8 +117,18 @@ func TestSummaryOfATableWithEveryTripIsExact(t *testing.T) {
 func TestSummaryWarnsIfNoFareOverThirtyDollarsWasKept(t *testing.T) {
 	var summary strings.Builder
 	rows := []sampler.Row{{Trip: sampler.Trip{Market: "Eastgate", Fare: 3000}, Weight: 9000}}
-	if err := writeSummary(&summary, 100, rows); err != nil || !strings.Contains(summary.String(), "kept no such trip") {
+	if err := writeSummary(&summary, 100, rows, 0); err != nil || !strings.Contains(summary.String(), "kept no such trip") {
 		t.Errorf("got error %v and %s", err, summary.String())
+	}
+}
+
+func TestSummaryWarnsIfDearTripsDoNotAllFit(t *testing.T) {
+	for keepFrom, wantWarning := range map[int64]bool{3000: true, 15_000: false} {
+		var summary strings.Builder
+		err := run(month, 4, sampler.Settings{Size: 200, Guaranteed: 10, KeepFrom: keepFrom}, io.Discard, &summary)
+		if err != nil || strings.Contains(summary.String(), "could be kept outright") != wantWarning {
+			t.Errorf("from %d, got error %v and %s", keepFrom, err, summary.String())
+		}
 	}
 }
 
