@@ -37,7 +37,8 @@ pub type Sample {
   pub readonly total: Cents = 0,
   // Of the markets that have more than their guaranteed places, these can drop a sampled trip.
   ranking: Ranking = Ranking(),
-  // And these have a dear trip set aside. They're ranked by the lowest such fare.
+  // And these have a dear trip set aside. They're ranked by the lowest such fare. With no
+  // amount there are none, so pushes skip the upkeep.
   dear_ranking: Ranking = Ranking(),
   // Every trip that was added, with the weight that it came with.
   pub readonly added: ProofOnly<List<Row>> = proof_only([]),
@@ -130,7 +131,9 @@ pub fn Sample.add(edit self, market: Str, trip: Trip, weight: Cents) {
   @total += weight
   @added = proof_only(@added + [Row { id: trip.id, market, fare: trip.fare, weight }])
   @ranking.set(at, rank(@markets.value_at(at), @guaranteed))
-  @dear_ranking.set(at, dear_rank(@markets.value_at(at), @guaranteed))
+  if @keep_from > 0 {
+    @dear_ranking.set(at, dear_rank(@markets.value_at(at), @guaranteed))
+  }
 }
 
 // Whether this market can spare a place, and no other that can has a lower threshold.
@@ -202,7 +205,9 @@ fn Sample.drop_one(edit self, edit rng: Rng) {
 
   @ids.swap_remove(dropped.id)
   @ranking.set(at, rank(@markets.value_at(at), @guaranteed))
-  @dear_ranking.set(at, dear_rank(@markets.value_at(at), @guaranteed))
+  if @keep_from > 0 {
+    @dear_ranking.set(at, dear_rank(@markets.value_at(at), @guaranteed))
+  }
 }
 
 // Returns the trips market by market, in the order that the markets first came.
