@@ -7,11 +7,14 @@ must not panic
 part estimates, estimates_lemmas, trip_sampler_lemmas
 
 import random { Rng }
-import ./estimating/margins { Markets, evidence_in, is_settled }
+import ./estimating/margins { Markets, evidence_ignores_order, evidence_in, is_settled }
 import ./estimating/rounding { Amount, nearest_to, round_together, ticks_in_one }
 import ./estimating/shares { ValuedRow, share_in_ticks, sum_of_shares, ticks_in }
+import ./sampling/market { is_dear }
 import ./sampling/pool { Trip }
-import ./sampling/sample { Places, Row, Sample, count_in, has_id, has_trip, weight_in }
+import ./sampling/sample {
+  Places, Row, Sample, count_in, has_id, has_trip, size_needed, standing, weight_in,
+}
 
 pub type BadSettings = no_guaranteed_place | guarantee_exceeds_size | negative_amount
 
@@ -40,7 +43,7 @@ pub type Sampler {
 }
   claim @sample.ids.size == min(@size, @sample.added.size)
   claim @sample.markets.size <= @size / @sample.guaranteed
-  claim thresholds_stay_low(@sample, @size)
+  claim thresholds_stay_low(@sample, @size) and releases_only_if_full(@sample, @size)
   claim every row in @sample.added { not is_short(row, @sample.added, @sample.guaranteed) }
   claim every rows in @merges { rows.size == 0 or @merge_marks.has(rows[0].id) }
   claim every id: Int {
@@ -65,6 +68,10 @@ spec fn unpromised(held: Sample, size: Int) -> Int { size - held.markets.size * 
 
 spec fn thresholds_stay_low(held: Sample, size: Int) -> Bool {
   held.highest_threshold * (unpromised(held, size) + 1) <= held.total
+}
+
+spec fn releases_only_if_full(held: Sample, size: Int) -> Bool {
+  held.crowded_at == 0 or held.crowded_at > size
 }
 
 // Makes a sampler that keeps up to `size` trips, of which each market is sure of `guaranteed`. So a
@@ -171,7 +178,8 @@ export fn Sampler.merge(edit self, rows: [Row]) fails RefusedRow {
     invariant every later in at..rows.size { not @sample.ids.has(rows[later].id) }
     invariant @sample.markets.size == old @sample.markets.size + newcomers(old @sample, rows[..at])
     invariant @sample.guaranteed == old @sample.guaranteed
-    invariant thresholds_stay_low(@sample, @size)
+      and @sample.keep_from == old @sample.keep_from
+    invariant thresholds_stay_low(@sample, @size) and releases_only_if_full(@sample, @size)
 
     @sample.add(row.market, Trip { id: row.id, fare: row.fare }, row.weight)
   }
@@ -182,7 +190,8 @@ export fn Sampler.merge(edit self, rows: [Row]) fails RefusedRow {
     invariant @sample.added == old @sample.added + rows
     invariant min(@size, @sample.added.size) <= @sample.ids.size <= @sample.added.size
     invariant @sample.guaranteed == old @sample.guaranteed
-    invariant thresholds_stay_low(@sample, @size)
+      and @sample.keep_from == old @sample.keep_from
+    invariant thresholds_stay_low(@sample, @size) and releases_only_if_full(@sample, @size)
 
     @sample.shrink(edit @rng)
   }
@@ -226,13 +235,28 @@ export fn Sampler.close_period(edit self) -> List<Row> {
 
   // A fare that's very large for the period, or for its own market, is kept as it came.
   claim every row in accepted {
-    if row.weight * (unpromised(old @sample, @size) + 1) > accepted.sum(each => each.weight) {
+    if standing(row, @sample.keep_from) * (unpromised(old @sample, @size) + 1)
+        > accepted.sum(each => each.weight) {
       result.has(row)
     }
   }
 
   claim every row in accepted {
-    if row.weight * @sample.guaranteed > weight_in(accepted, row.market) { result.has(row) }
+    if standing(row, @sample.keep_from) * @sample.guaranteed > weight_in(accepted, row.market) {
+      result.has(row)
+    }
+  }
+
+  // So is every dear trip, if a table of this size can have them all and keep the rules above.
+  claim if size_needed(
+    accepted,
+    (old @sample.markets).keys(),
+    @sample.guaranteed,
+    @sample.keep_from,
+  ) <= @size {
+    every row in accepted {
+      if is_dear(row.fare, @sample.keep_from) { result.has(row) }
+    }
   }
 
   claim @accepted().size == 0 and @merges.size == 0

@@ -69,12 +69,14 @@ pub spec fn is_settled(rows: [ValuedRow], all_rows: [ValuedRow]) -> Bool {
   every row in rows { is_settled_in(row.market, rows, all_rows) }
 }
 
-// Counts the rows toward the 30 that keep their line from being rough. Those in a market where it's
-// settled say nothing about its error.
+// Whether a row counts toward the 30 that keep its line from being rough. Those in a market where
+// the line is settled say nothing about its error.
+spec fn is_evidence_in(row: ValuedRow, rows: [ValuedRow], all_rows: [ValuedRow]) -> Bool {
+  row.weight > row.fare and row.value != 0 and not is_settled_in(row.market, rows, all_rows)
+}
+
 pub spec fn evidence_in(rows: [ValuedRow], all_rows: [ValuedRow]) -> Int {
-  rows.count(row => {
-    row.weight > row.fare and row.value != 0 and not is_settled_in(row.market, rows, all_rows)
-  })
+  rows.count(row => is_evidence_in(row, rows, all_rows))
 }
 
 pub fn Markets.new(rows: [ValuedRow]) -> Markets {
@@ -154,18 +156,26 @@ pub fn Markets.margin_for(self, rows: [ValuedRow]) -> Margin? {
   }
 
   parts = rows.group_by(row => row.market)
+  proof parts_have_all_evidence(rows, parts, @all_rows)
   var all_settle = true, evidence = 0, total = 0.0, largest_per_row = 0.0
   for at in 0..parts.size {
     invariant all_settle
       == every each in 0..at { is_settled_in(parts.key_at(each), rows, @all_rows) }
+
+    invariant evidence == parts.entry_list()[..at]
+      .sum(part => part.value.count(row => is_evidence_in(row, rows, @all_rows)))
 
     name = parts.key_at(at)
     own = parts.value_at(at)
     market = @by_name[name]
     prove is_counted(@by_name, name, @all_rows)
     proof counts_in_part(name, own, rows)
+    proof evidence_in_part(name, own, rows, @all_rows)
     if market.settles(own) { continue }
 
+    prove parts.entry_list()[at + 1..]
+        .sum(part => part.value.count(row => is_evidence_in(row, rows, @all_rows)))
+      >= 0
     all_settle = false
     evidence += own.count(is_evidence)
     variance = market.variance(own)

@@ -57,6 +57,7 @@ pub fn Ranking.is_empty(self) -> Bool { @nodes[1] == unranked }
 
 // Returns the market with the lowest threshold, or the first of those that tie.
 pub fn Ranking.lowest(self) -> Size? {
+  claim (result is none) == @is_empty()
   claim if result is some(market) { @has(market) }
   claim if result is some(market) {
     every other: Int {
@@ -70,7 +71,7 @@ pub fn Ranking.lowest(self) -> Size? {
 
   prove every n in 1..@nodes.size { @nodes[1] <= @nodes[n] }
 
-  if @nodes[1] == unranked { return none }
+  if @is_empty() { return none }
 
   var at = 1
   while at < @width() {

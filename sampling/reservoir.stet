@@ -202,6 +202,9 @@ pub fn Reservoir.drop_one(edit self, edit rng: Rng) -> Trip {
 // take its weight.
 pub fn Reservoir.drop_last(edit self) -> Trip {
   require @places == 1, @total == 0
+  claim @places == 0 and @total == 0 and result.fare == 0
+  claim every id: Int { @copies(id) == (old self).copies(id) - Int(id == result.id) }
+  claim every trip: Trip { not @has(trip) and (old self).has(trip) == (trip == result) }
 
   dropped = @pools[0].trips[0]
   self = Reservoir()

@@ -3,7 +3,9 @@
 part sample_lemmas
 
 import random { Rng }
-import ./market { Market, threshold_is_bounded }
+import ./market {
+  Market, capped, dear_fare_is_bounded, free_trip_can_go, is_dear, threshold_is_bounded,
+}
 import ./pool { Cents, Trip, WeightedTrip }
 import ./ranking { Ranking }
 
@@ -27,6 +29,31 @@ pub spec fn has_trip(rows: [Row], id: Int, market: Str, fare: Int) -> Bool {
   any row in rows { row.id == id and row.market == market and row.fare == fare }
 }
 
+spec fn dear_in(rows: [Row], market: Str, keep_from: Int) -> Int {
+  rows.count(row => row.market == market and is_dear(row.fare, keep_from))
+}
+
+spec fn other_weight_in(rows: [Row], market: Str, keep_from: Int) -> Int {
+  rows.sum(row => {
+    if row.market == market and not is_dear(row.fare, keep_from) { row.weight } else { 0 }
+  })
+}
+
+// The fewest places in which a market can have its guarantee, each of its dear rows as it came, and
+// one more row to carry any weight that the others have.
+pub spec fn places_needed(rows: [Row], market: Str, guaranteed: Int, keep_from: Int) -> Int {
+  max(
+    min(guaranteed, count_in(rows, market)),
+    dear_in(rows, market, keep_from) + Int(other_weight_in(rows, market, keep_from) > 0),
+  )
+}
+
+// What a row counts as, toward being very large. That's its weight if there's no amount. Otherwise
+// dear rows come first however light they are, so weight only counts up to the amount.
+pub spec fn standing(row: Row, keep_from: Int) -> Int {
+  max(row.fare, capped(row.weight, keep_from))
+}
+
 pub type Sample {
   pub readonly guaranteed: Places,
   pub readonly keep_from: Cents,
@@ -42,8 +69,11 @@ pub type Sample {
   dear_ranking: Ranking = Ranking(),
   // Every trip that was added, with the weight that it came with.
   pub readonly added: ProofOnly<List<Row>> = proof_only([]),
-  // The highest threshold at which any trip was dropped, rounded down to a cent.
+  // The highest threshold at which any trip was dropped, rounded down to a cent and capped at the
+  // amount, or else the highest fare that was released to be sampled.
   pub readonly highest_threshold: ProofOnly<Cents> = proof_only(0),
+  // How many places were filled when a dear trip was last released, or 0 if none has been.
+  pub readonly crowded_at: ProofOnly<Size> = proof_only(0),
 }
   claim every market: Text { total_of(@markets, market) == weight_in(@added, market) }
   claim every market: Text {
@@ -72,14 +102,51 @@ pub type Sample {
     }
   }
   claim every row in @added {
-    if row.weight > @highest_threshold { is_kept(@markets, row) }
+    if standing(row, @keep_from) > @highest_threshold { is_kept(@markets, row) }
   }
   claim every row in @added {
-    if row.weight * @guaranteed > total_of(@markets, row.market) { is_kept(@markets, row) }
+    if standing(row, @keep_from) * @guaranteed > total_of(@markets, row.market) {
+      is_kept(@markets, row)
+    }
   }
   claim every row in @added {
     if places_of(@markets, row.market) < @guaranteed { is_kept(@markets, row) }
   }
+  claim every row in @added { 0 <= row.fare <= row.weight }
+  claim every held in @markets.values() { held.keep_from == @keep_from }
+  claim every at: Int {
+    @dear_ranking.has(at)
+      == (0 <= at < @markets.size
+        and @markets.value_at(at).places > @guaranteed
+        and @markets.value_at(at).places_set_aside() > 0)
+  }
+  claim every at in 0..@markets.size {
+    if @dear_ranking.has(at) {
+      @markets.value_at(at).has_cheapest(@dear_ranking.threshold_of(at))
+    }
+  }
+  claim every market, held in @markets { holds_no_more(@added, market, held) }
+  claim @crowded_at <= size_needed(@added, @markets.keys(), @guaranteed, @keep_from)
+  claim every row in @added {
+    if @crowded_at == 0 and is_dear(row.fare, @keep_from) { is_kept(@markets, row) }
+  }
+  claim every method { @keep_from == old @keep_from }
+
+// The size of the smallest table of these markets that has every dear row.
+pub spec fn size_needed(rows: [Row], markets: [Text], guaranteed: Int, keep_from: Int) -> Int {
+  markets.sum(market => places_needed(rows, market, guaranteed, keep_from))
+}
+
+// Whether a market has no more than it was given, and only samples weight that wasn't dear, unless
+// it has released a trip.
+spec fn holds_no_more(added: [Row], market: Str, held: Market) -> Bool {
+  dear = dear_in(added, market, held.keep_from)
+  held.places <= count_in(added, market)
+    and held.places_set_aside() <= dear
+    and if held.places_set_aside() == dear {
+      held.sampled_weight() == other_weight_in(added, market, held.keep_from)
+    }
+}
 
 // Whether the trip has a place, and the very weight that it came with.
 spec fn is_kept(markets: Map<Text, Market>, row: Row) -> Bool {
@@ -109,6 +176,7 @@ spec fn places_of(markets: Map<Text, Market>, market: Str) -> Int {
 pub fn Sample.new(guaranteed: Places, keep_from: Cents) -> Sample {
   claim result.added.size == 0 and result.ids.size == 0 and result.markets.size == 0
   claim result.guaranteed == guaranteed and result.highest_threshold == 0
+  claim result.keep_from == keep_from and result.crowded_at == 0
 
   Sample { guaranteed, keep_from }
 }
@@ -123,8 +191,15 @@ pub fn Sample.add(edit self, market: Str, trip: Trip, weight: Cents) {
   claim @ids.size == old @ids.size + 1 and @guaranteed == old @guaranteed
   claim every id: Int { @ids.has(id) == (id == trip.id or (old @ids).has(id)) }
   claim @markets.size == old @markets.size + Int(not (old @markets).has(market))
-  claim @highest_threshold == old @highest_threshold
+  claim @highest_threshold == old @highest_threshold and @crowded_at == old @crowded_at
 
+  proof needs_only_grow(
+    @added,
+    Row { id: trip.id, market, fare: trip.fare, weight },
+    @markets.keys(),
+    @guaranteed,
+    @keep_from,
+  )
   at = @markets.position_or_insert(market, Market(@keep_from))
   @markets.value_at(at).add(trip, weight)
   @ids.add(trip.id)
@@ -136,10 +211,10 @@ pub fn Sample.add(edit self, market: Str, trip: Trip, weight: Cents) {
   }
 }
 
-// Whether this market can spare a place, and no other that can has a lower threshold.
-spec fn Sample.is_lowest(self, at: Int) -> Bool {
-  @ranking.has(at) and every other: Int {
-    if @ranking.has(other) { @ranking.threshold_of(at) <= @ranking.threshold_of(other) }
+// Whether this market is ranked, and no other is ranked lower.
+spec fn is_lowest(ranking: Ranking, at: Int) -> Bool {
+  ranking.has(at) and every other: Int {
+    if ranking.has(other) { ranking.threshold_of(at) <= ranking.threshold_of(other) }
   }
 }
 
@@ -151,13 +226,54 @@ spec fn Sample.can_spare_free_trip(self) -> Bool {
 // sampled too. That keeps the size, the totals and the guarantees, which come before the amount.
 pub fn Sample.shrink(edit self, edit rng: Rng) {
   proved require @ids.size > @markets.size * @guaranteed
+  spec spare_places = old @ids.size - old @markets.size * old @guaranteed
 
-  while @ranking.is_empty() { @release_cheapest() }
+  claim @ids.size == old @ids.size - 1 and @markets.size == old @markets.size
+  claim @added == old @added and @guaranteed == old @guaranteed
+  claim @highest_threshold == old @highest_threshold or @highest_threshold * spare_places <= @total
+  claim @crowded_at == old @crowded_at or @crowded_at == old @ids.size
+
+  while @ranking.is_empty() {
+    decreases @markets.values().sum(each => each.places_set_aside())
+    invariant @ids.size == old @ids.size and @markets.size == old @markets.size
+    invariant @added == old @added
+      and @guaranteed == old @guaranteed
+      and @keep_from == old @keep_from
+    invariant @highest_threshold == old @highest_threshold
+      or @highest_threshold * spare_places <= @total
+    invariant @crowded_at == old @crowded_at or @crowded_at == old @ids.size
+
+    @release_cheapest()
+  }
+
   @drop_one(edit rng)
 }
 
 fn Sample.release_cheapest(edit self) {
+  proved require @ids.size > @markets.size * @guaranteed
+  proved require @ranking.lowest() is none
+  claim @ids.size == old @ids.size and @markets.size == old @markets.size
+  claim @added == old @added and @guaranteed == old @guaranteed and @crowded_at == @ids.size
+  claim @markets.values().sum(each => each.places_set_aside())
+    == (old @markets).values().sum(each => each.places_set_aside()) - 1
+
+  // No market that's above its guarantee has a cheaper trip set aside.
+  claim every market in 0..@markets.size {
+    if @markets.value_at(market).places_set_aside()
+        < (old @markets).value_at(market).places_set_aside() {
+      is_lowest(old @dear_ranking, market)
+    }
+  }
+
+  claim @highest_threshold == old @highest_threshold
+    or @highest_threshold * (@ids.size - @markets.size * @guaranteed) <= @total
+
+  proof one_has_spare(@markets.values(), @guaranteed)
   at = @dear_ranking.lowest() else never
+  proof lowest_dear_fare_is_bounded(self, at)
+  proof every_place_is_needed(self)
+  @highest_threshold = proof_only(max(@highest_threshold, @dear_ranking.threshold_of(at)))
+  @crowded_at = proof_only(@ids.size)
   @markets.value_at(at).release_cheapest()
   @ranking.set(at, rank(@markets.value_at(at), @guaranteed))
   @dear_ranking.set(at, dear_rank(@markets.value_at(at), @guaranteed))
@@ -166,12 +282,12 @@ fn Sample.release_cheapest(edit self) {
 // Takes a place from the market with the lowest threshold, among those that can spare one. That
 // keeps their thresholds close, so a fare has much the same chance in any of them.
 fn Sample.drop_one(edit self, edit rng: Rng) {
-  proved require @ids.size > @markets.size * @guaranteed
+  proved require not @ranking.is_empty()
   claim @ids.size == old @ids.size - 1 and @markets.size == old @markets.size
-  claim @added == old @added and @guaranteed == old @guaranteed
+  claim @added == old @added and @guaranteed == old @guaranteed and @crowded_at == old @crowded_at
   claim every market in 0..@markets.size {
     if @markets.value_at(market).places < (old @markets).value_at(market).places {
-      (old self).is_lowest(market)
+      is_lowest(old @ranking, market)
     }
   }
 
@@ -189,11 +305,11 @@ fn Sample.drop_one(edit self, edit rng: Rng) {
   claim @highest_threshold == old @highest_threshold
     or @highest_threshold * (old @ids.size - @markets.size * @guaranteed) <= @total
 
-  proof one_has_spare(@markets.values(), @guaranteed)
   at = @ranking.lowest() else never
   spec before = @markets.values()
-  spec threshold = @ranking.threshold_of(at)
+  spec threshold = capped(@ranking.threshold_of(at), @keep_from)
   proof lowest_threshold_is_bounded(self, at)
+  proof free_trip_ranks_lowest(self, at)
   @highest_threshold = proof_only(max(@highest_threshold, threshold))
   dropped = @markets.value_at(at).drop_one(edit rng)
 
@@ -291,5 +407,8 @@ fn rank(held: Market, guaranteed: Places) -> Cents? {
 
 // Returns the lowest fare that a market has set aside, or none if it can't spare such a place.
 fn dear_rank(held: Market, guaranteed: Places) -> Cents? {
+  claim (result is not none) == (held.places > guaranteed and held.places_set_aside() > 0)
+  claim if result is some(fare) { held.has_cheapest(fare) }
+
   if held.places > guaranteed { held.cheapest_set_aside() } else { none }
 }

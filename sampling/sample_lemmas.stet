@@ -7,27 +7,110 @@ proof fn one_has_spare(markets: [Market], guaranteed: Int) {
   claim any each in markets { each.places > guaranteed }
 }
 
-// Every place beyond a guarantee stands for at least the lowest threshold, and together they can't
-// stand for more than the total.
+// Every place beyond a guarantee stands for at least the lowest threshold or the amount, and
+// together they can't stand for more than the total.
 proof fn lowest_threshold_is_bounded(held: Sample, at: Int) {
-  require held.is_lowest(at)
+  require is_lowest(held.ranking, at)
 
-  spec cents = held.ranking.threshold_of(at)
+  spec cents = capped(held.ranking.threshold_of(at), held.keep_from)
 
   claim cents >= 0 and cents * held.guaranteed <= held.markets.value_at(at).total
   claim cents * (held.ids.size - held.markets.size * held.guaranteed) <= held.total
 
   markets = held.markets.values()
-  threshold_is_bounded(markets[at], cents)
+  threshold_is_bounded(markets[at], held.ranking.threshold_of(at))
   prove every other in 0..markets.size {
     cents * (markets[other].places - held.guaranteed) <= markets[other].total
   } by {
     if held.ranking.has(other) {
       threshold_is_bounded(markets[other], held.ranking.threshold_of(other))
+    } else if held.dear_ranking.has(other) {
+      dear_fare_is_bounded(markets[other], held.dear_ranking.threshold_of(other))
     }
   }
 
   spare_places_add_up(markets, held.guaranteed, cents)
+}
+
+proof fn free_trip_ranks_lowest(held: Sample, at: Int) {
+  require is_lowest(held.ranking, at)
+  claim if held.can_spare_free_trip() { held.markets.value_at(at).has_threshold(0) }
+
+  markets = held.markets.values()
+  threshold_is_bounded(markets[at], held.ranking.threshold_of(at))
+  if markets.find_where(each => each.places > held.guaranteed and each.has_free_trip())
+      is some(free) {
+    free_trip_can_go(markets[free], held.ranking.threshold_of(free))
+  }
+}
+
+// Once no sampled trip can go, every place beyond a guarantee stands for at least the lowest fare
+// that's set aside.
+proof fn lowest_dear_fare_is_bounded(held: Sample, at: Int) {
+  require is_lowest(held.dear_ranking, at), every other: Int { not held.ranking.has(other) }
+
+  spec cents = held.dear_ranking.threshold_of(at)
+
+  claim cents >= 0 and cents * held.guaranteed <= held.markets.value_at(at).total
+  claim cents * (held.ids.size - held.markets.size * held.guaranteed) <= held.total
+
+  markets = held.markets.values()
+  dear_fare_is_bounded(markets[at], cents)
+  prove every other in 0..markets.size {
+    cents * (markets[other].places - held.guaranteed) <= markets[other].total
+  } by {
+    if held.dear_ranking.has(other) {
+      dear_fare_is_bounded(markets[other], held.dear_ranking.threshold_of(other))
+    }
+  }
+
+  spare_places_add_up(markets, held.guaranteed, cents)
+}
+
+// When no sampled trip can go, no smaller table could have every dear trip.
+proof fn every_place_is_needed(held: Sample) {
+  require every at: Int { not held.ranking.has(at) }
+  claim held.ids.size
+    <= size_needed(held.added, held.markets.keys(), held.guaranteed, held.keep_from)
+
+  needs_add_up(
+    held.added,
+    held.markets.keys(),
+    held.markets.values(),
+    held.guaranteed,
+    held.keep_from,
+  )
+}
+
+proof fn needs_add_up(
+  rows: [Row],
+  names: [Text],
+  markets: [Market],
+  guaranteed: Int,
+  keep_from: Int,
+) {
+  require names.size == markets.size
+  require every at, name in names {
+    markets[at].places <= places_needed(rows, name, guaranteed, keep_from)
+  }
+
+  claim markets.sum(each => each.places) <= size_needed(rows, names, guaranteed, keep_from)
+
+  if names.size > 0 {
+    needs_add_up(rows, names[..names.size - 1], markets[..names.size - 1], guaranteed, keep_from)
+  }
+}
+
+proof fn needs_only_grow(rows: [Row], row: Row, markets: [Text], guaranteed: Int, keep_from: Int) {
+  require row.weight >= 0
+  claim size_needed(rows, markets, guaranteed, keep_from)
+    <= size_needed(rows + [row], markets, guaranteed, keep_from)
+
+  sum_le(
+    markets,
+    market => places_needed(rows, market, guaranteed, keep_from),
+    market => places_needed(rows + [row], market, guaranteed, keep_from),
+  )
 }
 
 proof fn spare_places_add_up(markets: [Market], guaranteed: Int, cents: Int) {
