@@ -39,10 +39,4 @@ pub proof fn evidence_ignores_order(
   prove every row in rows {
     is_settled_in(row.market, rows, all_rows) == is_settled_in(row.market, reordered, all_reordered)
   }
-
-  count_same(
-    rows,
-    row => is_evidence_in(row, rows, all_rows),
-    row => is_evidence_in(row, reordered, all_reordered),
-  )
 }

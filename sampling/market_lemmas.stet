@@ -14,10 +14,6 @@ pub proof fn threshold_is_bounded(market: Market, cents: Int) {
 pub proof fn free_trip_can_go(market: Market, cents: Int) {
   require market.has_free_trip()
   claim market.can_drop() and if market.has_threshold(cents) { cents == 0 }
-
-  prove if market.sampled.has_threshold(cents) { cents == 0 } by {
-    unfold market.sampled.has_threshold(cents)
-  }
 }
 
 // When no sampled trip can go, all of the places but one are set aside.

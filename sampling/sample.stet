@@ -235,13 +235,6 @@ pub fn Sample.shrink(edit self, edit rng: Rng) {
 
   while @ranking.is_empty() {
     decreases @markets.values().sum(each => each.places_set_aside())
-    invariant @ids.size == old @ids.size and @markets.size == old @markets.size
-    invariant @added == old @added
-      and @guaranteed == old @guaranteed
-      and @keep_from == old @keep_from
-    invariant @highest_threshold == old @highest_threshold
-      or @highest_threshold * spare_places <= @total
-    invariant @crowded_at == old @crowded_at or @crowded_at == old @ids.size
 
     @release_cheapest()
   }

@@ -37,7 +37,6 @@ proof fn free_trip_ranks_lowest(held: Sample, at: Int) {
   claim if held.can_spare_free_trip() { held.markets.value_at(at).has_threshold(0) }
 
   markets = held.markets.values()
-  threshold_is_bounded(markets[at], held.ranking.threshold_of(at))
   if markets.find_where(each => each.places > held.guaranteed and each.has_free_trip())
       is some(free) {
     free_trip_can_go(markets[free], held.ranking.threshold_of(free))
@@ -105,12 +104,6 @@ proof fn needs_only_grow(rows: [Row], row: Row, markets: [Text], guaranteed: Int
   require row.weight >= 0
   claim size_needed(rows, markets, guaranteed, keep_from)
     <= size_needed(rows + [row], markets, guaranteed, keep_from)
-
-  sum_le(
-    markets,
-    market => places_needed(rows, market, guaranteed, keep_from),
-    market => places_needed(rows + [row], market, guaranteed, keep_from),
-  )
 }
 
 proof fn spare_places_add_up(markets: [Market], guaranteed: Int, cents: Int) {
