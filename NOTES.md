@@ -1,7 +1,7 @@
 # Notes
 
 ## Open questions
-- What should happen when a period has too many dear trips, which are those at or above the sampler's amount? The ticket says that all are kept. But they may not fit in the size (rule 1) beside the guaranteed places (rule 4) and a row to carry each market's other fares (rule 3). Those rules win: nothing is refused, and the cheapest dear trips are sampled with the others until the rest fit. Such a table has the dearest trips, but says little about any others. Should it keep more places for them, or should the call be refused?
+- What should happen when a period has too many dear trips, which are those at or above the sampler's amount? The ticket says that all are kept. But they may not fit in the size (rule 1) beside the guaranteed places (rule 4) and a row to carry each market's other fares (rule 3). Those rules win: nothing is refused, and the cheapest dear trips are sampled with the others until the rest fit. Such a table has the dearest trips, but says little about any others, and only the job warns of it. Should it keep more places for them, or should the call be refused?
 
 ## Rules that must always hold
 1. The sample never has more trips than its size.

@@ -26,7 +26,7 @@ Start from [go/sampler/example_test.go](go/sampler/example_test.go). All money i
 
 | Call | What it does |
 |-|-|
-| `sampler.New(settings)` | Makes a sampler of `Size` rows, with `Guaranteed` places for each market. So a period has room for `Size / Guaranteed` markets. Give each worker its own `Seed`. |
+| `sampler.New(settings)` | Makes a sampler of `Size` rows, with `Guaranteed` places for each market. So a period has room for `Size / Guaranteed` markets. Give each worker its own `Seed`. `KeepFrom` is an optional [amount to keep fares from](#keeping-every-fare-from-an-amount). |
 | `s.Push(trip)` | Offers a trip, which has an `ID`, a `Market` and a `Fare`. |
 | `s.ClosePeriod()` | Returns the sampled rows, each with a `Weight`, and starts an empty period. |
 | `s.Merge(rows)` | Takes in rows that other samplers returned. Rows are plain data, so workers can be on other machines. |
@@ -35,13 +35,24 @@ Start from [go/sampler/example_test.go](go/sampler/example_test.go). All money i
 
 A trip is refused if its fare is negative, its id is in the sample now, there's no room for its market, or the period's total would overflow an int64. A merge is refused whole for any such row, or for one that repeats another's id, weighs less than its fare, or has the id of the first row of an earlier merge in this period. If no row has such a fault, it's still refused if a market has too few rows, as below.
 
+### Keeping every fare from an amount
+Set `KeepFrom`, or give the job `-keep`, to make every trip with at least that fare *dear*. A dear trip is kept outright, with its own fare as its weight, and a merged one keeps the weight that it came with. Other trips are sampled in the places that are left. The amount lasts from one period to the next. 0 turns it off, and a negative one is refused with `ErrNegativeAmount`.
+
+    go run ./monthly -keep 15000 > sample.csv
+
+**Choose an amount that leaves room.** Each market needs a place for each of its dear trips, and one more if it has other paid trips, to carry their fares. It needs at least its guarantee, which dear trips count toward, or all of its trips if that's fewer.
+
+If those places add up to more than `Size`, the dear trips don't all fit. Nothing is refused, and the size, the totals and the guarantees still hold. The cheapest dear trips, in markets that are above their guarantee, are sampled with the others until the rest fit. The job's summary says when that has happened, but the library gives no sign of it.
+
+A table that's nearly all dear trips says little about the others, since one row may stand for all of the rest of a market. Its estimates are still right on average, but can be far off. Most of its lines are rough, though one that happens to have all of a market's rows can look settled.
+
 ### Retrying a merge
 It's safe to retry a merge within a period. One that includes every id of an accepted merge is refused with `ErrDuplicateTrip`, in any order and among any other rows, unless it's refused first for another fault. To merge those other rows, leave out all of the earlier merge's rows, and not just the one that's named. The sampler keeps one id for each merge, until the period closes.
 
 Any other repeat of a trip that has been dropped may get through, and is then counted again. That includes a repeated push, part of an earlier merge, and a merge that's repeated in a later period. So feed each trip once, to one worker, and retry a merge whole.
 
 ### Workers' settings
-Give workers the merged sample's `Guaranteed`, and at least its `Size`, since a merge can't bring back what they dropped.
+Give workers the merged sample's `Guaranteed` and `KeepFrom`, and at least its `Size`, since a merge can't bring back what they dropped.
 
 A row that weighs more than its fare shows that its market has lost trips. If the merge has fewer than `Guaranteed` rows of that market, it's refused with `ErrTooFewRows`, naming the first such row. Rows that the sampler already holds don't count, so merge a market's rows together, and don't cut a table into batches of a fixed length.
 
@@ -54,6 +65,8 @@ Don't leave out the named row or lower its weight, since its market's total woul
 
 Rows don't carry their settings, so a merge can't notice these:
 - A worker with a smaller size, which can leave fewer rows, and may have dropped very large fares.
+- A worker with a higher amount or none, which may have dropped dear trips or raised their weights.
+- A worker with a lower amount, which had fewer places left for other trips.
 - A worker with a larger guarantee, which had fewer places left for very large fares.
 - A market that lost only free trips, which can end with fewer rows than its guarantee.
 - A worker with a smaller guarantee, if the merge has enough rows anyway. It may have dropped a fare that's very large for its market.
@@ -116,7 +129,7 @@ S is what one typical row adds: `(Σ a r)² / (k Σ a)`, over the k thinned rows
 The margin only knows the rows that were kept. It covers less often if much of a total comes from rare trips with low fares: a count of trips from about 60 rows, with very uneven fares, was covered in about 90 samples of 100.
 
 ## How it works
-Each market is a VarOpt sample, worked in whole numbers ([reservoir.stet](sampling/reservoir.stet)). Fares above a threshold are kept as they are. A smaller one survives with a chance of fare / threshold, and takes the threshold as its weight. When the table is over its size, the market with the lowest threshold gives up a place, unless it's down to its guarantee ([sample.stet](sampling/sample.stet)). While a market is gaining places, its newest trips have a better chance than its older ones had, and their weights are lower to match. A trip near the end of a period may even be sure of its place, so always estimate with the weights.
+Each market is a VarOpt sample, worked in whole numbers ([reservoir.stet](sampling/reservoir.stet)). Fares above a threshold are kept as they are. A smaller one survives with a chance of fare / threshold, and takes the threshold as its weight. When the table is over its size, the market with the lowest threshold gives up a place, unless it's down to its guarantee ([sample.stet](sampling/sample.stet)). While a market is gaining places, its newest trips have a better chance than its older ones had, and their weights are lower to match. A trip near the end of a period may even be sure of its place, so always estimate with the weights. Dear trips are set aside from all of this, unless they don't fit ([market.stet](sampling/market.stet)).
 
 A push from Go takes about 0.3 µs, with 10,000 rows and 300 markets. With 10,000 rows, the job uses 20 MB for a million trips or for 300 million. The time grows with the number of different weights that one market holds: with 100,000 rows in one market, and no two fares alike, a push took 3 to 9 µs.
 
@@ -128,17 +141,19 @@ These are proved of one Stet sampler, for every seed and any series of pushes, m
 - Each market's weights add up exactly to the fares that were pushed for it, plus the weights that were merged.
 - Each market has its guaranteed number of rows, or as many as it was given if that's fewer.
 - A market that ends with fewer rows than its guarantee has every trip and row that it was given, and each weighs just its fare. So no merged row of it stands for a paid trip that a worker dropped.
-- A very large fare is always kept, with itself as its weight. That's any fare above `period's total / (Size - markets * Guaranteed + 1)`, or above `its market's total / Guaranteed`. A merged row that weighs that much is kept unchanged too.
+- A very large fare is always kept, with itself as its weight. That's any fare above `period's total / (Size - markets * Guaranteed + 1)`, or above `its market's total / Guaranteed`. A merged row with such a fare is kept unchanged too. So is one that only weighs that much, if there's no amount or the amount is very large as well.
+- Every dear trip or row is kept with the weight that it came with, if the places that the markets need add up to no more than `Size`. No call changes the amount.
 - A push or a merge is refused in just the cases above, and then nothing changes. The reason that it gives is true, and a merge names the first row that has a fault. Too few rows is the reason only if there's no other.
 - A merge that includes every id of an earlier one is refused, if that one had rows and was accepted in this period. An id is only called a duplicate if it was accepted in this period, or came earlier in the same merge.
 - An empty sampler with the same settings never refuses a closed period's rows.
 - Every call comes to an end, and none panics unless memory runs out.
 
 These are proved of each single step of the sampling. The claims are in [sampling/](sampling).
-- The market that gives up a place has the lowest threshold, rounded down to a cent, of those that are above their guarantee.
-- Its threshold is the one at which the chances min(1, weight / threshold) add up to one less than its places, or 0 if it has a row that weighs nothing. The pools that it's worked out from stay in order.
+- The market that gives up a place has the lowest threshold, rounded down to a cent, of those that are above their guarantee and have a sampled trip that can go.
+- A dear trip is only given up to sampling when no sampled trip can go, and it has the lowest fare that's set aside in any market above its guarantee.
+- A market's threshold is the one at which its sampled trips' chances min(1, weight / threshold) add up to one less than their places, or 0 if it has a row that weighs nothing. The pools that it's worked out from stay in order.
 - No paid trip is dropped while a market above its guarantee has a row that weighs nothing, as a free trip's does.
-- Trips above the threshold are left alone. Any other survives in exactly weight / threshold of the possible draws, and then weighs the threshold. So a drop leaves each trip's weight the same on average.
+- Trips above the threshold are left alone. Any other sampled trip survives in exactly weight / threshold of the possible draws, and then weighs the threshold. So a drop leaves each trip's weight the same on average.
 - When a pool's weight is rounded to whole cents, each trip gets its exact share on average over the possible draws.
 
 The last two count draws, so they're chances only if the generator's draws are even and independent. No proof says that, or that each step gets fresh draws, or puts the steps' chances together over a whole period. All of the proofs assume the claims of Stet's own libraries.
@@ -154,9 +169,10 @@ It's also proved that it names a row just when one has a faulty fare, weight or 
 
 These are only tested.
 - With one market and no merge, chances over a whole period are in proportion to fare. A test follows every way that the draws can go, on 1,024 feeds of five trips. With several markets it's only roughly so, as "How it works" says.
-- Each trip's weight is right on average, also after room shifts and after merges, even of samplers that share a seed. Tests average 4,000 seeds on each of 13 small feeds.
+- Each trip's weight is right on average, also after room shifts and after merges, even of samplers that share a seed. Tests average 4,000 seeds on each of 13 small feeds, and on 6 of them with amounts, whether or not the dear trips fit.
 - Spare places end up shared among markets as their fares are.
-- When workers with the same settings are merged, the guarantees and the limits for very large fares hold for their whole feed.
+- When workers with the same settings are merged, the guarantees and the limits for very large fares hold for their whole feed, and all of its dear trips are kept if they fit.
+- With no amount, a seed gives the table that it gave before there was such a setting. Tests compare a small merged table, and the job's, with recorded ones.
 - When workers with any settings are merged, a market that ends short of its guarantee has all of the paid trips from the feeds of those that were accepted.
 - A merged row never ends up lighter than it came.
 - If a period drops a paid trip, it ends with free trips only in guaranteed places.
