@@ -267,7 +267,18 @@ fn Sample.release_cheapest(edit self) {
   proof every_place_is_needed(self)
   @highest_threshold = proof_only(max(@highest_threshold, @dear_ranking.threshold_of(at)))
   @crowded_at = proof_only(@ids.size)
+  spec fare = @dear_ranking.threshold_of(at)
   @markets.value_at(at).release_cheapest()
+
+  // Only a trip with the lowest fare has moved.
+  prove every row in @added {
+    if is_kept(old @markets, row) and row.fare != fare { is_kept(@markets, row) }
+  }
+
+  prove every row in @added {
+    if row.fare == fare { standing(row, @keep_from) == fare }
+  }
+
   @ranking.set(at, rank(@markets.value_at(at), @guaranteed))
   @dear_ranking.set(at, dear_rank(@markets.value_at(at), @guaranteed))
 }
