@@ -124,9 +124,9 @@ V follows Deville's estimate of variance for a sample of fixed size. Only differ
 
 S is what one typical row adds: `(Σ a r)² / (k Σ a)`, over the k thinned rows whose rate isn't 0. It's 0 if that's all of the market's thinned rows, or none. It matters when the error rests on a few rows, as when a line has nearly all of a market.
 
-**A market with just one thinned row** has no other rate to compare with, so its V is `a r²`, as if its total weren't known. That errs wide, and several times too wide if most markets are like that, so set `Guaranteed` above 1.
+**A market with just one thinned row** has no other rate to compare with, so its V is `a r²`, as if its total weren't known. For a count of trips that errs wide, and several times too wide if most markets are like that. But with fares as values, such a market often looks settled and adds nothing, so the margin can be far too small, or 0, on a line that isn't rough. So set `Guaranteed` above 1, and leave room beside the dear trips.
 
-The margin only knows the rows that were kept. It covers less often if much of a total comes from rare trips with low fares: a count of trips from about 60 rows, with very uneven fares, was covered in about 90 samples of 100.
+The margin only knows the rows that were kept. It covers less often if much of a total comes from rare trips with low fares: a count of trips from about 60 rows, with very uneven fares, was covered in about 90 samples of 100. It can cover far less often if a market has most of the fares but few rows, as when the other markets' guarantees fill the table. [REVIEWS.md](REVIEWS.md) has examples.
 
 ## How it works
 Each market is a VarOpt sample, worked in whole numbers ([reservoir.stet](sampling/reservoir.stet)). Fares above a threshold are kept as they are. A smaller one survives with a chance of fare / threshold, and takes the threshold as its weight. When the table is over its size, the market with the lowest threshold gives up a place, unless it's down to its guarantee ([sample.stet](sampling/sample.stet)). While a market is gaining places, its newest trips have a better chance than its older ones had, and their weights are lower to match. A trip near the end of a period may even be sure of its place, so always estimate with the weights. Dear trips are set aside from all of this, unless they don't fit ([market.stet](sampling/market.stet)).
@@ -134,38 +134,40 @@ Each market is a VarOpt sample, worked in whole numbers ([reservoir.stet](sampli
 A push from Go takes about 0.3 µs, with 10,000 rows and 300 markets. With 10,000 rows, the job uses 20 MB for a million trips or for 300 million. The time grows with the number of different weights that one market holds: with 100,000 rows in one market, and no two fares alike, a push took 3 to 9 µs.
 
 ## What's proved, and what's tested
-These are proved of one Stet sampler, for every seed and any series of pushes, merges and periods. The claims are in [trip_sampler.stet](trip_sampler.stet).
+These are proved of one Stet sampler, for every seed and any series of pushes, merges and periods. They cover the trips and rows that it's given. What they add up to across several workers is only tested. The claims are in [trip_sampler.stet](trip_sampler.stet).
 - Between calls, the sample never exceeds its size. It's full once that many trips or rows have been accepted.
 - No id appears twice in a period's rows.
 - Each row is a trip that was pushed or merged in that period, with its own id, market and fare, and it weighs at least that fare.
 - Each market's weights add up exactly to the fares that were pushed for it, plus the weights that were merged.
 - Each market has its guaranteed number of rows, or as many as it was given if that's fewer.
 - A market that ends with fewer rows than its guarantee has every trip and row that it was given, and each weighs just its fare. So no merged row of it stands for a paid trip that a worker dropped.
-- A very large fare is always kept, with itself as its weight. That's any fare above `period's total / (Size - markets * Guaranteed + 1)`, or above `its market's total / Guaranteed`. A merged row with such a fare is kept unchanged too. So is one that only weighs that much, if there's no amount or the amount is very large as well.
-- Every dear trip or row is kept with the weight that it came with, if the places that the markets need add up to no more than `Size`. No call changes the amount.
-- A push or a merge is refused in just the cases above, and then nothing changes. The reason that it gives is true, and a merge names the first row that has a fault. Too few rows is the reason only if there's no other.
+- A very large fare is always kept, with itself as its weight. That's any fare above `period's total / (Size - markets * Guaranteed + 1)`, or above `its market's total / Guaranteed`.
+- A merged row with a very large fare is kept unchanged. So is one whose weight is that large, unless `KeepFrom` is set to an amount that isn't.
+- Every dear trip or row is kept with the weight that it came with, [if they all fit](#keeping-every-fare-from-an-amount). No call changes the amount.
+- A push or a merge is refused in just the cases under [Use it from Go](#use-it-from-go), and then nothing changes. The reason that it gives is true, and a merge names the first row that has a fault. Too few rows is the reason only if there's no other.
 - A merge that includes every id of an earlier one is refused, if that one had rows and was accepted in this period. An id is only called a duplicate if it was accepted in this period, or came earlier in the same merge.
 - An empty sampler with the same settings never refuses a closed period's rows.
 - Every call comes to an end, and none panics unless memory runs out.
 
 These are proved of each single step of the sampling. The claims are in [sampling/](sampling).
 - The market that gives up a place has the lowest threshold, rounded down to a cent, of those that are above their guarantee and have a sampled trip that can go.
-- A dear trip is only given up to sampling when no sampled trip can go, and it has the lowest fare that's set aside in any market above its guarantee.
-- A market's threshold is the one at which its sampled trips' chances min(1, weight / threshold) add up to one less than their places, or 0 if it has a row that weighs nothing. The pools that it's worked out from stay in order.
+- A dear trip is only given up to sampling when no sampled trip can go. It's the cheapest that's still kept outright, in any market above its guarantee.
+- A market's threshold is set so that just one of its sampled trips goes: their chances of staying, min(1, weight / threshold), add up to one less than their number. It's 0 if the market has a row that weighs nothing.
 - No paid trip is dropped while a market above its guarantee has a row that weighs nothing, as a free trip's does.
 - Trips above the threshold are left alone. Any other sampled trip survives in exactly weight / threshold of the possible draws, and then weighs the threshold. So a drop leaves each trip's weight the same on average.
-- When a pool's weight is rounded to whole cents, each trip gets its exact share on average over the possible draws.
+- When weights are rounded to whole cents, each trip gets its exact share on average over the possible draws.
 
 The last two count draws, so they're chances only if the generator's draws are even and independent. No proof says that, or that each step gets fresh draws, or puts the steps' chances together over a whole period. All of the proofs assume the claims of Stet's own libraries.
 
-These are proved of Stet's `estimate`, for any table that it answers. The claims are in [estimates.stet](estimates.stet).
+These are proved of Stet's `estimate`, for any table that it answers. They're about its arithmetic. None says that an estimate is near the truth, or that a margin covers it. The claims are in [estimates.stet](estimates.stet).
 - The groups' estimates add up exactly to the whole table's, which depends on neither the grouping nor the rows' order.
-- Each estimate is less than 1 from its exact sum. The whole table's is the nearest whole number, once each share is rounded down to a multiple of 1/2^64.
+- Each estimate is less than 1 from the exact sum of its rows' shares. The whole table's is the nearest whole number, once each share is rounded down to a multiple of 1/2^64.
 - With fares as values, each estimate is exactly its rows' weights added up.
 - Each group has one line, in byte order of name, and each line has the right numbers of paid and free rows.
-- A line that's settled, or has no thinned row, has a margin of 0. A line is rough in just the case above.
+- A line that's settled, or has no thinned row, has a margin of 0. That doesn't make it exact, since the table may have missed trips that belong in it.
+- A line is rough just if it isn't settled, and has fewer than [30 thinned rows that count](#estimating-from-the-table).
 
-It's also proved that it names a row just when one has a faulty fare, weight or id, that it names the first with a true reason, and that it ends and doesn't panic unless memory runs out. That it only says "too large" when it should is tested.
+It's also proved that `estimate` refuses a row just when one has a faulty fare, weight or id, and names the first such row with a true reason. It always ends, and doesn't panic unless memory runs out. Its "too large" refusal is only tested.
 
 These are only tested.
 - With one market and no merge, chances over a whole period are in proportion to fare. A test follows every way that the draws can go, on 1,024 feeds of five trips. With several markets it's only roughly so, as "How it works" says.
@@ -177,8 +179,8 @@ These are only tested.
 - A merged row never ends up lighter than it came.
 - If a period drops a paid trip, it ends with free trips only in guaranteed places.
 - Markets are listed in the order that they came, and a period doesn't repeat the draws of the one before.
-- The memory that a merge leaves behind doesn't grow with its number of rows.
-- Margins follow the formula, in floating point. On one feed of 4,000 trips, sampled in four ways with 1,000 seeds each, five lines' margins cover the truth at least 920 times, and average at most 2.5 times the root-mean-square error.
+- A sampler doesn't remember every merged row: 500 merges of 1,000 rows into a size of 10 fit in 1 MB. But it holds the memory that its largest merge needed, about 40 bytes a row, until the period closes.
+- Margins follow the formula, in floating point. On one feed of 4,000 trips in three markets, sampled in four ways with no amount and 1,000 seeds each, five lines' margins cover the truth at least 920 times, and average at most 2.5 times the root-mean-square error. On some other feeds they [fall well short](#the-margins-formula).
 - The groups that are rounded up are those with the largest fractions, and the rows' order changes no group's estimate and no margin.
 - All of the Go code, including goroutines that share a sampler.
 
