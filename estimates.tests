@@ -94,6 +94,29 @@ test "a whole market's fares are settled" {
   expect roughness_of(fares_by_market()) == [false, false, false]
 }
 
+fn equal_rows(count: Size) -> List<ValuedRow> {
+  List.filled_by(count, id => metro(id, 1000, 5000, "a", 1000))
+}
+
+test "it takes 10 thinned rows for a market to settle a group's line" {
+  expect estimates_of(equal_rows(10)) == [50_000, 50_000]
+  expect margins_of(equal_rows(10)) == [0, 0]
+  expect roughness_of(equal_rows(10)) == [false, false]
+
+  expect estimates_of(equal_rows(9)) == [45_000, 45_000]
+  expect margins_of(equal_rows(9)) == [0, 0]
+  expect roughness_of(equal_rows(9)) == [true, false]
+
+  // A row that's kept outright isn't one of the 10.
+  expect roughness_of(equal_rows(9) + [metro(9, 7000, 7000, "a", 7000)]) == [true, false]
+}
+
+test "the whole table's line only does without the 10 if every paid row's value is its fare" {
+  ferry = ValuedRow { id: 9, market: "ferry", fare: 0, weight: 0, group: "b", value: 1 }
+  expect not estimate(equal_rows(9) + [ferry]).whole.is_rough
+  expect estimate(equal_rows(9) + [ValuedRow { ..ferry, fare: 500, weight: 500 }]).whole.is_rough
+}
+
 test "a count of trips is only settled where none was dropped" {
   expect margins_of(trips_by_market()) == [0, 4, 4]
   expect roughness_of(trips_by_market()) == [false, true, true]

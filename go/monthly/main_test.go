@@ -105,6 +105,20 @@ Fares over $30 came to $8932193.87. The sample estimates $9124594.15, with a mar
 	}
 }
 
+func TestAtScaleSummaryIsRoughIfMarketsHaveFewThinnedRows(t *testing.T) {
+	for estimate, settings := range map[string]sampler.Settings{
+		"$20698520.26": {Size: 1000, Guaranteed: 20, Seed: 1, KeepFrom: 1},
+		"$16272350.51": {Size: 6, Guaranteed: 1, Seed: 1},
+	} {
+		var summary strings.Builder
+		err := run(1_000_000, 4, settings, io.Discard, &summary)
+		_, rest, _ := strings.Cut(summary.String(), "The sample estimates "+estimate)
+		if err != nil || !strings.Contains(rest, " (rough).") {
+			t.Errorf("with %+v, got error %v and %s", settings, err, summary.String())
+		}
+	}
+}
+
 func TestSummaryOfATableWithEveryTripIsExact(t *testing.T) {
 	for _, month := range []feed{0, 500} {
 		got := summaryFor(t, month)

@@ -1,0 +1,79 @@
+package sampler
+
+import (
+	"flag"
+	"strconv"
+	"testing"
+)
+
+var seeds = flag.Uint64("seeds", 100, "seeds to try on each long feed (slow/seeds.sh tries 1,000)")
+
+func usualFare(id int64) int64 { return 500 + id*7919%4001 }
+
+func feedOf(trips int64, tripFor func(id int64) Trip) []Trip {
+	feed := make([]Trip, trips)
+	for id := range trips {
+		feed[id] = tripFor(id)
+	}
+	return feed
+}
+
+func sampleOf(t *testing.T, feed []Trip, settings Settings) []Row {
+	return onePeriod(t, settings, func(s *Sampler) {
+		for _, trip := range feed {
+			if err := s.Push(trip); err != nil {
+				t.Fatal(err)
+			}
+		}
+	})
+}
+
+// faresWhere puts the trips that match in the group "true".
+func faresWhere(matches func(Trip) bool) question {
+	return question{groupOf: func(trip Trip) string { return strconv.FormatBool(matches(trip)) }, value: fareOf}
+}
+
+var faresOver3000 = faresWhere(func(trip Trip) bool { return trip.Fare > 3000 })
+
+func covers(line Line, truth int64) bool {
+	return line.Estimate-line.Margin <= truth && truth <= line.Estimate+line.Margin
+}
+
+func TestAtScaleMarketsOfOneRowHaveAMargin(t *testing.T) {
+	t.Parallel()
+	feed := feedOf(10_000, func(id int64) Trip { return Trip{id, strconv.FormatInt(id%100, 10), usualFare(id)} })
+	covered := 0
+	for seed := uint64(1); seed <= 1000; seed++ {
+		line := lineOf(faresOver3000.ask(t, sampleOf(t, feed, Settings{Size: 100, Guaranteed: 1, Seed: seed})), "true")
+		if line.Margin == 0 || seed == 1 && line.Estimate != 15_537_480 {
+			t.Fatalf("seed %d gives %+v", seed, line)
+		}
+		if covers(line, 14_097_564) {
+			covered++
+		}
+	}
+	if covered < 920 {
+		t.Errorf("the margin covers the truth on %d seeds, want at least 920", covered)
+	}
+}
+
+func TestAtScaleAMarketThatDearTripsFillIsRough(t *testing.T) {
+	t.Parallel()
+	feed := feedOf(100_000, func(id int64) Trip {
+		trip := Trip{id, "metro", usualFare(id)}
+		if id%500 == 0 {
+			trip.Market = "airport"
+		}
+		if id%5000 == 0 {
+			trip.Fare = 10_000
+		}
+		return trip
+	})
+	q := faresWhere(func(trip Trip) bool { return trip.Market == "airport" && trip.Fare > 3000 })
+	for seed := uint64(1); seed <= *seeds; seed++ {
+		table := sampleOf(t, feed, Settings{Size: 1000, Guaranteed: 20, Seed: seed, KeepFrom: 10_000})
+		if line := lineOf(q.ask(t, table), "true"); !line.Rough || seed == 1 && line.Estimate != 648_793 {
+			t.Fatalf("seed %d gives %+v", seed, line)
+		}
+	}
+}
