@@ -62,7 +62,8 @@ spec fn valued_at_fare_in(rows: [ValuedRow], market: Str) -> Int {
 spec fn is_settled_in(market: Str, rows: [ValuedRow], all_rows: [ValuedRow]) -> Bool {
   paid_in(rows, market) == 0
     or thinned_in(all_rows, market) == 0
-    or valued_at_fare_in(rows, market) == paid_in(all_rows, market)
+    or (thinned_in(all_rows, market) >= 10
+      and valued_at_fare_in(rows, market) == paid_in(all_rows, market))
 }
 
 pub spec fn is_settled(rows: [ValuedRow], all_rows: [ValuedRow]) -> Bool {

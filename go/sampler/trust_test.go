@@ -2,6 +2,7 @@ package sampler
 
 import (
 	"flag"
+	"math/rand/v2"
 	"strconv"
 	"testing"
 )
@@ -74,6 +75,50 @@ func TestAtScaleAMarketThatDearTripsFillIsRough(t *testing.T) {
 		table := sampleOf(t, feed, Settings{Size: 1000, Guaranteed: 20, Seed: seed, KeepFrom: 10_000})
 		if line := lineOf(q.ask(t, table), "true"); !line.Rough || seed == 1 && line.Estimate != 648_793 {
 			t.Fatalf("seed %d gives %+v", seed, line)
+		}
+	}
+}
+
+// A survey is a feed, and a way to sample it.
+type survey struct {
+	feed     []Trip
+	settings Settings
+}
+
+// drawSurvey often leaves markets few thinned rows, by a small guarantee or by an amount.
+func drawSurvey(random *rand.Rand) survey {
+	markets, guaranteed := 1+random.IntN(1<<random.IntN(7)), 1+random.IntN(1<<random.IntN(5))
+	settings := Settings{Size: markets*guaranteed + random.IntN(1<<random.IntN(9)), Guaranteed: guaranteed}
+	if random.IntN(2) == 0 {
+		settings.KeepFrom = 4500 - random.Int64N(1<<random.IntN(12))
+	}
+	feed := feedOf(3000, func(id int64) Trip {
+		return Trip{id, strconv.Itoa(random.IntN(markets)), 500 + random.Int64N(4001)}
+	})
+	return survey{feed, settings}
+}
+
+// misleads counts the seeds, of 200, on which the line for fares over 3,000 misses the truth,
+// although a reader would trust it.
+func (s survey) misleads(t *testing.T, isTrusted func(Line) bool) (times int) {
+	truth := faresOver3000.truth(s.feed, "true")
+	for s.settings.Seed = range uint64(200) {
+		for _, group := range faresOver3000.ask(t, sampleOf(t, s.feed, s.settings)).Groups {
+			if group.Name == "true" && isTrusted(group.Line) && !covers(group.Line, truth) {
+				times++
+			}
+		}
+	}
+	return times
+}
+
+func TestAtScaleALineThatLooksExactIsSeldomWrong(t *testing.T) {
+	t.Parallel()
+	random := rand.New(rand.NewPCG(1, 2))
+	for drawn := range 60 {
+		s := drawSurvey(random)
+		if times := s.misleads(t, func(line Line) bool { return line.Margin == 0 && !line.Rough }); times > 10 {
+			t.Errorf("survey %d, with %+v, misleads on %d seeds", drawn, s.settings, times)
 		}
 	}
 }
