@@ -44,7 +44,7 @@ Set `KeepFrom`, or give the job `-keep`, to make every trip with at least that f
 
 If those places add up to more than `Size`, the dear trips don't all fit. Nothing is refused, and the size, the totals and the guarantees still hold. The cheapest dear trips, in markets that are above their guarantee, are sampled with the others until the rest fit. The job's summary says when that has happened, but the library gives no sign of it.
 
-A table that's nearly all dear trips says little about the others, since one row may stand for all of the rest of a market. Its estimates are still right on average, but can be far off. Most of its lines are rough, though one that happens to have all of a market's rows can look settled.
+A table that's nearly all dear trips says little about the others, since one row may stand for all of the rest of a market. Its estimates are still right on average, but can be far off. Most of its lines are rough.
 
 ### Retrying a merge
 It's safe to retry a merge within a period. One that includes every id of an accepted merge is refused with `ErrDuplicateTrip`, in any order and among any other rows, unless it's refused first for another fault. To merge those other rows, leave out all of the earlier merge's rows, and not just the one that's named. The sampler keeps one id for each merge, until the period closes.
@@ -102,11 +102,13 @@ There's a line for each group, in byte order of name, and one for the whole tabl
 | `Margin` | Unless the line is rough, the truth is within this of the estimate in about 95 samples of 100. |
 | `Rough` | The margin can't be trusted, even if it's 0. The line isn't settled, and fewer than 30 of its thinned rows have a value other than 0. Rows in a market where it's settled don't count. |
 
-A row's weight is the fares that it stands for, including its own, and it's *thinned* if that's more than its fare. A line is *settled* in a market if none of that market's rows is thinned, or the line has all of its paid rows with their fares as values. If that's so wherever it has a paid row, the line is settled, and its margin is 0.
+A row's weight is the fares that it stands for, including its own, and it's *thinned* if that's more than its fare. A line is *settled* in a market if none of that market's rows is thinned, or if at least 10 are and the line has all of its paid rows, with their fares as values. If that's so wherever it has a paid row, the line is settled, and its margin is 0. The whole table's line is also settled if every paid row has its fare as its value.
 
-There are two limits.
+These are the limits.
 - **Pass the whole table,** with unwanted rows in a group of their own. If you leave rows out, what's left of a market looks like all of it, and its margin can be far too small.
 - **A table can't show a kind of trip of which it kept none.** So a margin of 0, or a group with no line, doesn't prove that there were none. Their fares are in the other rows' weights.
+- **Ten rows can still agree by chance.** A line that happens to have all of a market's rows is settled there, though some of the trips that were dropped don't belong in it.
+- **An exact total may be marked rough,** or be given a margin, as a market's own fares are if it has 1 to 9 thinned rows.
 
 The call returns a `*RowError` for the first row that has a negative fare, a weight below its fare, a repeated id or a market that isn't UTF-8, with a merge's reasons, or that's free but has weight (`ErrFreeRowHasWeight`), or whose group isn't UTF-8 (`ErrGroupNotUTF8`). If no row is faulty, it returns `ErrTooLarge` when a share, an estimate or a margin wouldn't fit in an int64.
 
@@ -124,7 +126,7 @@ V follows Deville's estimate of variance for a sample of fixed size. Only differ
 
 S is what one typical row adds: `(Σ a r)² / (k Σ a)`, over the k thinned rows whose rate isn't 0. It's 0 if that's all of the market's thinned rows, or none. It matters when the error rests on a few rows, as when a line has nearly all of a market.
 
-**A market with just one thinned row** has no other rate to compare with, so its V is `a r²`, as if its total weren't known. For a count of trips that errs wide, and several times too wide if most markets are like that. But with fares as values, such a market often looks settled and adds nothing, so the margin can be far too small, or 0, on a line that isn't rough. So set `Guaranteed` above 1, and leave room beside the dear trips.
+**A market with just one thinned row** has no other rate to compare with, so its V is `a r²`, as if its total weren't known. For a count of trips that errs wide, and several times too wide if most markets are like that. So set `Guaranteed` above 1, and leave room beside the dear trips.
 
 The margin only knows the rows that were kept. It covers less often if much of a total comes from rare trips with low fares: a count of trips from about 60 rows, with very uneven fares, was covered in about 90 samples of 100. It can cover far less often if a market has most of the fares but few rows, as when the other markets' guarantees fill the table. [REVIEWS.md](REVIEWS.md) has examples.
 

@@ -14,6 +14,9 @@ pub data Estimates { groups: List<GroupLine>, whole: Line }
 // A share, an estimate or a margin wouldn't fit in an Int.
 pub data TooLarge {}
 
+// Which rows a line is for. A group may happen to have all of them, but the whole table is sure to.
+type Scope = one_group | whole_table
+
 // Estimates the total of the rows' values over all paid trips, for each group and for the whole
 // table. Pass all of the table's rows, with any that aren't wanted in a group of their own.
 export fn estimate(rows: [ValuedRow]) -> Estimates fails RefusedRow | TooLarge {
@@ -26,9 +29,11 @@ export fn estimate(rows: [ValuedRow]) -> Estimates fails RefusedRow | TooLarge {
     result.groups.sum(group => group.line.estimate) == result.whole.estimate
   }
 
-  claim if succeeds { describes(result.whole, rows, rows) }
+  claim if succeeds { describes(result.whole, :whole_table, rows, rows) }
   claim if succeeds {
-    every group in result.groups { describes(group.line, in_group(rows, group.name), rows) }
+    every group in result.groups {
+      describes(group.line, :one_group, in_group(rows, group.name), rows)
+    }
   }
 
   claim if succeeds { lists_groups(result.groups, rows) }
@@ -40,13 +45,16 @@ export fn estimate(rows: [ValuedRow]) -> Estimates fails RefusedRow | TooLarge {
   // Margins add up floats, whose rounding would depend on the order that the rows came in.
   by_id = rows.sorted_by(row => row.id)
   markets = Markets(by_id)
-  whole = line_for(by_id, sum_of_shares(by_id).nearest(), markets)
+  whole = line_for(:whole_table, by_id, sum_of_shares(by_id).nearest(), markets)
   groups = group_lines(by_id, markets)
-  proof order_is_ignored(whole, by_id, rows, by_id, rows)
-  prove every group in groups { describes(group.line, in_group(rows, group.name), rows) } by {
+  proof order_is_ignored(whole, :whole_table, by_id, rows, by_id, rows)
+  prove every group in groups {
+    describes(group.line, :one_group, in_group(rows, group.name), rows)
+  } by {
     permutation_filter(by_id, rows, row => row.group == group.name)
     order_is_ignored(
       group.line,
+      :one_group,
       in_group(by_id, group.name),
       in_group(rows, group.name),
       by_id,
@@ -71,8 +79,9 @@ spec fn lists_groups(groups: [GroupLine], rows: [ValuedRow]) -> Bool {
 }
 
 // Whether this line is true of `rows`, which are some of `all_rows`.
-spec fn describes(line: Line, rows: [ValuedRow], all_rows: [ValuedRow]) -> Bool {
+spec fn describes(line: Line, scope: Scope, rows: [ValuedRow], all_rows: [ValuedRow]) -> Bool {
   settled = is_settled(rows, all_rows)
+    or (scope is :whole_table and every row in rows { row.fare <= 0 or row.value == row.fare })
   line.paid_rows == rows.count(row => row.fare > 0)
     and line.free_rows == rows.size - line.paid_rows
     and is_close(line.estimate, rows)
@@ -137,7 +146,7 @@ fn group_lines(rows: [ValuedRow], markets: Markets) -> List<GroupLine> fails Too
 
   claim if succeeds {
     every group in result {
-      describes(group.line, in_group(rows, group.name), markets.all_rows)
+      describes(group.line, :one_group, in_group(rows, group.name), markets.all_rows)
     }
   }
 
@@ -154,10 +163,11 @@ fn group_lines(rows: [ValuedRow], markets: Markets) -> List<GroupLine> fails Too
 
     // `line_for` proves this of each line as it's added.
     invariant every each in lines {
-      describes(each.line, in_group(rows, each.name), markets.all_rows)
+      describes(each.line, :one_group, in_group(rows, each.name), markets.all_rows)
     }
 
-    lines.push(GroupLine { name: group.key, line: line_for(group.value, estimates[at], markets) })
+    line = line_for(:one_group, group.value, estimates[at], markets)
+    lines.push(GroupLine { name: group.key, line })
   }
 
   lines
@@ -212,15 +222,25 @@ fn rounded_sums(groups: [Group]) -> List<i128> {
   round_together(sums)
 }
 
-fn line_for(rows: [ValuedRow], rounded_sum: i128, markets: Markets) -> Line fails TooLarge {
+fn line_for(scope: Scope, rows: [ValuedRow], rounded_sum: i128, markets: Markets) -> Line
+    fails TooLarge {
   proved require every row in rows { markets.all_rows.has(row) }
   proved require is_close(rounded_sum, rows)
   claim if succeeds {
-    result.estimate == rounded_sum and describes(result, rows, markets.all_rows)
+    result.estimate == rounded_sum and describes(result, scope, rows, markets.all_rows)
   }
 
   proof fares_share_out_as_weights(rows)
-  margin = markets.margin_for(rows) else fail TooLarge {}
+
+  // The table's weights add up to the true total of the fares, however few rows it has.
+  is_all_fares =
+    scope is :whole_table and rows.all(row => not row.is_paid() or row.value == row.fare)
+  margin = if is_all_fares {
+    Margin { width: 0, is_rough: false }
+  } else {
+    markets.margin_for(rows) else fail TooLarge {}
+  }
+
   Line {
     paid_rows: rows.count(row => row.is_paid()),
     free_rows: rows.count(row => not row.is_paid()),

@@ -89,9 +89,9 @@ fn margins_of(rows: [ValuedRow]) -> List<Int> { lines_of(rows).map(line => line.
 
 fn roughness_of(rows: [ValuedRow]) -> List<Bool> { lines_of(rows).map(line => line.is_rough) }
 
-test "a whole market's fares are settled" {
+test "a whole market's fares are rough if it has just three thinned rows" {
   expect margins_of(fares_by_market()) == [0, 0, 0]
-  expect roughness_of(fares_by_market()) == [false, false, false]
+  expect roughness_of(fares_by_market()) == [false, true, false]
 }
 
 fn equal_rows(count: Size) -> List<ValuedRow> {
@@ -181,8 +181,12 @@ test "a far heavier row in the same market doesn't swell a light row's margin" {
 
 test "a margin has to fit" {
   heavy = 9_000_000_000_000_000_001
-  expect margins_of([metro(1, 3, heavy, "a", 3)]) == [0, 0]
-  expect estimate([metro(1, 3, heavy, "a", 2)]) fails TooLarge {}
+  expect estimate([metro(1, 3, heavy, "a", each(2, 3))]) fails TooLarge {}
+
+  lighter = 4_000_000_000_000_000_001
+  rows = [metro(1, 3, lighter, "a", 3)]
+  expect estimates_of(rows) == [lighter, lighter]
+  expect roughness_of(rows) == [true, false] and estimate(rows).whole.margin == 0
 }
 
 test "an estimate names the first faulty row" {
@@ -203,7 +207,7 @@ test "an estimate names the first faulty row" {
 
 test "a share has to fit, even if another would cancel it" {
   heavy = 9_000_000_000_000_000_001
-  expect estimates_of([metro(1, 3, heavy, "a", 3)]) == [heavy, heavy]
+  expect estimates_of([metro(1, heavy, heavy, "a", heavy)]) == [heavy, heavy]
   expect estimate([metro(1, 3, heavy, "a", each(4, -4))]) fails TooLarge {}
   expect estimate([metro(1, 3, heavy, "a", 4), metro(2, 3, heavy, "a", -4)]) fails TooLarge {}
 }
@@ -277,7 +281,9 @@ fn plain_margin(rows: [ValuedRow], is_in_line: fn(ValuedRow) -> Bool) -> (F64, B
     })
 
     if thinned.is_empty() or not paid.any(is_in_line) { continue }
-    if paid.all(row => is_in_line(row) and row.value == row.fare) { continue }
+    if thinned.size >= 10 and paid.all(row => is_in_line(row) and row.value == row.fare) {
+      continue
+    }
 
     is_settled = false
     valued = thinned.filter(term => term.rate != 0.0)
@@ -317,7 +323,12 @@ fn expect_margin(line: Line, rows: [ValuedRow], is_in_line: fn(ValuedRow) -> Boo
 test "margins follow the README's formula" (drawn: List<DrawnRow>) {
   rows = table_of(drawn)
   answer = estimate(rows)
-  expect_margin(answer.whole, rows, _ => true)
+  if rows.all(row => row.fare == 0 or row.value == row.fare) {
+    expect answer.whole.margin == 0 and not answer.whole.is_rough
+  } else {
+    expect_margin(answer.whole, rows, _ => true)
+  }
+
   for group in answer.groups {
     expect_margin(group.line, rows, row => row.group == group.name)
   }
@@ -337,12 +348,18 @@ test "the rows' order never changes the answer" (drawn: List<DrawnRow>, seed: u6
 }
 
 test "a closed period's rows give each market's true total" (trips: List<(Name, u16)>, seed: u64) {
-  var sampler = Sampler(each(3, 7), 1, seed)
+  var sampler = Sampler(each(3, 7, 35), 1, seed)
   for id, (market, fare) in trips { sampler.push(id, market.name, fare) }
   rows = with_values(sampler.close_period(), row => row.market, row => row.fare)
 
-  for group in estimate(rows).groups {
-    total = trips.filter(trip => trip.0.name == group.name).sum(trip => Int(trip.1))
-    expect (group.line.estimate, group.line.margin, group.line.is_rough) == (total, 0, false)
+  answer = estimate(rows)
+  expect answer.whole.margin == 0 and not answer.whole.is_rough
+  for group in answer.groups {
+    expect group.line.estimate
+      == trips.filter(trip => trip.0.name == group.name).sum(trip => Int(trip.1))
+
+    // Only a market's one thinned row gives its fares a margin.
+    thinned = rows.count(row => row.market == group.name and row.weight > row.fare)
+    expect (group.line.margin > 0, group.line.is_rough) == (thinned == 1, 0 < thinned < 10)
   }
 }

@@ -10,14 +10,15 @@ proof fn fares_share_out_as_weights(rows: [ValuedRow]) {
 
 proof fn order_is_ignored(
   line: Line,
+  scope: Scope,
   rows: [ValuedRow],
   reordered: [ValuedRow],
   all_rows: [ValuedRow],
   all_reordered: [ValuedRow],
 ) {
   require is_permutation(rows, reordered), is_permutation(all_rows, all_reordered)
-  require describes(line, rows, all_rows)
-  claim describes(line, reordered, all_reordered)
+  require describes(line, scope, rows, all_rows)
+  claim describes(line, scope, reordered, all_reordered)
 
   prove is_settled(rows, all_rows) == is_settled(reordered, all_reordered)
 

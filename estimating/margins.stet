@@ -11,6 +11,9 @@ import ./shares { ValuedRow }
 // A normal error is within this many standard deviations 95 times in 100.
 const deviations = 1.96
 
+// With fewer thinned rows than this, a line may well have all of a market's rows by chance.
+const enough_to_settle = 10
+
 // A line is rough if it has fewer rows of evidence than this, unless it's settled.
 const enough_evidence = 30
 
@@ -98,12 +101,12 @@ pub fn Markets.new(rows: [ValuedRow]) -> Markets {
   Markets { by_name, all_rows: proof_only(rows) }
 }
 
-// Whether sampling can't have changed what these rows, which are a line's in this market, add up
-// to.
+// Whether these rows, which are a line's in this market, can be taken to add up to the truth.
 fn Market.settles(self, rows: [ValuedRow]) -> Bool {
   not rows.any(row => row.is_paid())
     or @thinned_rows == 0
-    or rows.count(row => row.is_paid() and row.value == row.fare) == @paid_rows
+    or (@thinned_rows >= enough_to_settle
+      and rows.count(row => row.is_paid() and row.value == row.fare) == @paid_rows)
 }
 
 // What a market adds to a line's variance. If it has thinned rows that aren't the line's evidence,

@@ -47,7 +47,7 @@ func TestGoroutinesEstimateAtOnce(t *testing.T) {
 			for range 100 {
 				expectLines(t, rows, Line{PaidRows: 5, FreeRows: 1, Estimate: 102_501},
 					GroupLine{"ferry", Line{PaidRows: 1, FreeRows: 1, Estimate: 500}},
-					GroupLine{"metro", Line{PaidRows: 4, Estimate: 102_001}})
+					GroupLine{"metro", Line{PaidRows: 4, Estimate: 102_001, Rough: true}})
 			}
 		})
 	}
