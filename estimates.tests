@@ -167,6 +167,41 @@ test "rows in several markets that aren't settled count together" {
   expect roughness_of(rows) == [false, false, false]
 }
 
+// Group a has thirty heavy rows in metro, and group b has thirty light ones in bay.
+fn heavy_and_light_rows() -> List<ValuedRow> {
+  List.filled_by(60, id => if id < 30 {
+    metro(id, 1000, 5000, "a", 1)
+  } else {
+    ValuedRow { id, market: "bay", fare: 100, weight: 500, group: "b", value: 1 }
+  })
+}
+
+test "a line in one market needs 30 times the weight of that market's heaviest thinned row" {
+  var rows = heavy_and_light_rows()
+  expect estimates_of(rows) == [150, 150, 300]
+  expect roughness_of(rows) == [false, false, false]
+  rows[0].weight = 5001
+  expect roughness_of(rows) == [true, false, false]
+
+  // That row needn't be in the line, but it has to be thinned.
+  expect roughness_of(heavy_and_light_rows() + [metro(60, 1000, 5001, "c", 0)])[0]
+  expect not roughness_of(heavy_and_light_rows() + [metro(60, 9000, 9000, "a", 1)])[0]
+}
+
+test "a line with paid rows in several markets goes by the whole table's heaviest thinned row" {
+  fare = each(100, 0)
+  ferry = ValuedRow { id: 60, market: "ferry", fare, weight: fare, group: "b", value: 1 }
+  expect roughness_of(heavy_and_light_rows() + [ferry]) == [false, fare > 0, false]
+}
+
+test "weights are compared exactly, however large" {
+  most = Int.max_value()
+  var rows = List.filled_by(30, id => metro(id, most / 2, most, "a", 1))
+  expect roughness_of(rows) == [false, false]
+  rows[0].weight -= 1
+  expect roughness_of(rows) == [true, true]
+}
+
 test "a market's only thinned row is compared with 0" {
   // 1.96 * sqrt(4000 * 3000) is 6789.6.
   rows = [metro(1, 1000, 4000, "a", 1000), metro(2, 9000, 9000, "b", 9000)]

@@ -79,6 +79,52 @@ func TestAtScaleAMarketThatDearTripsFillIsRough(t *testing.T) {
 	}
 }
 
+func TestAtScaleALargeMarketWithFewRowsMakesLinesRough(t *testing.T) {
+	t.Parallel()
+	feed := feedOf(100_000, func(id int64) Trip {
+		if id%10 == 0 {
+			return Trip{id, strconv.FormatInt(id/10%49, 10), usualFare(id)}
+		}
+		return Trip{id, "metro", usualFare(id)}
+	})
+	earlyFares := faresWhere(func(trip Trip) bool { return trip.ID < 5000 })
+	count := question{groupOf: earlyFares.groupOf, value: oneEach}
+	for seed := uint64(1); seed <= *seeds; seed++ {
+		table := sampleOf(t, feed, Settings{Size: 1000, Guaranteed: 20, Seed: seed})
+		fares, trips := lineOf(earlyFares.ask(t, table), "true"), count.ask(t, table).Whole
+		if !fares.Rough || !trips.Rough || seed == 1 && fares.Estimate != 1_352_906 {
+			t.Fatalf("seed %d gives %+v for the fares, and %+v for the trips", seed, fares, trips)
+		}
+	}
+}
+
+// mergedSampleOf deals the feed by turns to workers with these settings, and merges their tables.
+// Their seeds are 1,000, 2,000 and so on more than that of the sampler that merges them.
+func mergedSampleOf(t *testing.T, feed []Trip, merged Settings, workers ...Settings) []Row {
+	var rows []Row
+	for worker, settings := range workers {
+		var own []Trip
+		for at := worker; at < len(feed); at += len(workers) {
+			own = append(own, feed[at])
+		}
+		settings.Seed = merged.Seed + 1000*uint64(worker+1)
+		rows = append(rows, sampleOf(t, own, settings)...)
+	}
+	return onePeriod(t, merged, func(s *Sampler) { expectError(t, s.Merge(rows), nil) })
+}
+
+func TestAtScaleAnIllMatchedWorkerMakesLinesRough(t *testing.T) {
+	t.Parallel()
+	feed := feedOf(100_000, func(id int64) Trip { return Trip{id, "metro", usualFare(id)} })
+	for seed := uint64(1); seed <= *seeds; seed++ {
+		settings := Settings{Size: 1000, Guaranteed: 20, Seed: seed}
+		table := mergedSampleOf(t, feed, settings, settings, Settings{Size: 1000, Guaranteed: 20, KeepFrom: 4400})
+		if line := lineOf(faresOver3000.ask(t, table), "true"); !line.Rough || seed == 1 && line.Estimate != 71_017_342 {
+			t.Fatalf("seed %d gives %+v", seed, line)
+		}
+	}
+}
+
 // A survey is a feed, and a way to sample it.
 type survey struct {
 	feed     []Trip
