@@ -36,6 +36,12 @@ export fn estimate(rows: [ValuedRow]) -> Estimates fails RefusedRow | TooLarge {
     }
   }
 
+  // A margin that can be trusted never rests on a few heavy rows.
+  claim if succeeds { has_no_dominant_row(result.whole, rows) }
+  claim if succeeds {
+    every group in result.groups { has_no_dominant_row(group.line, in_group(rows, group.name)) }
+  }
+
   claim if succeeds { lists_groups(result.groups, rows) }
   claim terminates
 
@@ -88,6 +94,14 @@ spec fn describes(line: Line, scope: Scope, rows: [ValuedRow], all_rows: [Valued
     and (if rows.all(has_fare_as_value) { line.estimate == rows.sum(row => row.weight) })
     and (if settled or rows.count(row => row.weight > row.fare) == 0 { line.margin == 0 })
     and line.is_rough == (not settled and evidence_in(rows, all_rows) < 30)
+}
+
+// Whether each thinned row has at most a thirtieth of the line's weight, if the line has a margin
+// and isn't rough.
+spec fn has_no_dominant_row(line: Line, rows: [ValuedRow]) -> Bool {
+  line.is_rough or line.margin == 0 or every row in rows {
+    if row.weight > row.fare { 30 * row.weight <= rows.sum(each => each.weight) }
+  }
 }
 
 // Whether a number is less than 1 from the exact sum of the shares, wherever among its ticks that

@@ -125,10 +125,18 @@ func TestAtScaleAnIllMatchedWorkerMakesLinesRough(t *testing.T) {
 	}
 }
 
-// A survey is a feed, and a way to sample it.
+// A survey is a feed, and a way to sample it. With no workers, one sampler is pushed every trip.
 type survey struct {
 	feed     []Trip
 	settings Settings
+	workers  []Settings
+}
+
+func (s survey) table(t *testing.T) []Row {
+	if s.workers == nil {
+		return sampleOf(t, s.feed, s.settings)
+	}
+	return mergedSampleOf(t, s.feed, s.settings, s.workers...)
 }
 
 // drawSurvey often leaves markets few thinned rows, by a small guarantee or by an amount.
@@ -141,7 +149,26 @@ func drawSurvey(random *rand.Rand) survey {
 	feed := feedOf(3000, func(id int64) Trip {
 		return Trip{id, strconv.Itoa(random.IntN(markets)), 500 + random.Int64N(4001)}
 	})
-	return survey{feed, settings}
+	return survey{feed, settings, nil}
+}
+
+// drawUnevenSurvey often leaves a few rows with most of the weight. One market has most of the
+// trips, and a worker may have settings of its own.
+func drawUnevenSurvey(random *rand.Rand) survey {
+	s := drawSurvey(random)
+	oneIn := 1 << random.IntN(5)
+	for id := range s.feed {
+		if id%oneIn != 0 {
+			s.feed[id].Market = "0"
+		}
+	}
+	if random.IntN(2) == 0 {
+		odd := s.settings
+		s.settings.Size += random.IntN(300)
+		s.settings.KeepFrom = 0
+		s.workers = []Settings{s.settings, s.settings, odd}
+	}
+	return s
 }
 
 // misleads counts the seeds, of 200, on which the line for fares over 3,000 misses the truth,
@@ -149,7 +176,7 @@ func drawSurvey(random *rand.Rand) survey {
 func (s survey) misleads(t *testing.T, isTrusted func(Line) bool) (times int) {
 	truth := faresOver3000.truth(s.feed, "true")
 	for s.settings.Seed = range uint64(200) {
-		for _, group := range faresOver3000.ask(t, sampleOf(t, s.feed, s.settings)).Groups {
+		for _, group := range faresOver3000.ask(t, s.table(t)).Groups {
 			if group.Name == "true" && isTrusted(group.Line) && !covers(group.Line, truth) {
 				times++
 			}
@@ -165,6 +192,18 @@ func TestAtScaleALineThatLooksExactIsSeldomWrong(t *testing.T) {
 		s := drawSurvey(random)
 		if times := s.misleads(t, func(line Line) bool { return line.Margin == 0 && !line.Rough }); times > 10 {
 			t.Errorf("survey %d, with %+v, misleads on %d seeds", drawn, s.settings, times)
+		}
+	}
+}
+
+// A margin that covers 95 samples of 100 misses 10 of 200, with a standard deviation of 3.
+func TestAtScaleALineThatIsNotRoughIsSeldomWrong(t *testing.T) {
+	t.Parallel()
+	random := rand.New(rand.NewPCG(3, 4))
+	for drawn := range 60 {
+		s := drawUnevenSurvey(random)
+		if times := s.misleads(t, func(line Line) bool { return !line.Rough }); times > 22 {
+			t.Errorf("survey %d, with %+v and workers %+v, misleads on %d seeds", drawn, s.settings, s.workers, times)
 		}
 	}
 }
