@@ -20,7 +20,7 @@
 14. With fares as values, each estimate is exactly its rows' weights added up.
 15. An estimate is less than 1 from the exact sum of its paid rows' shares, each `value * weight / fare`.
 16. The order of a table's rows never changes its lines.
-17. A market that has thinned rows only settles a line if it has at least 10, though the whole table's line is settled whenever every paid row has its fare as its value. A line that's settled, or has no thinned row, has a margin of 0. A line is rough just if it isn't settled, and fewer than 30 of its thinned rows have a value other than 0 and are in a market where it isn't settled.
+17. A market that has thinned rows only settles a line if it has at least 10, though the whole table's line is settled whenever every paid row has its fare as its value. A line that's settled, or has no thinned row, has a margin of 0. A line is rough just if it isn't settled, and its thinned rows that have a value other than 0, in markets where it isn't settled, weigh less than 30 times the heaviest thinned row. That's the heaviest in its market if all of its paid rows are in one, and otherwise in the whole table.
 18. Unless a line is rough, the truth is within its margin in about 95 samples of 100.
 19. A dear trip is in the period's table, with its own fare as its weight, or if it was merged, with the weight that it came with. The one exception is a period in which no table could have them all and keep rules 1, 3 and 4.
 20. With no amount, a seed and a series of calls give the table that they gave before there was such a setting.

@@ -100,15 +100,18 @@ There's a line for each group, in byte order of name, and one for the whole tabl
 | `PaidRows`, `FreeRows` | How many rows the line has. Free rows add nothing, so estimates are of paid trips alone. |
 | `Estimate` | The sum of the paid rows' shares, each `value * weight / fare`. The whole table's is rounded to the nearest whole number. Groups are rounded down, and then those with the largest fractions go up, until they add up to it. |
 | `Margin` | Unless the line is rough, the truth is within this of the estimate in about 95 samples of 100. |
-| `Rough` | The margin can't be trusted, even if it's 0. The line isn't settled, and fewer than 30 of its thinned rows have a value other than 0. Rows in a market where it's settled don't count. |
+| `Rough` | The margin can't be trusted, even if it's 0. The line isn't settled, and rests on too few rows, as below. |
 
 A row's weight is the fares that it stands for, including its own, and it's *thinned* if that's more than its fare. A line is *settled* in a market if none of that market's rows is thinned, or if at least 10 are and the line has all of its paid rows, with their fares as values. If that's so wherever it has a paid row, the line is settled, and its margin is 0. The whole table's line is also settled if every paid row has its fare as its value.
 
+A line that isn't settled is *rough* if the rows that count weigh less, together, than 30 times the heaviest thinned row. The rows that count are its thinned rows that have a value other than 0, in markets where it isn't settled. If all of its paid rows are in one market, the heaviest is that market's, and otherwise it's the whole table's.
+
 These are the limits.
-- **Pass the whole table,** with unwanted rows in a group of their own. If you leave rows out, what's left of a market looks like all of it, and its margin can be far too small.
+- **Pass the whole table,** or at least whole markets, with unwanted rows in a group of their own. If you leave some of a market's rows out, what's left looks like all of it, and its margin can be far too small.
 - **A table can't show a kind of trip of which it kept none.** So a margin of 0, or a group with no line, doesn't prove that there were none. Their fares are in the other rows' weights.
 - **Ten rows can still agree by chance.** A line that happens to have all of a market's rows is settled there, though some of the trips that were dropped don't belong in it.
 - **An exact total may be marked rough,** or be given a margin, as a market's own fares are if it has 1 to 9 thinned rows.
+- **A region of small markets may be rough because of a large one elsewhere.** To avoid that, pass all of the rows of just those markets.
 
 The call returns a `*RowError` for the first row that has a negative fare, a weight below its fare, a repeated id or a market that isn't UTF-8, with a merge's reasons, or that's free but has weight (`ErrFreeRowHasWeight`), or whose group isn't UTF-8 (`ErrGroupNotUTF8`). If no row is faulty, it returns `ErrTooLarge` when a share, an estimate or a margin wouldn't fit in an int64.
 
@@ -128,7 +131,7 @@ S is what one typical row adds: `(Σ a r)² / (k Σ a)`, over the k thinned rows
 
 **A market with just one thinned row** has no other rate to compare with, so its V is `a r²`, as if its total weren't known. For a count of trips that errs wide, and several times too wide if most markets are like that. So set `Guaranteed` above 1, and leave room beside the dear trips.
 
-The margin only knows the rows that were kept. It covers less often if much of a total comes from rare trips with low fares: a count of trips from about 60 rows, with very uneven fares, was covered in about 90 samples of 100. It can cover far less often if a market has most of the fares but few rows, as when the other markets' guarantees fill the table. [REVIEWS.md](REVIEWS.md) has examples.
+The margin only knows the rows that were kept. It covers less often if much of a total comes from rare trips with low fares: a count of trips from about 60 rows, with very uneven fares, was covered in about 90 samples of 100. It can cover far less often if some fares are only a few cents, or if values follow fares apart from a few trips. [REVIEWS.md](REVIEWS.md) has examples.
 
 ## How it works
 Each market is a VarOpt sample, worked in whole numbers ([reservoir.stet](sampling/reservoir.stet)). Fares above a threshold are kept as they are. A smaller one survives with a chance of fare / threshold, and takes the threshold as its weight. When the table is over its size, the market with the lowest threshold gives up a place, unless it's down to its guarantee ([sample.stet](sampling/sample.stet)). While a market is gaining places, its newest trips have a better chance than its older ones had, and their weights are lower to match. A trip near the end of a period may even be sure of its place, so always estimate with the weights. Dear trips are set aside from all of this, unless they don't fit ([market.stet](sampling/market.stet)).
@@ -167,7 +170,8 @@ These are proved of Stet's `estimate`, for any table that it answers. They're ab
 - With fares as values, each estimate is exactly its rows' weights added up.
 - Each group has one line, in byte order of name, and each line has the right numbers of paid and free rows.
 - A line that's settled, or has no thinned row, has a margin of 0. That doesn't make it exact, since the table may have missed trips that belong in it.
-- A line is rough just if it isn't settled, and has fewer than [30 thinned rows that count](#estimating-from-the-table).
+- A line is rough just if it isn't settled, and its [rows that count](#estimating-from-the-table) weigh less than 30 times the heaviest thinned row.
+- If a line has a margin above 0 and isn't rough, none of its thinned rows has more than a thirtieth of its weight.
 
 It's also proved that `estimate` refuses a row just when one has a faulty fare, weight or id, and names the first such row with a true reason. It always ends, and doesn't panic unless memory runs out. Its "too large" refusal is only tested.
 
@@ -183,6 +187,7 @@ These are only tested.
 - Markets are listed in the order that they came, and a period doesn't repeat the draws of the one before.
 - A sampler doesn't remember every merged row: 500 merges of 1,000 rows into a size of 10 fit in 1 MB. But it holds the memory that its largest merge needed, about 40 bytes a row, until the period closes.
 - Margins follow the formula, in floating point. On one feed of 4,000 trips in three markets, sampled in four ways with no amount and 1,000 seeds each, five lines' margins cover the truth at least 920 times, and average at most 2.5 times the root-mean-square error. On some other feeds they [fall well short](#the-margins-formula).
+- On 120 drawn feeds and settings, with 200 seeds each, the line for fares over $30 seldom misleads. On the 60 with small guarantees and amounts, it looks exact and isn't on at most 10 seeds. On the 60 with a dominant market or an ill-matched worker, it misses the truth without being rough on at most 22.
 - The groups that are rounded up are those with the largest fractions, and the rows' order changes no group's estimate and no margin.
 - All of the Go code, including goroutines that share a sampler.
 

@@ -68,6 +68,11 @@ export fn estimate(rows: [ValuedRow]) -> Estimates fails RefusedRow | TooLarge {
     )
   }
 
+  proof evidence_is_part_of_weight(rows, rows)
+  prove every group in groups { has_no_dominant_row(group.line, in_group(rows, group.name)) } by {
+    evidence_is_part_of_weight(in_group(rows, group.name), rows)
+  }
+
   Estimates { groups, whole }
 }
 
@@ -93,7 +98,7 @@ spec fn describes(line: Line, scope: Scope, rows: [ValuedRow], all_rows: [Valued
     and is_close(line.estimate, rows)
     and (if rows.all(has_fare_as_value) { line.estimate == rows.sum(row => row.weight) })
     and (if settled or rows.count(row => row.weight > row.fare) == 0 { line.margin == 0 })
-    and line.is_rough == (not settled and evidence_in(rows, all_rows) < 30)
+    and line.is_rough == (not settled and lacks_evidence(rows, all_rows))
 }
 
 // Whether each thinned row has at most a thirtieth of the line's weight, if the line has a margin

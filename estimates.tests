@@ -322,14 +322,22 @@ fn plain_margin(rows: [ValuedRow], is_in_line: fn(ValuedRow) -> Bool) -> (F64, B
 
     is_settled = false
     valued = thinned.filter(term => term.rate != 0.0)
-    evidence += valued.size
+    evidence += paid
+      .filter(row => is_in_line(row) and row.weight > row.fare and row.value != 0)
+      .sum(row => row.weight)
     variance += plain_variance(thinned)
     if 0 < valued.size < thinned.size {
       step = max(step, mean_rate(valued).powi(2) * total_noise(valued) / F64(valued.size))
     }
   }
 
-  (1.96 * (variance + 2.0 * step).sqrt(), not is_settled and evidence < 30)
+  markets = Set.of(rows.filter(row => is_in_line(row) and row.fare > 0).map(row => row.market))
+  rivals =
+    rows.filter(row => row.weight > row.fare and (markets.size > 1 or markets.has(row.market)))
+  (
+    1.96 * (variance + 2.0 * step).sqrt(),
+    not is_settled and rivals.any(row => evidence < 30 * row.weight),
+  )
 }
 
 data Term { noise: F64, rate: F64 }

@@ -7,7 +7,9 @@ must not panic
 part estimates, estimates_lemmas, trip_sampler_lemmas
 
 import random { Rng }
-import ./estimating/margins { Margin, Markets, evidence_ignores_order, evidence_in, is_settled }
+import ./estimating/margins {
+  Margin, Markets, evidence_ignores_order, evidence_is_part_of_weight, is_settled, lacks_evidence,
+}
 import ./estimating/rounding { Amount, nearest_to, round_together, ticks_in_one }
 import ./estimating/shares { ValuedRow, share_in_ticks, sum_of_shares, ticks_in }
 import ./sampling/market { is_dear }

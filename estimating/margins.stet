@@ -14,7 +14,8 @@ const deviations = 1.96
 // With fewer thinned rows than this, a line may well have all of a market's rows by chance.
 const enough_to_settle = 10
 
-// A line is rough if it has fewer rows of evidence than this, unless it's settled.
+// Unless a line is settled, it's rough if its evidence weighs less than this many of the heaviest
+// thinned row.
 const enough_evidence = 30
 
 // Whether the row stands for trips that were dropped, as well as its own.
@@ -32,13 +33,22 @@ fn rate(row: ValuedRow) -> F64 { F64(row.value) / F64(row.fare) }
 type Market {
   paid_rows: Size = 0,
   thinned_rows: Size = 0,
+  // The weight of its heaviest thinned row, or 0 if it has none.
+  heaviest: Int = 0,
   noise: F64 = 0.0,
   // The sum, over each pair of rows, of one's noise times the other's.
   noise_of_pairs: F64 = 0.0,
 }
 
-pub type Markets { by_name: Map<Text, Market>, pub readonly all_rows: ProofOnly<List<ValuedRow>> }
-  claim every row in @all_rows { @by_name.has(row.market) }
+pub type Markets {
+  by_name: Map<Text, Market>,
+  // The same, for the whole table.
+  heaviest: Int,
+  pub readonly all_rows: ProofOnly<List<ValuedRow>>,
+}
+  claim every row in @all_rows { @by_name.has(row.market) and row.fare >= 0 }
+  claim is_heaviest(@heaviest, @all_rows)
+  claim every name, market in @by_name { is_heaviest_in(market.heaviest, name, @all_rows) }
   claim every name: Text { is_counted(@by_name, name, @all_rows) }
 
 spec fn is_counted(by_name: Map<Text, Market>, name: Str, rows: [ValuedRow]) -> Bool {
@@ -47,6 +57,20 @@ spec fn is_counted(by_name: Map<Text, Market>, name: Str, rows: [ValuedRow]) -> 
   } else {
     paid_in(rows, name) == 0 and thinned_in(rows, name) == 0
   }
+}
+
+spec fn is_heaviest(weight: Int, rows: [ValuedRow]) -> Bool {
+  (every row in rows { row.weight <= row.fare or row.weight <= weight })
+    and (weight == 0 or any row in rows { row.weight > row.fare and row.weight == weight })
+}
+
+spec fn is_heaviest_in(weight: Int, market: Str, rows: [ValuedRow]) -> Bool {
+  (every row in rows {
+    row.market != market or row.weight <= row.fare or row.weight <= weight
+  })
+    and (weight == 0 or any row in rows {
+      row.market == market and row.weight > row.fare and row.weight == weight
+    })
 }
 
 spec fn paid_in(rows: [ValuedRow], market: Str) -> Int {
@@ -73,32 +97,71 @@ pub spec fn is_settled(rows: [ValuedRow], all_rows: [ValuedRow]) -> Bool {
   every row in rows { is_settled_in(row.market, rows, all_rows) }
 }
 
-// Whether a row counts toward the 30 that keep its line from being rough. Those in a market where
-// the line is settled say nothing about its error.
+// Whether a row counts toward the weight that keeps its line from being rough. Those in a market
+// where the line is settled say nothing about its error.
 spec fn is_evidence_in(row: ValuedRow, rows: [ValuedRow], all_rows: [ValuedRow]) -> Bool {
   row.weight > row.fare and row.value != 0 and not is_settled_in(row.market, rows, all_rows)
 }
 
-pub spec fn evidence_in(rows: [ValuedRow], all_rows: [ValuedRow]) -> Int {
-  rows.count(row => is_evidence_in(row, rows, all_rows))
+spec fn evidence_of(part: [ValuedRow], rows: [ValuedRow], all_rows: [ValuedRow]) -> Int {
+  part.sum(row => if is_evidence_in(row, rows, all_rows) { row.weight } else { 0 })
+}
+
+// Whether a line is measured against this market's rows. It is if all of its paid rows are there,
+// or if they're in several markets.
+spec fn is_measured_against(market: Str, rows: [ValuedRow]) -> Bool {
+  (every row in rows { row.fare <= 0 or row.market == market }) or any one in rows {
+    any other in rows {
+      one.fare > 0 and other.fare > 0 and one.market != other.market
+    }
+  }
+}
+
+pub spec fn lacks_evidence(rows: [ValuedRow], all_rows: [ValuedRow]) -> Bool {
+  any heavy in all_rows {
+    heavy.weight > heavy.fare
+      and is_measured_against(heavy.market, rows)
+      and evidence_of(rows, rows, all_rows) < 30 * heavy.weight
+  }
 }
 
 pub fn Markets.new(rows: [ValuedRow]) -> Markets {
+  proved require every row in rows { row.fare >= 0 }
   claim result.all_rows == rows
 
-  var by_name = Map<Text, Market>()
+  var by_name = Map<Text, Market>(), heaviest = 0
   for at, row in rows {
     invariant every each in rows[..at] { by_name.has(each.market) }
     invariant every name: Text { is_counted(by_name, name, rows[..at]) }
+    invariant is_heaviest(heaviest, rows[..at])
+    invariant every name, market in by_name { is_heaviest_in(market.heaviest, name, rows[..at]) }
 
     edit market = by_name.get_or_insert(row.market, Market {})
     market.paid_rows += Int(row.is_paid())
     market.thinned_rows += Int(is_thinned(row))
     market.noise_of_pairs += market.noise * noise(row)
     market.noise += noise(row)
+    if is_thinned(row) {
+      market.heaviest = max(market.heaviest, row.weight)
+      heaviest = max(heaviest, row.weight)
+    }
   }
 
-  Markets { by_name, all_rows: proof_only(rows) }
+  Markets { by_name, heaviest, all_rows: proof_only(rows) }
+}
+
+// Whether evidence of this weight is too light for the line that has these rows. A line that spans
+// markets may belong in others too, where none of its trips was kept.
+fn Markets.outweigh(self, evidence: i128, rows: [ValuedRow]) -> Bool {
+  proved require every row in rows { @all_rows.has(row) }
+  proved require evidence == evidence_of(rows, rows, @all_rows) and evidence >= 0
+  proved require any row in rows { row.fare > 0 }
+  claim result == lacks_evidence(rows, @all_rows)
+
+  first = rows.first_where(row => row.is_paid()) else never
+  is_in_one_market = rows.all(row => not row.is_paid() or row.market == first.market)
+  heaviest = if is_in_one_market { @by_name[first.market].heaviest } else { @heaviest }
+  evidence < i128(heaviest) * enough_evidence
 }
 
 // Whether these rows, which are a line's in this market, can be taken to add up to the truth.
@@ -156,18 +219,24 @@ pub fn Markets.margin_for(self, rows: [ValuedRow]) -> Margin? {
   }
 
   claim if result is some(margin) {
-    margin.is_rough == (not is_settled(rows, @all_rows) and evidence_in(rows, @all_rows) < 30)
+    margin.is_rough == (not is_settled(rows, @all_rows) and lacks_evidence(rows, @all_rows))
   }
 
   parts = rows.group_by(row => row.market)
   proof parts_have_all_evidence(rows, parts, @all_rows)
-  var all_settle = true, evidence = 0, total = 0.0, largest_per_row = 0.0
+  proof evidence_is_bounded(rows, rows, @all_rows)
+  prove every part in parts.entry_list() { evidence_of(part.value, rows, @all_rows) >= 0 } by {
+    evidence_is_bounded(part.value, rows, @all_rows)
+  }
+
+  var all_settle = true, evidence: i128 = 0, total = 0.0, largest_per_row = 0.0
   for at in 0..parts.size {
     invariant all_settle
       == every each in 0..at { is_settled_in(parts.key_at(each), rows, @all_rows) }
 
-    invariant evidence == parts.entry_list()[..at]
-      .sum(part => part.value.count(row => is_evidence_in(row, rows, @all_rows)))
+    invariant evidence
+      == parts.entry_list()[..at].sum(part => evidence_of(part.value, rows, @all_rows))
+    invariant evidence >= 0
 
     name = parts.key_at(at)
     own = parts.value_at(at)
@@ -177,21 +246,21 @@ pub fn Markets.margin_for(self, rows: [ValuedRow]) -> Margin? {
     proof evidence_in_part(name, own, rows, @all_rows)
     if market.settles(own) { continue }
 
-    prove parts.entry_list()[at + 1..]
-        .sum(part => part.value.count(row => is_evidence_in(row, rows, @all_rows)))
-      >= 0
+    prove parts.entry_list()[at + 1..].sum(part => evidence_of(part.value, rows, @all_rows)) >= 0
+    proof evidence_is_bounded(own, rows, @all_rows)
     all_settle = false
-    evidence += own.count(is_evidence)
+    evidence += own.sum(row => if is_evidence(row) { i128(row.weight) } else { 0 })
     variance = market.variance(own)
     total += variance.total
     largest_per_row = max(largest_per_row, variance.per_row)
   }
 
   prove all_settle == is_settled(rows, @all_rows)
-  if all_settle or evidence == 0 { return Margin { width: 0, is_rough: not all_settle } }
+  is_rough = not all_settle and @outweigh(evidence, rows)
+  if all_settle or evidence == 0 { return Margin { width: 0, is_rough } }
 
   // The error may rest on a few rows, as when a line has nearly all of a market. A sample that has
   // too few of those also has too small a variance, so allow for two more.
   width = deviations * (total + 2.0 * largest_per_row).sqrt()
-  Margin { width: try width.ceil().to_int(), is_rough: evidence < enough_evidence }
+  Margin { width: try width.ceil().to_int(), is_rough }
 }

@@ -10,8 +10,31 @@ proof fn counts_in_part(name: Str, own: [ValuedRow], rows: [ValuedRow]) {
 
 proof fn evidence_in_part(name: Str, own: [ValuedRow], rows: [ValuedRow], all_rows: [ValuedRow]) {
   require every row in own { row.market == name }
-  claim own.count(row => is_evidence_in(row, rows, all_rows))
-    == if is_settled_in(name, rows, all_rows) { 0 } else { own.count(is_evidence) }
+  claim evidence_of(own, rows, all_rows)
+    == if is_settled_in(name, rows, all_rows) {
+      0
+    } else {
+      own.sum(row => if is_evidence(row) { row.weight } else { 0 })
+    }
+}
+
+proof fn evidence_is_bounded(part: [ValuedRow], rows: [ValuedRow], all_rows: [ValuedRow]) {
+  require every row in part { row.fare >= 0 }
+  claim 0 <= evidence_of(part, rows, all_rows) <= part.size * Int.max_value()
+  claim if part.count(row => row.weight > row.fare) == 0 { evidence_of(part, rows, all_rows) == 0 }
+}
+
+pub proof fn evidence_is_part_of_weight(rows: [ValuedRow], all_rows: [ValuedRow]) {
+  require every row in rows {
+    all_rows.has(row) and 0 <= row.fare <= row.weight and (row.fare > 0 or row.weight == 0)
+  }
+
+  claim lacks_evidence(rows, all_rows) or every row in rows {
+    if row.weight > row.fare { 30 * row.weight <= rows.sum(each => each.weight) }
+  }
+
+  prove evidence_of(rows, rows, all_rows) <= rows.sum(each => each.weight)
+  prove every row in rows { row.fare <= 0 or is_measured_against(row.market, rows) }
 }
 
 proof fn parts_have_all_evidence(
@@ -21,10 +44,14 @@ proof fn parts_have_all_evidence(
 ) {
   require every row in rows { parts.has(row.market) }
   require every name, own in parts { identical(own, rows.filter(row => row.market == name)) }
-  claim parts.entry_list().sum(part => part.value.count(row => is_evidence_in(row, rows, all_rows)))
-    == evidence_in(rows, all_rows)
+  claim parts.entry_list().sum(part => evidence_of(part.value, rows, all_rows))
+    == evidence_of(rows, rows, all_rows)
 
-  sum_by_groups(rows, row => row.market, parts, row => Int(is_evidence_in(row, rows, all_rows)))
+  sum_by_groups(rows, row => row.market, parts, row => if is_evidence_in(row, rows, all_rows) {
+    row.weight
+  } else {
+    0
+  })
 }
 
 pub proof fn evidence_ignores_order(
@@ -34,9 +61,14 @@ pub proof fn evidence_ignores_order(
   all_reordered: [ValuedRow],
 ) {
   require is_permutation(rows, reordered), is_permutation(all_rows, all_reordered)
-  claim evidence_in(rows, all_rows) == evidence_in(reordered, all_reordered)
+  claim lacks_evidence(rows, all_rows) == lacks_evidence(reordered, all_reordered)
 
   prove every row in rows {
     is_settled_in(row.market, rows, all_rows) == is_settled_in(row.market, reordered, all_reordered)
+  }
+
+  prove evidence_of(rows, rows, all_rows) == evidence_of(reordered, reordered, all_reordered)
+  prove every heavy in all_rows {
+    is_measured_against(heavy.market, rows) == is_measured_against(heavy.market, reordered)
   }
 }

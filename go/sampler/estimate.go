@@ -18,7 +18,7 @@ type Line struct {
 	FreeRows int
 	Estimate int64 // The total of the values, over all of the paid trips that the rows stand for.
 	Margin   int64 // Unless Rough, the truth is within this of Estimate in about 95 samples of 100.
-	Rough    bool  // There are too few rows to trust Margin, even if it's 0.
+	Rough    bool  // The line rests on too few rows to trust Margin, even if it's 0.
 }
 
 // A GroupLine is the line for one group's rows.
