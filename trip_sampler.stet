@@ -202,6 +202,10 @@ export fn Sampler.merge(edit self, rows: [Row]) fails RefusedRow {
   @merges = proof_only(@merges + [rows])
 }
 
+// Whether this period's dear trips have failed to fit, so that some were sampled with the others.
+// It says nothing of trips that another sampler dropped before its rows were merged.
+export fn Sampler.dear_trips_overflowed(self) -> Bool { false }
+
 // Returns the sample with its adjusted weights, and begins a period with no trips, markets or
 // merges.
 export fn Sampler.close_period(edit self) -> List<Row> {

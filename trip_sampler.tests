@@ -667,6 +667,32 @@ test "a dear trip is sampled if its market's only place has to carry other fares
   expect_rules(sample_of(feed, 1, 1, seed, keep_from: 5000), feed, 1, 1)
 }
 
+test "a sampler says when its dear trips stop fitting, until the period closes" (seed: u64) {
+  var sampler = Sampler(2, 1, seed, keep_from: 5000)
+  expect not sampler.dear_trips_overflowed()
+  sampler.push_all([trip(1, "metro", 5000), trip(2, "metro", 6000)])
+  expect not sampler.dear_trips_overflowed()
+  expect sampler.push(3, "metro", -1) fails :negative_fare
+  expect not sampler.dear_trips_overflowed()
+  sampler.push(3, "metro", 100)
+  expect sampler.dear_trips_overflowed()
+
+  rows = sampler.close_period()
+  expect rows.has(trip(2, "metro", 6000)) and rows.map(row => row.weight).sorted() == [5100, 6000]
+  expect not sampler.dear_trips_overflowed()
+}
+
+test "pushed or merged, dear trips only overflow with an amount and too little room" (seed: u64) {
+  feed = [trip(1, "metro", 5000), trip(2, "metro", 6000), trip(3, "metro", 100)]
+  for (size, keep_from, overflows) in [(2, 5000, true), (3, 5000, false), (2, 0, false)] {
+    var pushed = Sampler(size, 1, seed, keep_from), merged = Sampler(size, 1, seed, keep_from)
+    pushed.push_all(feed)
+    merged.merge(feed)
+    expect pushed.dear_trips_overflowed() == overflows
+    expect merged.dear_trips_overflowed() == overflows
+  }
+}
+
 // The size of the smallest table that has all of the dear trips, and keeps the rules.
 fn smallest_table(feed: [Row], guaranteed: Int, keep_from: Int) -> Int {
   feed.group_by(row => row.market).values().sum(offered => {

@@ -6,6 +6,27 @@ import (
 	"time"
 )
 
+func TestAWorkerAloneSaysThatItsDearTripsOverflowed(t *testing.T) {
+	settings := Settings{Size: 2, Guaranteed: 1, KeepFrom: 5000}
+	expectOverflow := func(s *Sampler, want bool) {
+		t.Helper()
+		if got, err := s.DearTripsOverflowed(); got != want || err != nil {
+			t.Errorf("got %v and error %v, want %v", got, err, want)
+		}
+	}
+	rows := onePeriod(t, settings, func(worker *Sampler) {
+		for id, fare := range []int64{5000, 6000, 100} {
+			expectOverflow(worker, false)
+			expectError(t, worker.Push(Trip{int64(id), "metro", fare}), nil)
+		}
+		expectOverflow(worker, true)
+	})
+	onePeriod(t, settings, func(merged *Sampler) {
+		expectError(t, merged.Merge(rows), nil)
+		expectOverflow(merged, false)
+	})
+}
+
 func TestAtScaleFortyDearTripsAreAllKept(t *testing.T) {
 	feed := make([]Trip, 100_000)
 	for id := range int64(len(feed)) {

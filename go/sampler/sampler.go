@@ -14,6 +14,7 @@ typedef struct {
   trip_sampler_SamplerOrBadSettings made;
   trip_sampler_NothingOrRefusal pushed;
   trip_sampler_NothingOrRefusedRow merged;
+  bool overflowed;
   trip_sampler_RowList drained;
 } sampler_state;
 
@@ -209,6 +210,21 @@ func (s *Sampler) Merge(rows []Row) error {
 		}
 		return nil
 	})
+}
+
+// DearTripsOverflowed reports whether this period's trips at or above KeepFrom have failed to fit, so
+// that some were sampled with the others. Asking changes nothing. It speaks of this sampler alone, so
+// ask each worker and the merged sampler, before you close their periods.
+func (s *Sampler) DearTripsOverflowed() (bool, error) {
+	overflowed := false
+	err := s.use(func(state *C.sampler_state, handle *C.trip_sampler_Sampler) error {
+		if C.trip_sampler_try_Sampler_dear_trips_overflowed(&state.heap, handle, &state.overflowed) != C.trip_sampler_RETURNED {
+			return lost()
+		}
+		overflowed = bool(state.overflowed)
+		return nil
+	})
+	return overflowed, err
 }
 
 // ClosePeriod returns the sample, market by market, and begins a period with no trips, markets or merges.

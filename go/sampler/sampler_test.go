@@ -133,6 +133,8 @@ func TestFreedSampler(t *testing.T) {
 	expectError(t, s.Merge(nil), ErrFreed)
 	_, err := s.ClosePeriod()
 	expectError(t, err, ErrFreed)
+	_, err = s.DearTripsOverflowed()
+	expectError(t, err, ErrFreed)
 }
 
 func TestRunningOutOfMemoryLosesTheSampleForGood(t *testing.T) {
@@ -144,6 +146,8 @@ func TestRunningOutOfMemoryLosesTheSampleForGood(t *testing.T) {
 	}
 	expectError(t, err, ErrLost)
 	_, err = s.ClosePeriod()
+	expectError(t, err, ErrLost)
+	_, err = s.DearTripsOverflowed()
 	expectError(t, err, ErrLost)
 }
 
@@ -160,6 +164,9 @@ func TestSharedSamplersLoseNoCent(t *testing.T) {
 			for fare := int64(1); fare <= tripsEach; fare++ {
 				expectError(t, busy.Push(Trip{g*tripsEach + fare, market, fare}), nil)
 				if fare%500 == 0 {
+					if overflowed, err := busy.DearTripsOverflowed(); overflowed || err != nil {
+						t.Errorf("with no amount, got %v and error %v", overflowed, err)
+					}
 					rows, err := busy.ClosePeriod()
 					expectError(t, errors.Join(err, merged.Merge(rows)), nil)
 				}
