@@ -204,7 +204,14 @@ export fn Sampler.merge(edit self, rows: [Row]) fails RefusedRow {
 
 // Whether this period's dear trips have failed to fit, so that some were sampled with the others.
 // It says nothing of trips that another sampler dropped before its rows were merged.
-export fn Sampler.dear_trips_overflowed(self) -> Bool { false }
+export fn Sampler.dear_trips_overflowed(self) -> Bool {
+  claim result
+    == (size_needed(@accepted(), @sample.markets.keys(), @sample.guaranteed, @sample.keep_from)
+      > @size)
+  claim if @sample.keep_from == 0 or @accepted().size == 0 { not result }
+
+  false
+}
 
 // Returns the sample with its adjusted weights, and begins a period with no trips, markets or
 // merges.
@@ -262,6 +269,13 @@ export fn Sampler.close_period(edit self) -> List<Row> {
   ) <= @size {
     every row in accepted {
       if is_dear(row.fare, @sample.keep_from) { result.has(row) }
+    }
+  }
+
+  // A sampler that says its dear trips fit has lost none, and changed the weight of none.
+  claim every row in accepted {
+    if is_dear(row.fare, @sample.keep_from) and not (old self).dear_trips_overflowed() {
+      result.has(row)
     }
   }
 

@@ -578,8 +578,14 @@ test "any series of calls gives rows that were accepted" (offers: List<Offer>, s
         accepted.extend(rows)
       }
       :close => {
+        overflowed = sampler.dear_trips_overflowed()
         rows = sampler.close_period()
         expect rows.size == min(7, accepted.size)
+
+        // Copies of one trip can't be told apart, so a lost one only shows if it was alone.
+        if not overflowed or Set.of(accepted.map(row => row.id)).size == accepted.size {
+          expect overflowed == accepted.any(row => 0 < keep_from <= row.fare and not rows.has(row))
+        }
 
         // A merged row keeps at least the weight that it came with, and not just its fare.
         for row in rows {
