@@ -1,7 +1,7 @@
 # Notes
 
 ## Open questions
-- What should happen when a period has too many dear trips, which are those at or above the sampler's amount? The ticket says that all are kept. But they may not fit in the size (rule 1) beside the guaranteed places (rule 4) and a row to carry each market's other fares (rule 3). Those rules win: nothing is refused, and the cheapest dear trips are sampled with the others until the rest fit. Such a table has the dearest trips, but says little about any others, and only the job warns of it. Should it keep more places for them, or should the call be refused?
+None.
 
 ## Rules that must always hold
 1. The sample never has more trips than its size.
@@ -22,8 +22,9 @@
 16. The order of a table's rows never changes its lines.
 17. A market that has thinned rows only settles a line if it has at least 10, though the whole table's line is settled whenever every paid row has its fare as its value. A line that's settled, or has no thinned row, has a margin of 0. A line is rough just if it isn't settled, and its thinned rows that have a value other than 0, in markets where it isn't settled, weigh less than 30 times the heaviest thinned row. That's the heaviest in its market if all of its paid rows are in one, and otherwise in the whole table.
 18. Unless a line is rough, the truth is within its margin in about 95 samples of 100.
-19. A dear trip is in the period's table, with its own fare as its weight, or if it was merged, with the weight that it came with. The one exception is a period in which no table could have them all and keep rules 1, 3 and 4.
+19. A dear trip is in the period's table, with its own fare as its weight, or if it was merged, with the weight that it came with. The one exception is a period in which no table could have them all and keep rules 1, 3 and 4. Then nothing is refused, and the dearest are kept.
 20. With no amount, a seed and a series of calls give the table that they gave before there was such a setting.
+21. A sampler that says its dear trips fit has kept every one that it accepted, with the weight that it came with.
 
 ## Other rules
 - The feed delivers each trip once, and removing repeated pushes is the caller's job. A repeat is refused while the first copy is in the sample, but after that it counts as a new trip.

@@ -30,6 +30,7 @@ Start from [go/sampler/example_test.go](go/sampler/example_test.go). All money i
 | `s.Push(trip)` | Offers a trip, which has an `ID`, a `Market` and a `Fare`. |
 | `s.ClosePeriod()` | Returns the sampled rows, each with a `Weight`, and starts an empty period. |
 | `s.Merge(rows)` | Takes in rows that other samplers returned. Rows are plain data, so workers can be on other machines. |
+| `s.DearTripsOverflowed()` | Says whether this period's [dear trips](#keeping-every-fare-from-an-amount) have failed to fit. Asking changes nothing. |
 | `s.Free()` | Releases the sampler's memory. |
 | `sampler.Estimate(rows)` | Estimates totals from a table, by group, with [margins of error](#estimating-from-the-table). |
 
@@ -42,7 +43,9 @@ Set `KeepFrom`, or give the job `-keep`, to make every trip with at least that f
 
 **Choose an amount that leaves room.** Each market needs a place for each of its dear trips, and one more if it has other paid trips, to carry their fares. It needs at least its guarantee, which dear trips count toward, or all of its trips if that's fewer.
 
-If those places add up to more than `Size`, the dear trips don't all fit. Nothing is refused, and the size, the totals and the guarantees still hold. The cheapest dear trips, in markets that are above their guarantee, are sampled with the others until the rest fit. The job's summary says when that has happened, but the library gives no sign of it.
+If those places add up to more than `Size`, the dear trips don't all fit. Nothing is refused, and the size, the totals and the guarantees still hold. The cheapest dear trips, in markets that are above their guarantee, are sampled with the others until the rest fit. The job's summary says when that has happened.
+
+`DearTripsOverflowed` tells a caller, at any time. It's false with no amount, and at the start of each period. It speaks of that sampler alone, and a merge can't tell what a worker dropped. So **ask each worker and the merged sampler, before closing** their periods.
 
 A table that's nearly all dear trips says little about the others, since one row may stand for all of the rest of a market. Its estimates are still right on average, but can be far off. Most of its lines are rough.
 
@@ -149,6 +152,7 @@ These are proved of one Stet sampler, for every seed and any series of pushes, m
 - A very large fare is always kept, with itself as its weight. That's any fare above `period's total / (Size - markets * Guaranteed + 1)`, or above `its market's total / Guaranteed`.
 - A merged row with a very large fare is kept unchanged. So is one whose weight is that large, unless `KeepFrom` is set to an amount that isn't.
 - Every dear trip or row is kept with the weight that it came with, [if they all fit](#keeping-every-fare-from-an-amount). No call changes the amount.
+- A sampler says that its dear trips have overflowed just if they don't all fit. If it says that they haven't, its table has every one that it accepted, with the weight that it came with.
 - A push or a merge is refused in just the cases under [Use it from Go](#use-it-from-go), and then nothing changes. The reason that it gives is true, and a merge names the first row that has a fault. Too few rows is the reason only if there's no other.
 - A merge that includes every id of an earlier one is refused, if that one had rows and was accepted in this period. An id is only called a duplicate if it was accepted in this period, or came earlier in the same merge.
 - An empty sampler with the same settings never refuses a closed period's rows.

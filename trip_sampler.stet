@@ -15,7 +15,7 @@ import ./estimating/shares { ValuedRow, share_in_ticks, sum_of_shares, ticks_in 
 import ./sampling/market { is_dear }
 import ./sampling/pool { Trip }
 import ./sampling/sample {
-  Places, Row, Sample, count_in, has_id, has_trip, size_needed, standing, weight_in,
+  Places, Row, Sample, count_in, has_id, has_trip, needs_are_met, size_needed, standing, weight_in,
 }
 
 pub type BadSettings = no_guaranteed_place | guarantee_exceeds_size | negative_amount
@@ -210,7 +210,8 @@ export fn Sampler.dear_trips_overflowed(self) -> Bool {
       > @size)
   claim if @sample.keep_from == 0 or @accepted().size == 0 { not result }
 
-  false
+  proof needs_are_met(@sample)
+  @sample.crowded_at > 0
 }
 
 // Returns the sample with its adjusted weights, and begins a period with no trips, markets or

@@ -67,13 +67,13 @@ pub type Sample {
   // And these have a dear trip set aside. They're ranked by the lowest such fare. With no
   // amount there are none, so pushes skip the upkeep.
   dear_ranking: Ranking = Ranking(),
+  // How many places were filled when a dear trip was last released, or 0 if none has been.
+  pub readonly crowded_at: Size = 0,
   // Every trip that was added, with the weight that it came with.
   pub readonly added: ProofOnly<List<Row>> = proof_only([]),
   // The highest threshold at which any trip was dropped, rounded down to a cent and capped at the
   // amount, or else the highest fare that was released to be sampled.
   pub readonly highest_threshold: ProofOnly<Cents> = proof_only(0),
-  // How many places were filled when a dear trip was last released, or 0 if none has been.
-  pub readonly crowded_at: ProofOnly<Size> = proof_only(0),
 }
   claim every market: Text { total_of(@markets, market) == weight_in(@added, market) }
   claim every market: Text {
@@ -125,11 +125,12 @@ pub type Sample {
       @markets.value_at(at).has_cheapest(@dear_ranking.threshold_of(at))
     }
   }
-  claim every market, held in @markets { holds_no_more(@added, market, held) }
+  claim every market, held in @markets { holds_no_more(@added, market, held, @crowded_at > 0) }
   claim @crowded_at <= size_needed(@added, @markets.keys(), @guaranteed, @keep_from)
   claim every row in @added {
     if @crowded_at == 0 and is_dear(row.fare, @keep_from) { is_kept(@markets, row) }
   }
+  claim @crowded_at == 0 or (@keep_from > 0 and @added.size > 0)
   claim every method { @keep_from == old @keep_from }
 
 // The size of the smallest table of these markets that has every dear row.
@@ -138,11 +139,12 @@ pub spec fn size_needed(rows: [Row], markets: [Text], guaranteed: Int, keep_from
 }
 
 // Whether a market has no more than it was given, and only samples weight that wasn't dear, unless
-// it has released a trip.
-spec fn holds_no_more(added: [Row], market: Str, held: Market) -> Bool {
+// it has released a trip. Only a crowded sample does that.
+spec fn holds_no_more(added: [Row], market: Str, held: Market, is_crowded: Bool) -> Bool {
   dear = dear_in(added, market, held.keep_from)
   held.places <= count_in(added, market)
     and held.places_set_aside() <= dear
+    and (is_crowded or held.places_set_aside() == dear)
     and if held.places_set_aside() == dear {
       held.sampled_weight() == other_weight_in(added, market, held.keep_from)
     }
@@ -201,10 +203,29 @@ pub fn Sample.add(edit self, market: Str, trip: Trip, weight: Cents) {
     @keep_from,
   )
   at = @markets.position_or_insert(market, Market(@keep_from))
+
+  // The prover finds this alone, but only after a search that's close to its limit.
+  prove @markets.value_at(at).places <= @markets.values().sum(each => each.places)
+  prove holds_no_more(@added, market, @markets.value_at(at), @crowded_at > 0) by {
+    absent_market_has_nothing(@added, market, @keep_from)
+  }
+
   @markets.value_at(at).add(trip, weight)
   @ids.add(trip.id)
   @total += weight
   @added = proof_only(@added + [Row { id: trip.id, market, fare: trip.fare, weight }])
+  prove holds_no_more(@added, market, @markets.value_at(at), @crowded_at > 0)
+  prove every name, held in @markets { holds_no_more(@added, name, held, @crowded_at > 0) } by {
+    cases name == market
+    others_are_untouched(
+      old @added,
+      Row { id: trip.id, market, fare: trip.fare, weight },
+      name,
+      held,
+      @crowded_at > 0,
+    )
+  }
+
   @ranking.set(at, rank(@markets.value_at(at), @guaranteed))
   if @keep_from > 0 {
     @dear_ranking.set(at, dear_rank(@markets.value_at(at), @guaranteed))
@@ -266,7 +287,7 @@ fn Sample.release_cheapest(edit self) {
   proof lowest_dear_fare_is_bounded(self, at)
   proof every_place_is_needed(self)
   @highest_threshold = proof_only(max(@highest_threshold, @dear_ranking.threshold_of(at)))
-  @crowded_at = proof_only(@ids.size)
+  @crowded_at = @ids.size
   spec fare = @dear_ranking.threshold_of(at)
   @markets.value_at(at).release_cheapest()
 

@@ -100,6 +100,60 @@ proof fn needs_add_up(
   }
 }
 
+// Until a dear trip is released, each market has at least the places that it needs.
+pub proof fn needs_are_met(held: Sample) {
+  claim if held.crowded_at == 0 {
+    size_needed(held.added, held.markets.keys(), held.guaranteed, held.keep_from) <= held.ids.size
+  }
+
+  if held.crowded_at == 0 {
+    met_needs_add_up(
+      held.added,
+      held.markets.keys(),
+      held.markets.values(),
+      held.guaranteed,
+      held.keep_from,
+    )
+  }
+}
+
+proof fn met_needs_add_up(
+  rows: [Row],
+  names: [Text],
+  markets: [Market],
+  guaranteed: Int,
+  keep_from: Int,
+) {
+  require names.size == markets.size
+  require every at, name in names {
+    markets[at].places >= places_needed(rows, name, guaranteed, keep_from)
+  }
+
+  claim markets.sum(each => each.places) >= size_needed(rows, names, guaranteed, keep_from)
+
+  if names.size > 0 {
+    met_needs_add_up(
+      rows,
+      names[..names.size - 1],
+      markets[..names.size - 1],
+      guaranteed,
+      keep_from,
+    )
+  }
+}
+
+proof fn absent_market_has_nothing(rows: [Row], market: Str, keep_from: Int) {
+  claim if count_in(rows, market) == 0 {
+    dear_in(rows, market, keep_from) == 0 and other_weight_in(rows, market, keep_from) == 0
+  }
+}
+
+proof fn others_are_untouched(rows: [Row], row: Row, market: Str, held: Market, is_crowded: Bool) {
+  claim if row.market != market and holds_no_more(rows, market, held, is_crowded) {
+    holds_no_more(rows + [row], market, held, is_crowded)
+  }
+}
+
 proof fn needs_only_grow(rows: [Row], row: Row, markets: [Text], guaranteed: Int, keep_from: Int) {
   require row.weight >= 0
   claim size_needed(rows, markets, guaranteed, keep_from)
