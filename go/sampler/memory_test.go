@@ -1,0 +1,52 @@
+package sampler
+
+import (
+	"strconv"
+	"testing"
+)
+
+func bytesHeld(s *Sampler) int { return int(s.state.heap.size) }
+
+func sumsOf(rows []Row) (ids, weights int64) {
+	for _, row := range rows {
+		ids += row.ID
+		weights += row.Weight
+	}
+	return ids, weights
+}
+
+func asRows(feed []Trip) []Row {
+	rows := make([]Row, len(feed))
+	for i, trip := range feed {
+		rows[i] = Row{trip, trip.Fare}
+	}
+	return rows
+}
+
+func TestAtScaleWorkersWithTheirOwnMarketsLeaveLittleMemory(t *testing.T) {
+	t.Parallel()
+	merged := newSampler(t, 10_000, 20)
+	for worker := range int64(500) {
+		market, first := strconv.FormatInt(worker, 10), 20_000*worker
+		feed := feedOf(20_000, func(at int64) Trip { return Trip{first + at, market, usualFare(first + at)} })
+		table := sampleOf(t, feed, Settings{Size: 10_000, Guaranteed: 20, Seed: uint64(worker + 2)})
+		expectError(t, merged.Merge(table), nil)
+	}
+	if held := bytesHeld(merged); held >= 10_000_000 {
+		t.Errorf("the sampler holds %d bytes, want under 10 MB", held)
+	}
+
+	rows, err := merged.ClosePeriod()
+	if ids, weights := sumsOf(rows); err != nil || ids != 49_999_238_658 || weights != 25_000_004_855 {
+		t.Errorf("got error %v, ids that add up to %d, and weights to %d", err, ids, weights)
+	}
+}
+
+func TestAtScaleALargeMergeLeavesLittleMemory(t *testing.T) {
+	t.Parallel()
+	s := newSampler(t, 10, 1)
+	expectError(t, s.Merge(asRows(feedOf(1_000_000, func(id int64) Trip { return Trip{id, "metro", 900} }))), nil)
+	if held := bytesHeld(s); held >= 1_000_000 {
+		t.Errorf("the sampler holds %d bytes, want under 1 MB", held)
+	}
+}
