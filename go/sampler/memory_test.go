@@ -1,6 +1,7 @@
 package sampler
 
 import (
+	"math/rand/v2"
 	"strconv"
 	"testing"
 )
@@ -48,5 +49,42 @@ func TestAtScaleALargeMergeLeavesLittleMemory(t *testing.T) {
 	expectError(t, s.Merge(asRows(feedOf(1_000_000, func(id int64) Trip { return Trip{id, "metro", 900} }))), nil)
 	if held := bytesHeld(s); held >= 1_000_000 {
 		t.Errorf("the sampler holds %d bytes, want under 1 MB", held)
+	}
+}
+
+// Each burst of trips has one market and its own kind of fares, and is pushed or merged. So places
+// keep moving among markets, among fares, and between dear trips and the others.
+func TestAtScaleMemoryDependsOnlyOnSizeMarketsAndMerges(t *testing.T) {
+	t.Parallel()
+	random := rand.New(rand.NewPCG(5, 6))
+	for drawn := range 30 {
+		markets := 1 + random.IntN(1<<random.IntN(8))
+		settings := Settings{Size: markets + random.IntN(1<<(6+random.IntN(7))), Guaranteed: 1}
+		if random.IntN(2) == 0 {
+			settings.KeepFrom = 1 << random.IntN(12)
+		}
+		pushesInThree := random.IntN(4)
+		onePeriod(t, settings, func(s *Sampler) {
+			merges := 0
+			for burst := range int64(60) {
+				market := strconv.Itoa(random.IntN(markets))
+				least, spread := random.Int64N(1<<(burst/2)), int64(1)<<random.IntN(20)
+				feed := feedOf(random.Int64N(1<<(10+random.IntN(6))), func(at int64) Trip {
+					return Trip{burst<<32 + at, market, least + random.Int64N(spread)}
+				})
+				if random.IntN(3) < pushesInThree {
+					for _, trip := range feed {
+						expectError(t, s.Push(trip), nil)
+					}
+				} else {
+					expectError(t, s.Merge(asRows(feed)), nil)
+					merges++
+				}
+				if limit := 300_000 + 500*settings.Size + 1000*markets + 100*merges; bytesHeld(s) > limit {
+					t.Errorf("run %d, with %+v, holds %d bytes, want at most %d", drawn, settings, bytesHeld(s), limit)
+					return
+				}
+			}
+		})
 	}
 }
