@@ -25,6 +25,7 @@ None.
 19. A dear trip is in the period's table, with its own fare as its weight, or if it was merged, with the weight that it came with. The one exception is a period in which no table could have them all and keep rules 1, 3 and 4. Then nothing is refused, and the dearest are kept.
 20. With no amount, a seed and a series of calls give the table that they gave before there was such a setting.
 21. A sampler that says its dear trips fit has kept every one that it accepted, with the weight that it came with.
+22. Between calls, a sampler's memory depends only on its size, its markets and the one id that it keeps for each merge.
 
 ## Other rules
 - The feed delivers each trip once, and removing repeated pushes is the caller's job. A repeat is refused while the first copy is in the sample, but after that it counts as a new trip.

@@ -189,7 +189,7 @@ These are only tested.
 - A merged row never ends up lighter than it came.
 - If a period drops a paid trip, it ends with free trips only in guaranteed places.
 - Markets are listed in the order that they came, and a period doesn't repeat the draws of the one before.
-- A sampler doesn't remember every merged row: 500 merges of 1,000 rows into a size of 10 fit in 1 MB. But it holds the memory that its largest merge needed, about 40 bytes a row, until the period closes.
+- Between calls, a sampler's memory depends only on its size, its markets and the id that it keeps for each merge. On drawn bursts of pushes and merges, it stays under 300 KB, plus 500 bytes for each place, 1,000 for each market and 100 for each merge. During a merge it also holds all of that merge's rows.
 - Margins follow the formula, in floating point. On one feed of 4,000 trips in three markets, sampled in four ways with no amount and 1,000 seeds each, five lines' margins cover the truth at least 920 times, and average at most 2.5 times the root-mean-square error. On some other feeds they [fall well short](#the-margins-formula).
 - On 120 drawn feeds and settings, with 200 seeds each, the line for fares over $30 seldom misleads. On the 60 with small guarantees and amounts, it looks exact and isn't on at most 10 seeds. On the 60 with a dominant market or an ill-matched worker, it misses the truth without being rough on at most 22.
 - The groups that are rounded up are those with the largest fractions, and the rows' order changes no group's estimate and no margin.

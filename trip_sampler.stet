@@ -298,6 +298,13 @@ export fn Sampler.close_period(edit self) -> List<Row> {
   rows
 }
 
+// Returns a copy, which lets a host move the sampler to another heap.
+export fn Sampler.duplicate(self) -> Sampler {
+  claim identical(result, self)
+
+  copy self
+}
+
 spec fn Sampler.can_take(self, rows: [Row]) -> Bool {
   @can_take_each(rows) and every row in rows { not is_short(row, rows, @sample.guaranteed) }
 }

@@ -186,6 +186,14 @@ pub fn Market.release_cheapest(edit self) {
   @sampled.add(released.trip, released.weight)
 }
 
+// Frees spare memory.
+pub fn Market.trim(edit self) {
+  claim identical(self, old self)
+
+  @set_aside.shrink_to_fit()
+  @sampled.trim()
+}
+
 // Returns every trip, with its adjusted weight in whole cents.
 pub fn Market.share_out(self, edit rng: Rng) -> List<WeightedTrip> {
   claim result.sum(kept => kept.weight) == @total

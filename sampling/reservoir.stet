@@ -211,6 +211,14 @@ pub fn Reservoir.drop_last(edit self) -> Trip {
   dropped
 }
 
+// Frees spare memory.
+pub fn Reservoir.trim(edit self) {
+  claim identical(self, old self)
+
+  @pools.shrink_to_fit()
+  for edit pool in @pools { pool.trips.shrink_to_fit() }
+}
+
 // Returns every trip, with its adjusted weight in whole cents.
 pub fn Reservoir.share_out(self, edit rng: Rng) -> List<WeightedTrip> {
   claim result.sum(kept => kept.weight) == @total

@@ -11,6 +11,9 @@ import ./ranking { Ranking }
 
 pub type Places = Int where it >= 1
 
+// Trimming a small sample more often than this would cost more time than the memory is worth.
+const least_drops_per_trim = 1000
+
 // A sampled trip. `weight` is the fares that it stands for, including its own. Both are in cents.
 pub data Row { id: Int, market: Text, fare: Int, weight: Int }
 
@@ -69,6 +72,8 @@ pub type Sample {
   dear_ranking: Ranking = Ranking(),
   // How many places were filled when a dear trip was last released, or 0 if none has been.
   pub readonly crowded_at: Size = 0,
+  // Lists keep the room of trips that were dropped, until they're trimmed.
+  drops_since_trim: Int = 0,
   // Every trip that was added, with the weight that it came with.
   pub readonly added: ProofOnly<List<Row>> = proof_only([]),
   // The highest threshold at which any trip was dropped, rounded down to a cent and capped at the
@@ -131,6 +136,7 @@ pub type Sample {
     if @crowded_at == 0 and is_dear(row.fare, @keep_from) { is_kept(@markets, row) }
   }
   claim @crowded_at == 0 or (@keep_from > 0 and @added.size > 0)
+  claim 0 <= @drops_since_trim <= (4 << 56) + least_drops_per_trim
   claim every method { @keep_from == old @keep_from }
 
 // The size of the smallest table of these markets that has every dear row.
@@ -261,6 +267,28 @@ pub fn Sample.shrink(edit self, edit rng: Rng) {
   }
 
   @drop_one(edit rng)
+
+  // A trim visits every trip, so it waits for enough drops to pay for that.
+  if @drops_since_trim < 4 * @ids.size + least_drops_per_trim {
+    @drops_since_trim += 1
+  } else {
+    @trim()
+  }
+}
+
+// Frees the room that dropped trips have left.
+fn Sample.trim(edit self) {
+  claim identical(self, Sample { ..old self, ids: @ids, drops_since_trim: 0 })
+  claim @ids.keys() == (old @ids).keys()
+
+  @ids.shrink_to_fit()
+  for at in 0..@markets.size {
+    invariant identical(@markets, old @markets)
+
+    @markets.value_at(at).trim()
+  }
+
+  @drops_since_trim = 0
 }
 
 fn Sample.release_cheapest(edit self) {

@@ -52,6 +52,25 @@ func TestAtScaleALargeMergeLeavesLittleMemory(t *testing.T) {
 	}
 }
 
+// Each different fare takes a small block, which the heap keeps after its row has been dropped.
+func TestASamplerCarriesOnInANewHeap(t *testing.T) {
+	rows := asRows(feedOf(20_000, func(id int64) Trip { return Trip{id, "metro", 1 + id} }))
+	table := onePeriod(t, Settings{Size: 10, Guaranteed: 1, KeepFrom: 19_000}, func(s *Sampler) {
+		expectError(t, s.Merge(rows), nil)
+		if held := bytesHeld(s); held >= 100_000 {
+			t.Errorf("the sampler holds %d bytes, want under 100 KB", held)
+		}
+		if overflowed, err := s.DearTripsOverflowed(); !overflowed || err != nil {
+			t.Errorf("got %v and error %v, want an overflow", overflowed, err)
+		}
+		expectError(t, s.Merge(rows[:1]), ErrDuplicateTrip)
+		expectError(t, s.Push(Trip{-1, "bay", 7}), nil)
+	})
+	if _, weights := sumsOf(table); len(table) != 10 || weights != 20_000*20_001/2+7 {
+		t.Errorf("got %v", table)
+	}
+}
+
 // Each burst of trips has one market and its own kind of fares, and is pushed or merged. So places
 // keep moving among markets, among fares, and between dear trips and the others.
 func TestAtScaleMemoryDependsOnlyOnSizeMarketsAndMerges(t *testing.T) {

@@ -127,6 +127,8 @@ func (e *RowError) Unwrap() error { return e.Err }
 type Sampler struct {
 	mutex sync.Mutex
 	state *C.sampler_state
+	// The bytes that the heap held when it was last renewed in this period, or 0.
+	renewedSize C.size_t
 }
 
 // New returns an empty sampler. Call Free when you have finished with it.
@@ -208,8 +210,29 @@ func (s *Sampler) Merge(rows []Row) error {
 			refused := (*C.trip_sampler_RefusedRow)(unsafe.Pointer(&state.merged.anon0))
 			return &RowError{int(refused.index), refusalErrors[refused.reason]}
 		}
+		s.renewSwollenHeap()
 		return nil
 	})
+}
+
+// renewSwollenHeap moves the sampler to a new heap, if its own has grown a lot. A heap never gives
+// back its small blocks, and a merge can briefly need one for each row.
+func (s *Sampler) renewSwollenHeap() {
+	// A copy's lists are full, so it may double at once. That mustn't cause another copy.
+	if s.state.heap.size <= 3*s.renewedSize+256<<10 {
+		return
+	}
+	// If there's no memory for the copy, the original is unharmed, and stays.
+	spare := (*C.sampler_state)(C.calloc(1, C.sizeof_sampler_state))
+	if spare == nil {
+		return
+	}
+	spare.heap.limit = s.state.heap.limit
+	if C.trip_sampler_try_Sampler_duplicate(&spare.heap, handleIn(s.state), handleIn(spare)) == C.trip_sampler_RETURNED {
+		s.state, spare = spare, s.state
+		s.renewedSize = s.state.heap.size
+	}
+	freeState(spare)
 }
 
 // DearTripsOverflowed reports whether this period's trips at or above KeepFrom have failed to fit, so
@@ -235,6 +258,7 @@ func (s *Sampler) ClosePeriod() ([]Row, error) {
 			return lost()
 		}
 		rows = copyRows(&state.drained)
+		s.renewedSize = 0
 		if C.trip_sampler_try_drop_RowList(&state.heap, &state.drained) != C.trip_sampler_RETURNED {
 			return lost()
 		}
@@ -248,10 +272,18 @@ func (s *Sampler) Free() {
 	s.mutex.Lock()
 	defer s.mutex.Unlock()
 	if s.state != nil {
-		C.trip_sampler_free_heap(&s.state.heap)
-		C.free(unsafe.Pointer(s.state))
+		freeState(s.state)
 		s.state = nil
 	}
+}
+
+func freeState(state *C.sampler_state) {
+	C.trip_sampler_free_heap(&state.heap)
+	C.free(unsafe.Pointer(state))
+}
+
+func handleIn(state *C.sampler_state) *C.trip_sampler_Sampler {
+	return (*C.trip_sampler_Sampler)(unsafe.Pointer(&state.made.anon0))
 }
 
 // use gives call the sampler to itself. It stays on one thread, which is where lost finds its reason.
@@ -263,7 +295,7 @@ func (s *Sampler) use(call func(*C.sampler_state, *C.trip_sampler_Sampler) error
 	}
 	runtime.LockOSThread()
 	defer runtime.UnlockOSThread()
-	return call(s.state, (*C.trip_sampler_Sampler)(unsafe.Pointer(&s.state.made.anon0)))
+	return call(s.state, handleIn(s.state))
 }
 
 func lost() error {
