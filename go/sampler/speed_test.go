@@ -1,9 +1,16 @@
 package sampler
 
 import (
+	"flag"
+	"fmt"
+	"hash/fnv"
+	"math/rand/v2"
+	"strconv"
 	"testing"
 	"time"
 )
+
+var timedTrips = flag.Int64("trips", 200_000, "trips in each timed feed (slow/at_scale.sh has a million)")
 
 // quickTable pushes the feed, or merges it in one call, and closes the period. That has to take
 // under 5 s. The tests that call it aren't parallel, so that they have the machine to themselves.
@@ -35,5 +42,64 @@ func TestAtScaleAMillionDifferentFaresAreQuick(t *testing.T) {
 	}
 	if ids, weights := sumsOf(quickTable(t, feed, 10_000, true)); ids != 4_986_998_917 || weights != 2_000_321_998_589 {
 		t.Errorf("the merged ids add up to %d, and the weights to %d", ids, weights)
+	}
+}
+
+// Fares that are close together for their size are all below the threshold, until one is dropped.
+// A free trip among them brings it down for a moment, so it has to be found afresh each time.
+func TestAtScaleDifferentFaresAreQuickInAnyOrder(t *testing.T) {
+	trips := *timedTrips
+	orders := map[string]func(id int64) int64{
+		"rising":    func(id int64) int64 { return id },
+		"falling":   func(id int64) int64 { return trips - id },
+		"scattered": func(id int64) int64 { return id * 7919 % 4_000_037 },
+	}
+	kinds := map[string]func(id, step int64) Trip{
+		"far apart":      func(id, step int64) Trip { return Trip{id, "metro", 1000 * step} },
+		"close together": func(id, step int64) Trip { return Trip{id, "metro", 1e12 + step} },
+		"then free": func(id, step int64) Trip {
+			if id >= trips/2 {
+				return Trip{id, "metro", 0}
+			}
+			return Trip{id, "metro", 1e12 + step}
+		},
+	}
+	for orderName, order := range orders {
+		for kindName, kind := range kinds {
+			feed := feedOf(trips, func(id int64) Trip { return kind(id, order(id)) })
+			t.Run(orderName+" and "+kindName, func(t *testing.T) {
+				quickTable(t, feed, int(trips/2), false)
+				quickTable(t, feed, int(trips/100), true)
+			})
+		}
+	}
+}
+
+// Callers rely on a seed to repeat a table, so this checksum of drawn calls' tables is recorded.
+func TestAtScaleTablesOfManyFaresStayTheSame(t *testing.T) {
+	t.Parallel()
+	random, checksum := rand.New(rand.NewPCG(7, 8)), fnv.New64()
+	for seed := range uint64(40) {
+		settings := Settings{Size: 3 + random.IntN(1<<(8+random.IntN(8))), Guaranteed: 1, Seed: seed}
+		settings.KeepFrom = random.Int64N(2) << random.IntN(40)
+		fmt.Fprint(checksum, onePeriod(t, settings, func(s *Sampler) {
+			for burst := range int64(8) {
+				market := strconv.Itoa(random.IntN(3))
+				least, spread := random.Int64N(1<<random.IntN(36)), int64(1)<<random.IntN(24)
+				feed := feedOf(random.Int64N(8000), func(at int64) Trip {
+					return Trip{burst<<32 + at, market, least + random.Int64N(spread)}
+				})
+				if random.IntN(2) == 0 {
+					expectError(t, s.Merge(asRows(feed)), nil)
+					continue
+				}
+				for _, trip := range feed {
+					expectError(t, s.Push(trip), nil)
+				}
+			}
+		}))
+	}
+	if got := checksum.Sum64(); got != 11523123306473359084 {
+		t.Errorf("the checksum is %d", got)
 	}
 }

@@ -7,7 +7,7 @@ import (
 	"testing"
 )
 
-var seeds = flag.Uint64("seeds", 100, "seeds to try on each long feed (slow/seeds.sh tries 1,000)")
+var seeds = flag.Uint64("seeds", 100, "seeds to try on each long feed (slow/at_scale.sh tries 1,000)")
 
 func usualFare(id int64) int64 { return 500 + id*7919%4001 }
 
