@@ -24,6 +24,10 @@ pub proof fn dear_fare_is_bounded(market: Market, fare: Int) {
   weights_add_up(market.set_aside.items(), fare)
 }
 
+pub proof fn weight_needs_a_place(market: Market) {
+  claim market.places >= market.places_set_aside() + Int(market.sampled_weight() > 0)
+}
+
 proof fn weights_add_up(trips: [WeightedTrip], least: Int) {
   require every kept in trips { kept.weight >= least }
   claim trips.sum(kept => kept.weight) >= least * trips.size

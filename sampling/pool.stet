@@ -41,18 +41,24 @@ pub spec fn Pool.covers_fares(self) -> Bool {
 // Counts the trips that have this id.
 pub spec fn Pool.copies(self, id: Int) -> Int { @trips.count(trip => trip.id == id) }
 
+pub spec fn is_in(pools: [Pool], trip: Trip) -> Bool {
+  any pool in pools { pool.trips.has(trip) }
+}
+
+// Whether this pool has just the trips and the weight of those two.
+pub spec fn Pool.is_union(self, one: Pool, other: Pool) -> Bool {
+  @weight == one.weight + other.weight
+    and @trips.size == one.trips.size + other.trips.size
+    and (every id: Int { @copies(id) == one.copies(id) + other.copies(id) })
+    and every trip: Trip {
+      @trips.has(trip) == (one.trips.has(trip) or other.trips.has(trip))
+    }
+}
+
 // Adds another pool's trips and weight to this one.
 pub fn Pool.absorb(edit self, take other: Pool) {
   require other.weight <= Int.max_value() - @weight
-  claim @weight == old @weight + old other.weight
-  claim @trips.size == old @trips.size + old other.trips.size
-  claim every id: Int {
-    @copies(id) == (old self).copies(id) + (old other).copies(id)
-  }
-
-  claim every trip: Trip {
-    @trips.has(trip) == ((old @trips).has(trip) or (old other.trips).has(trip))
-  }
+  claim @is_union(old self, old other)
 
   // One pool may hold most of the sample, so it's the shorter list that moves.
   if other.trips.size > @trips.size { swap(edit @trips, edit other.trips) }

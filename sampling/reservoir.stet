@@ -8,20 +8,23 @@
 part reservoir_lemmas
 
 import random { Rng }
-import ./pool { Cents, Pool, Share, Trip, WeightedTrip, next_below }
+import ./pool { Cents, Pool, Trip, WeightedTrip, is_in, next_below }
+import ./pool_list { AtRisk, PoolList, is_added_at, is_joined }
 
 pub type Reservoir {
-  // The largest share comes first, so most changes are at the end of the list. Trips with equal
-  // shares are always in one pool, which keeps the list short when many fares are the same.
-  pools: List<Pool> = [],
+  // Trips with equal shares are always in one pool, which keeps the list short when many fares are
+  // the same.
+  list: PoolList = PoolList(),
   pub readonly places: Size = 0,
   pub readonly total: Cents = 0,
 }
-  claim @places == @pools.sum(pool => pool.trips.size)
-  claim @total == @pools.sum(pool => pool.weight)
-  claim every pool in @pools { pool.trips.size > 0 }
-  claim every pool in @pools { pool.covers_fares() }
-  claim is_in_order(@pools)
+  claim @places == @pools().sum(pool => pool.trips.size)
+  claim @total == @pools().sum(pool => pool.weight)
+  claim every pool in @pools() { pool.trips.size > 0 }
+  claim every pool in @pools() { pool.covers_fares() }
+  claim is_in_order(@pools())
+
+spec fn Reservoir.pools(self) -> [Pool] { @list.items() }
 
 spec fn is_in_order(pools: [Pool]) -> Bool {
   every at in 1..pools.size { pools[at - 1].outweighs(pools[at]) }
@@ -31,23 +34,19 @@ spec fn is_in_order(pools: [Pool]) -> Bool {
 pub spec fn Reservoir.copies(self, id: Int) -> Int {
   claim result >= 0
 
-  @pools.sum(pool => pool.copies(id))
+  @pools().sum(pool => pool.copies(id))
 }
 
-pub spec fn Reservoir.has(self, trip: Trip) -> Bool { is_in(@pools, trip) }
-
-spec fn is_in(pools: [Pool], trip: Trip) -> Bool {
-  any pool in pools { pool.trips.has(trip) }
-}
+pub spec fn Reservoir.has(self, trip: Trip) -> Bool { is_in(@pools(), trip) }
 
 // Whether the trip is here, and its adjusted weight is exactly the one that's given.
 pub spec fn Reservoir.keeps(self, kept: WeightedTrip) -> Bool {
-  any pool in @pools { pool.keeps(kept) }
+  any pool in @pools() { pool.keeps(kept) }
 }
 
 // Whether a trip here stands for no fares at all.
 pub spec fn Reservoir.has_free_trip(self) -> Bool {
-  any pool in @pools { pool.weight == 0 }
+  any pool in @pools() { pool.weight == 0 }
 }
 
 // Adds up each trip's chance of surviving, min(1, weight / threshold), for a threshold of
@@ -65,12 +64,9 @@ pub spec fn Reservoir.has_threshold(self, cents: Int) -> Bool {
   if @has_free_trip() { return cents == 0 }
 
   cents >= 0
-    and chances(@pools, cents, 1) >= (@places - 1) * cents
-    and chances(@pools, cents + 1, 1) < (@places - 1) * (cents + 1)
+    and chances(@pools(), cents, 1) >= (@places - 1) * cents
+    and chances(@pools(), cents + 1, 1) < (@places - 1) * (cents + 1)
 }
-
-// The pools from `first` on, which are those at or below the threshold.
-data AtRisk { first: Size, count: Size, weight: Cents }
 
 spec fn is_at_risk(pools: [Pool], found: AtRisk) -> Bool {
   found.first < pools.size
@@ -79,12 +75,6 @@ spec fn is_at_risk(pools: [Pool], found: AtRisk) -> Bool {
     and found.weight == pools[found.first..].sum(pool => pool.weight)
     and (every pool in pools[..found.first] { pool.is_above(found.weight, found.count - 1) })
     and (every pool in pools[found.first..] { not pool.is_above(found.weight, found.count - 1) })
-}
-
-fn AtRisk.threshold(self) -> Share {
-  require @count >= 2
-
-  Share { cents: @weight, ways: @count - 1 }
 }
 
 pub fn Reservoir.new() -> Reservoir {
@@ -111,12 +101,13 @@ pub fn Reservoir.add(edit self, trip: Trip, weight: Cents) {
     if (old self).keeps(kept) { @keeps(kept) }
   }
 
-  added = Pool { trips: [trip], weight }
-  at = @pools.partition_point(pool => pool.share().exceeds(added.share()))
-  if at < @pools.size and not added.share().exceeds(@pools[at].share()) {
-    @pools[at].absorb(added)
-  } else {
-    @pools.insert(at, added)
+  @list.add(Pool { trips: [trip], weight })
+  prove every at: Int {
+    if is_added_at(at, Pool { trips: [trip], weight }, (old self).pools(), @list.items()) {
+      has_one_more(WeightedTrip { trip, weight }, (old self).pools(), @list.items())
+    }
+  } by {
+    adding_keeps_order(at, trip, weight, (old self).pools(), @list.items())
   }
 
   @places += 1
@@ -128,11 +119,11 @@ pub fn Reservoir.threshold(self) -> Cents {
   require @places >= 2
   claim @has_threshold(result)
 
-  if @pools[@pools.size - 1].weight == 0 { return 0 }
+  if @list.get(@list.size() - 1).weight == 0 { return 0 }
 
   at_risk = @at_risk()
   exact = at_risk.threshold()
-  proof threshold_rounds_down(@pools, at_risk)
+  proof threshold_rounds_down(@pools(), at_risk)
   exact.cents / exact.ways
 }
 
@@ -159,8 +150,10 @@ pub fn Reservoir.drop_one(edit self, edit rng: Rng) -> Trip {
   claim if (old self).has_threshold(0) { result.fare == 0 }
 
   // Trips above the threshold are left alone, and the other survivors are raised to it.
-  claim @pools.size == risk.first + 1 and @pools[..risk.first] == (old @pools)[..risk.first]
-  claim @pools[risk.first].weight == risk.weight and @pools[risk.first].trips.size == risk.count - 1
+  claim @pools().size == risk.first + 1
+    and @pools()[..risk.first] == (old self).pools()[..risk.first]
+  claim @pools()[risk.first].weight == risk.weight
+    and @pools()[risk.first].trips.size == risk.count - 1
 
   // So a trip that weighs more than the rounded threshold keeps its weight.
   claim every cents: Cents {
@@ -174,15 +167,17 @@ pub fn Reservoir.drop_one(edit self, edit rng: Rng) -> Trip {
   // One draw picks among all of the tickets, and the next among all of the holder's trips.
   claim if risk.weight > 0 {
     (ticket, later_rng) = next_below(old rng, risk.weight)
-    trips = (old @pools)[(old self).holder_of(ticket, risk)].trips
+    trips = (old self).pools()[(old self).holder_of(ticket, risk)].trips
     (drawn_seat, last_rng) = next_below(later_rng, trips.size)
     result == trips[drawn_seat] and identical(rng, last_rng)
   }
 
   at_risk = @at_risk()
+  @list.gather(at_risk.first)
   loser = @choose_loser(at_risk, edit rng)
-  seat = rng.below(@pools[loser].trips.size)
-  proof threshold_covers_fares(@pools, at_risk)
+  proof holder_goes_by_pools(old self, self, at_risk)
+  seat = rng.below(@list.get(loser).trips.size)
+  proof threshold_covers_fares(@pools(), at_risk)
   prove every cents: Cents {
     every kept: WeightedTrip {
       if @has_threshold(cents) and kept.weight > cents and @keeps(kept) {
@@ -193,7 +188,9 @@ pub fn Reservoir.drop_one(edit self, edit rng: Rng) -> Trip {
     heavier_is_safe(self, at_risk, cents, kept)
   }
 
-  dropped = remove_and_join(edit @pools, at_risk.first, loser, seat)
+  spec before = @pools()
+  dropped = @list.remove_and_join(at_risk.first, loser, seat)
+  proof joining_loses_one_copy(dropped, at_risk.first, loser, before, @list.items())
   @places -= 1
   dropped
 }
@@ -206,7 +203,7 @@ pub fn Reservoir.drop_last(edit self) -> Trip {
   claim every id: Int { @copies(id) == (old self).copies(id) - Int(id == result.id) }
   claim every trip: Trip { not @has(trip) and (old self).has(trip) == (trip == result) }
 
-  dropped = @pools[0].trips[0]
+  dropped = @list.get(0).trips[0]
   self = Reservoir()
   dropped
 }
@@ -215,8 +212,7 @@ pub fn Reservoir.drop_last(edit self) -> Trip {
 pub fn Reservoir.trim(edit self) {
   claim identical(self, old self)
 
-  @pools.shrink_to_fit()
-  for edit pool in @pools { pool.trips.shrink_to_fit() }
+  @list.trim()
 }
 
 // Returns every trip, with its adjusted weight in whole cents.
@@ -231,9 +227,9 @@ pub fn Reservoir.share_out(self, edit rng: Rng) -> List<WeightedTrip> {
   claim every id: Int { result.count(kept => kept.trip.id == id) == @copies(id) }
 
   var shared_out = List<WeightedTrip>()
-  for at, pool in @pools {
-    invariant shared_out.sum(kept => kept.weight) == @pools[..at].sum(each => each.weight)
-    invariant shared_out.size == @pools[..at].sum(each => each.trips.size)
+  for at, pool in @list.to_list() {
+    invariant shared_out.sum(kept => kept.weight) == @pools()[..at].sum(each => each.weight)
+    invariant shared_out.size == @pools()[..at].sum(each => each.trips.size)
 
     shared_out.append(pool.share_out(edit rng))
   }
@@ -241,46 +237,30 @@ pub fn Reservoir.share_out(self, edit rng: Rng) -> List<WeightedTrip> {
   shared_out
 }
 
-// Takes in pools from the lightest up, until the next one is above the threshold.
-fn Reservoir.at_risk(self) -> AtRisk {
+inline fn Reservoir.at_risk(self) -> AtRisk {
   require @places >= 2
-  claim is_at_risk(@pools, result)
+  claim is_at_risk(@pools(), result)
 
   // This is what makes it VarOpt's threshold.
-  claim chances(@pools, result.weight, result.count - 1) == (@places - 1) * result.weight
+  claim chances(@pools(), result.weight, result.count - 1) == (@places - 1) * result.weight
 
-  var found = AtRisk { first: @pools.size, count: 0, weight: 0 }
-  while found.first > 0 {
-    invariant found.count == @pools[found.first..].sum(pool => pool.trips.size)
-    invariant found.weight == @pools[found.first..].sum(pool => pool.weight)
-
-    // Taking in a pool lowers the threshold, but never below that pool's share.
-    invariant found.first == @pools.size
-      or not @pools[found.first].is_above(found.weight, found.count - 1)
-
-    next = @pools[found.first - 1]
-    if found.count >= 2 and next.share().exceeds(found.threshold()) { break }
-    found.first -= 1
-    found.count += next.trips.size
-    found.weight += next.weight
-  }
-
-  proof splits_at_threshold(@pools, found)
-  proof chances_fill_the_places(@pools, found)
+  found = @list.at_risk()
+  proof splits_at_threshold(@pools(), found)
+  proof chances_fill_the_places(@pools(), found)
   found
 }
 
 // Returns the position of the pool that loses a trip.
 fn Reservoir.choose_loser(self, at_risk: AtRisk, edit rng: Rng) -> Size {
-  require at_risk.first < @pools.size
-  proved require is_at_risk(@pools, at_risk)
-  claim at_risk.first <= result < @pools.size
-  claim if @has_free_trip() { @pools[result].weight == 0 }
+  require at_risk.first < @list.size()
+  proved require is_at_risk(@pools(), at_risk)
+  claim at_risk.first <= result < @pools().size
+  claim if @has_free_trip() { @pools()[result].weight == 0 }
 
   proof free_trip_holds_every_ticket(self, at_risk)
 
   // Only free trips are at risk, and they're one pool.
-  if at_risk.weight == 0 { return @pools.size - 1 }
+  if at_risk.weight == 0 { return @list.size() - 1 }
 
   @holder_of(rng.below(at_risk.weight), at_risk)
 }
@@ -302,34 +282,36 @@ spec fn first_ticket(pools: [Pool], at: Int, at_risk: AtRisk) -> Int {
 
 // Returns the position of the pool that holds a ticket.
 fn Reservoir.holder_of(self, ticket: Int, at_risk: AtRisk) -> Size {
-  require at_risk.first < @pools.size, 0 <= ticket < at_risk.weight
-  proved require is_at_risk(@pools, at_risk)
+  require at_risk.first < @list.size(), 0 <= ticket < at_risk.weight
+  proved require is_at_risk(@pools(), at_risk)
   claim terminates
-  claim at_risk.first <= result < @pools.size
-  claim first_ticket(@pools, result, at_risk) <= ticket < first_ticket(@pools, result + 1, at_risk)
+  claim at_risk.first <= result < @pools().size
+  claim first_ticket(@pools(), result, at_risk)
+    <= ticket
+    < first_ticket(@pools(), result + 1, at_risk)
 
-  lightest = @pools.size - 1
+  lightest = @list.size() - 1
   var left = i128(ticket)
   for at in at_risk.first..lightest {
-    invariant 0 <= left <= ticket and left == ticket - first_ticket(@pools, at, at_risk)
+    invariant 0 <= left <= ticket and left == ticket - first_ticket(@pools(), at, at_risk)
 
-    pool = @pools[at]
+    pool = @list.get(at)
     tickets = i128(at_risk.weight) * pool.trips.size - i128(pool.weight) * (at_risk.count - 1)
     if left < tickets { return at }
     left -= tickets
   }
 
-  proof every_ticket_is_held(@pools, at_risk)
+  proof every_ticket_is_held(@pools(), at_risk)
   lightest
 }
 
 // A trip at risk survives with a chance of share / threshold. It then weighs the threshold, so on
 // average it weighs what it did before.
 pub proof fn each_trip_has_its_chance(reservoir: Reservoir, at_risk: AtRisk, at: Int) {
-  require is_at_risk(reservoir.pools, at_risk), at_risk.first <= at < reservoir.pools.size
+  require is_at_risk(reservoir.pools(), at_risk), at_risk.first <= at < reservoir.pools().size
 
   // A draw is a ticket and a seat. A trip goes if its pool holds the ticket, and it has the seat.
-  spec pool = reservoir.pools[at]
+  spec pool = reservoir.pools()[at]
   spec draws = at_risk.weight * pool.trips.size
   spec losses =
     range_list(0, at_risk.weight).count(ticket => reservoir.holder_of(ticket, at_risk) == at)
@@ -337,9 +319,9 @@ pub proof fn each_trip_has_its_chance(reservoir: Reservoir, at_risk: AtRisk, at:
   // Divided by `draws`, this is (pool.weight / pool.trips.size) / threshold.
   claim draws - losses == pool.weight * (at_risk.count - 1)
 
-  tickets_are_in_turn(reservoir.pools, at_risk, at)
-  from = first_ticket(reservoir.pools, at, at_risk)
-  to = first_ticket(reservoir.pools, at + 1, at_risk)
+  tickets_are_in_turn(reservoir.pools(), at_risk, at)
+  from = first_ticket(reservoir.pools(), at, at_risk)
+  to = first_ticket(reservoir.pools(), at + 1, at_risk)
 
   count_same(
     range_list(0, at_risk.weight),
@@ -347,57 +329,4 @@ pub proof fn each_trip_has_its_chance(reservoir: Reservoir, at_risk: AtRisk, at:
     ticket => from <= ticket < to,
   )
   count_between(at_risk.weight, from, to)
-}
-
-// Takes out one trip, and leaves all of the others from pool `first` on to share their weight.
-fn remove_and_join(edit pools: List<Pool>, first: Size, loser: Size, seat: Size) -> Trip {
-  require first <= loser < pools.size, seat < pools[loser].trips.size
-  proved require pools.sum(pool => pool.weight) <= Int.max_value()
-  spec joined = (old pools)[first..]
-
-  claim result == (old pools)[loser].trips[seat]
-  claim pools.size == first + 1 and pools[..first] == (old pools)[..first]
-  claim pools[first].weight == joined.sum(pool => pool.weight)
-  claim pools[first].trips.size == joined.sum(pool => pool.trips.size) - 1
-  claim every trip in pools[first].trips { is_in(joined, trip) }
-  claim every at in first..(old pools).size {
-    every trip in (old pools)[at].trips {
-      pools[first].trips.has(trip) or (at == loser and trip == result)
-    }
-  }
-
-  claim every id: Int {
-    pools[first].copies(id) == joined.sum(pool => pool.copies(id)) - Int(id == result.id)
-  }
-
-  removed = pools[loser].trips.swap_remove(seat)
-  join_from(edit pools, first)
-  removed
-}
-
-// Joins the pools from `first` on into one.
-fn join_from(edit pools: List<Pool>, first: Size) {
-  require first < pools.size
-  proved require pools.sum(pool => pool.weight) <= Int.max_value()
-  claim pools.size == first + 1 and pools[..first] == (old pools)[..first]
-  claim pools[first].trips.size == (old pools)[first..].sum(pool => pool.trips.size)
-  claim pools[first].weight == (old pools)[first..].sum(pool => pool.weight)
-  claim every id: Int {
-    pools[first].copies(id) == (old pools)[first..].sum(pool => pool.copies(id))
-  }
-
-  claim every trip: Trip {
-    pools[first].trips.has(trip) == is_in((old pools)[first..], trip)
-  }
-
-  while pools.size > first + 1 {
-    invariant pools.sum(pool => pool.weight) <= Int.max_value()
-    invariant pools[..first] == (old pools)[..first]
-    invariant every trip: Trip {
-      is_in(pools[first..], trip) == is_in((old pools)[first..], trip)
-    }
-
-    lightest = pools.remove(pools.size - 1)
-    pools[pools.size - 1].absorb(lightest)
-  }
 }

@@ -53,7 +53,7 @@ data Outcome { reservoir: Reservoir, chance: F64 }
 fn drops_from(from: Outcome) -> List<Outcome> {
   at_risk = from.reservoir.at_risk()
   var outcomes = List<Outcome>()
-  for at, pool in from.reservoir.pools {
+  for at, pool in from.reservoir.list.to_list() {
     tickets = List
       .filled_by(at_risk.weight, ticket => ticket)
       .filter(ticket => from.reservoir.holder_of(ticket, at_risk) == at)
@@ -105,7 +105,7 @@ test "over every way that the draws can go, each chance is exactly fare / thresh
 
     var chances = [0.0; 5], mean_weights = [0.0; 5]
     for outcome in outcomes {
-      for pool in outcome.reservoir.pools {
+      for pool in outcome.reservoir.list.to_list() {
         for trip in pool.trips {
           chances[trip.id] += outcome.chance
           mean_weights[trip.id] += outcome.chance * F64(pool.weight) / F64(pool.trips.size)
@@ -131,7 +131,7 @@ test "pools stay in order as places come and go, and the counts stay true" (step
       :drop => if reservoir.places >= 2 { _ = reservoir.drop_one(edit rng) }
     }
 
-    pools = reservoir.pools
+    pools = reservoir.list.to_list()
     for at in 1..pools.size { expect pools[at - 1].share().exceeds(pools[at].share()) }
 
     sample = reservoir.share_out(edit rng)

@@ -152,14 +152,14 @@ proof fn count_between(end: Int, from: Int, to: Int) {
 
 // A free trip is sure to go, so its pool leaves no tickets for any other.
 proof fn free_trip_holds_every_ticket(reservoir: Reservoir, found: AtRisk) {
-  require is_at_risk(reservoir.pools, found)
+  require is_at_risk(reservoir.pools(), found)
   claim if reservoir.has_free_trip() {
-    every pool in reservoir.pools[found.first..] {
+    every pool in reservoir.pools()[found.first..] {
       pool.weight == 0 or tickets_of(pool, found) == 0
     }
   }
 
-  pools = reservoir.pools
+  pools = reservoir.pools()
   if pools.find_where(pool => pool.weight == 0) is some(free) {
     prove free == pools.size - 1
     tickets_are_in_turn(pools, found, free)
@@ -170,16 +170,16 @@ proof fn free_trip_holds_every_ticket(reservoir: Reservoir, found: AtRisk) {
 
 // Whether a trip is above the threshold, or else is right at it while a free trip goes.
 spec fn is_safe(reservoir: Reservoir, found: AtRisk, kept: WeightedTrip) -> Bool {
-  (any pool in reservoir.pools[..found.first] { pool.keeps(kept) })
+  (any pool in reservoir.pools()[..found.first] { pool.keeps(kept) })
     or (reservoir.has_free_trip()
       and kept.weight * (found.count - 1) == found.weight
-      and any at in found.first..reservoir.pools.size {
-        reservoir.pools[at].weight > 0 and reservoir.pools[at].trips.has(kept.trip)
+      and any at in found.first..reservoir.pools().size {
+        reservoir.pools()[at].weight > 0 and reservoir.pools()[at].trips.has(kept.trip)
       })
 }
 
 proof fn heavier_is_safe(reservoir: Reservoir, found: AtRisk, cents: Int, kept: WeightedTrip) {
-  require is_at_risk(reservoir.pools, found), reservoir.has_threshold(cents)
+  require is_at_risk(reservoir.pools(), found), reservoir.has_threshold(cents)
   require kept.weight > cents, reservoir.keeps(kept)
   claim is_safe(reservoir, found, kept)
 
@@ -187,9 +187,75 @@ proof fn heavier_is_safe(reservoir: Reservoir, found: AtRisk, cents: Int, kept: 
     free_trip_holds_every_ticket(reservoir, found)
   } else {
     if (cents + 1) * (found.count - 1) <= found.weight {
-      at_or_below_threshold(reservoir.pools, found, cents + 1)
+      at_or_below_threshold(reservoir.pools(), found, cents + 1)
     }
 
     prove kept.weight * (found.count - 1) > found.weight
   }
+}
+
+spec fn has_one_more(added: WeightedTrip, before: [Pool], after: [Pool]) -> Bool {
+  is_in_order(after)
+    and (every pool in after { pool.trips.size > 0 and pool.covers_fares() })
+    and after.sum(pool => pool.trips.size) == before.sum(pool => pool.trips.size) + 1
+    and after.sum(pool => pool.weight) == before.sum(pool => pool.weight) + added.weight
+    and (every id: Int {
+      after.sum(pool => pool.copies(id))
+        == before.sum(pool => pool.copies(id)) + Int(id == added.trip.id)
+    })
+    and (every trip: Trip {
+      if is_in(after, trip) { trip == added.trip or is_in(before, trip) }
+    })
+    and (any pool in after { pool.keeps(added) })
+    and every kept: WeightedTrip {
+      if (any pool in before { pool.keeps(kept) }) {
+        any pool in after { pool.keeps(kept) }
+      }
+    }
+}
+
+proof fn adding_keeps_order(at: Int, trip: Trip, weight: Cents, before: [Pool], after: [Pool]) {
+  require is_in_order(before), every pool in before { pool.trips.size > 0 and pool.covers_fares() }
+  require weight >= trip.fare, is_added_at(at, Pool { trips: [trip], weight }, before, after)
+  claim has_one_more(WeightedTrip { trip, weight }, before, after)
+
+  if after.size == before.size {
+    prove before[at].weight == weight * before[at].trips.size
+    prove after[at].weight == weight * after[at].trips.size
+    prove at == 0 or after[at - 1].outweighs(after[at])
+    prove at + 1 == after.size or after[at].outweighs(after[at + 1]) by {
+      prove at + 1 == after.size or before[at].outweighs(before[at + 1])
+      prove at + 1 == after.size or weight * after[at + 1].trips.size > after[at + 1].weight
+    }
+
+    prove after[at].covers_fares()
+  }
+
+  prove is_in_order(after)
+}
+
+// Gathering pools doesn't change which of them holds a ticket.
+proof fn holder_goes_by_pools(one: Reservoir, other: Reservoir, found: AtRisk) {
+  require one.pools() == other.pools(), is_at_risk(one.pools(), found)
+  claim every ticket in 0..found.weight {
+    one.holder_of(ticket, found) == other.holder_of(ticket, found)
+  } by {
+    tickets_are_in_turn(one.pools(), found, one.holder_of(ticket, found))
+  }
+}
+
+proof fn joining_loses_one_copy(
+  removed: Trip,
+  first: Int,
+  loser: Int,
+  before: [Pool],
+  after: [Pool],
+) {
+  require is_joined(removed, first, loser, before, after)
+  claim every id: Int {
+    after.sum(pool => pool.copies(id))
+      == before.sum(pool => pool.copies(id)) - Int(id == removed.id)
+  }
+
+  prove after == before[..first] + [after[first]]
 }

@@ -5,6 +5,7 @@ part sample_lemmas
 import random { Rng }
 import ./market {
   Market, capped, dear_fare_is_bounded, free_trip_can_go, is_dear, threshold_is_bounded,
+  weight_needs_a_place,
 }
 import ./pool { Cents, Trip, WeightedTrip }
 import ./ranking { Ranking }

@@ -107,6 +107,15 @@ pub proof fn needs_are_met(held: Sample) {
   }
 
   if held.crowded_at == 0 {
+    prove every at, name in held.markets.keys() {
+      held.markets.values()[at].places
+        >= places_needed(held.added, name, held.guaranteed, held.keep_from)
+    } by {
+      weight_needs_a_place(held.markets.values()[at])
+      prove holds_no_more(held.added, name, held.markets.values()[at], false)
+      prove places_of(held.markets, name) == held.markets.values()[at].places
+    }
+
     met_needs_add_up(
       held.added,
       held.markets.keys(),

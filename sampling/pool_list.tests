@@ -1,0 +1,44 @@
+import random
+
+// Finds the pools at risk from their definition, by trying each place where they could start.
+fn plain_at_risk(pools: [Pool]) -> AtRisk {
+  var count = pools.sum(pool => pool.trips.size), weight = pools.sum(pool => pool.weight)
+  for first, pool in pools {
+    if i128(pool.weight) * (count - 1) <= i128(weight) * pool.trips.size {
+      return AtRisk { first, count, weight }
+    }
+
+    count -= pool.trips.size
+    weight -= pool.weight
+  }
+
+  panic("the lightest pool is always at risk")
+}
+
+test "a list with many blocks agrees with a plain one, as pools are added and joined" {
+  // These put the threshold among the lightest pools, within the blocks, and above them all.
+  least = each(0, 300_000_000, 1_000_000_000_000)
+  spread = each(2000, 1_000_000)
+  var list = PoolList(), plain = List<Pool>(), rng = random.new(1)
+  for id in 1..=8000 {
+    weight = least + rng.below(spread)
+    added = Pool { trips: [Trip { id, fare: weight }], weight }
+    list.add(added)
+    _ = add_in_order(edit plain, added)
+    if id % 200 != 0 { continue }
+
+    at = rng.below(plain.size)
+    expect list.size() == plain.size and list.get(at) == plain[at]
+    expect list.to_list() == plain
+    expect list.at_risk() == plain_at_risk(plain)
+    if id % 4000 == 0 {
+      expect not list.blocks.is_empty()
+      list.trim()
+      first = list.at_risk().first
+      list.gather(first)
+      loser = plain.size - 1
+      expect list.remove_and_join(first, loser, 0) == remove_and_join(edit plain, first, loser, 0)
+      expect list.to_list() == plain
+    }
+  }
+}
