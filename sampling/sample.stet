@@ -68,6 +68,9 @@ pub type Sample {
   pub readonly total: Cents = 0,
   // Of the markets that have more than their guaranteed places, these can drop a sampled trip.
   ranking: Ranking = Ranking(),
+  // The market that changed last, whose place in that ranking is out of date. A threshold can be
+  // slow to find, and isn't needed until a trip has to go.
+  stale: Size? = none,
   // And these have a dear trip set aside. They're ranked by the lowest such fare. With no
   // amount there are none, so pushes skip the upkeep.
   dear_ranking: Ranking = Ranking(),
@@ -97,16 +100,18 @@ pub type Sample {
   claim every market: Text { @markets.has(market) == (count_in(@added, market) > 0) }
   claim every market, held in @markets { is_drawn_from(@added, market, held) }
   claim every at: Int {
-    @ranking.has(at)
-      == (0 <= at < @markets.size
-        and @markets.value_at(at).places > @guaranteed
-        and @markets.value_at(at).can_drop())
+    @stale == at
+      or @ranking.has(at)
+        == (0 <= at < @markets.size
+          and @markets.value_at(at).places > @guaranteed
+          and @markets.value_at(at).can_drop())
   }
   claim every at in 0..@markets.size {
-    if @ranking.has(at) {
+    if @ranking.has(at) and @stale != at {
       @markets.value_at(at).has_threshold(@ranking.threshold_of(at))
     }
   }
+  claim if @stale is some(at) { at < @markets.size }
   claim every row in @added {
     if standing(row, @keep_from) > @highest_threshold { is_kept(@markets, row) }
   }
@@ -209,7 +214,9 @@ pub fn Sample.add(edit self, market: Str, trip: Trip, weight: Cents) {
     @guaranteed,
     @keep_from,
   )
-  at = @markets.position_or_insert(market, Market(@keep_from))
+  known = @markets.position(market)
+  if known != @stale { @update_ranking() }
+  at = known else @markets.position_or_insert(market, Market(@keep_from))
 
   // The prover finds this alone, but only after a search that's close to its limit.
   prove @markets.value_at(at).places <= @markets.values().sum(each => each.places)
@@ -233,10 +240,18 @@ pub fn Sample.add(edit self, market: Str, trip: Trip, weight: Cents) {
     )
   }
 
-  @ranking.set(at, rank(@markets.value_at(at), @guaranteed))
+  @stale = at
   if @keep_from > 0 {
     @dear_ranking.set(at, dear_rank(@markets.value_at(at), @guaranteed))
   }
+}
+
+inline fn Sample.update_ranking(edit self) {
+  claim identical(self, Sample { ..old self, ranking: @ranking, stale: none })
+
+  at = @stale else return
+  @ranking.set(at, rank(@markets.value_at(at), @guaranteed))
+  @stale = none
 }
 
 // Whether this market is ranked, and no other is ranked lower.
@@ -261,8 +276,10 @@ pub fn Sample.shrink(edit self, edit rng: Rng) {
   claim @highest_threshold == old @highest_threshold or @highest_threshold * spare_places <= @total
   claim @crowded_at == old @crowded_at or @crowded_at == old @ids.size
 
+  @update_ranking()
   while @ranking.is_empty() {
     decreases @markets.values().sum(each => each.places_set_aside())
+    invariant @stale is none
 
     @release_cheapest()
   }
@@ -294,7 +311,8 @@ fn Sample.trim(edit self) {
 
 fn Sample.release_cheapest(edit self) {
   proved require @ids.size > @markets.size * @guaranteed
-  proved require @ranking.lowest() is none
+  proved require @ranking.lowest() is none and @stale is none
+  claim @stale is none
   claim @ids.size == old @ids.size and @markets.size == old @markets.size
   claim @added == old @added and @guaranteed == old @guaranteed and @crowded_at == @ids.size
   claim @markets.values().sum(each => each.places_set_aside())
@@ -336,7 +354,7 @@ fn Sample.release_cheapest(edit self) {
 // Takes a place from the market with the lowest threshold, among those that can spare one. That
 // keeps their thresholds close, so a fare has much the same chance in any of them.
 fn Sample.drop_one(edit self, edit rng: Rng) {
-  proved require not @ranking.is_empty()
+  proved require not @ranking.is_empty() and @stale is none
   claim @ids.size == old @ids.size - 1 and @markets.size == old @markets.size
   claim @added == old @added and @guaranteed == old @guaranteed and @crowded_at == old @crowded_at
   claim every market in 0..@markets.size {
@@ -374,7 +392,7 @@ fn Sample.drop_one(edit self, edit rng: Rng) {
   }
 
   @ids.swap_remove(dropped.id)
-  @ranking.set(at, rank(@markets.value_at(at), @guaranteed))
+  @stale = at
   if @keep_from > 0 {
     @dear_ranking.set(at, dear_rank(@markets.value_at(at), @guaranteed))
   }

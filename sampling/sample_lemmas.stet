@@ -10,7 +10,7 @@ proof fn one_has_spare(markets: [Market], guaranteed: Int) {
 // Every place beyond a guarantee stands for at least the lowest threshold or the amount, and
 // together they can't stand for more than the total.
 proof fn lowest_threshold_is_bounded(held: Sample, at: Int) {
-  require is_lowest(held.ranking, at)
+  require is_lowest(held.ranking, at), held.stale is none
 
   spec cents = capped(held.ranking.threshold_of(at), held.keep_from)
 
@@ -33,7 +33,7 @@ proof fn lowest_threshold_is_bounded(held: Sample, at: Int) {
 }
 
 proof fn free_trip_ranks_lowest(held: Sample, at: Int) {
-  require is_lowest(held.ranking, at)
+  require is_lowest(held.ranking, at), held.stale is none
   claim if held.can_spare_free_trip() { held.markets.value_at(at).has_threshold(0) }
 
   markets = held.markets.values()
@@ -47,6 +47,7 @@ proof fn free_trip_ranks_lowest(held: Sample, at: Int) {
 // that's set aside.
 proof fn lowest_dear_fare_is_bounded(held: Sample, at: Int) {
   require is_lowest(held.dear_ranking, at), every other: Int { not held.ranking.has(other) }
+  require held.stale is none
 
   spec cents = held.dear_ranking.threshold_of(at)
 
@@ -68,7 +69,7 @@ proof fn lowest_dear_fare_is_bounded(held: Sample, at: Int) {
 
 // When no sampled trip can go, no smaller table could have every dear trip.
 proof fn every_place_is_needed(held: Sample) {
-  require every at: Int { not held.ranking.has(at) }
+  require held.stale is none, every at: Int { not held.ranking.has(at) }
   claim held.ids.size
     <= size_needed(held.added, held.markets.keys(), held.guaranteed, held.keep_from)
 

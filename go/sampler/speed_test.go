@@ -57,6 +57,7 @@ func TestAtScaleDifferentFaresAreQuickInAnyOrder(t *testing.T) {
 	kinds := map[string]func(id, step int64) Trip{
 		"far apart":      func(id, step int64) Trip { return Trip{id, "metro", 1000 * step} },
 		"close together": func(id, step int64) Trip { return Trip{id, "metro", 1e12 + step} },
+		"in two markets": func(id, step int64) Trip { return Trip{id, strconv.FormatInt(id%2, 10), 1e12 + step} },
 		"then free": func(id, step int64) Trip {
 			if id >= trips/2 {
 				return Trip{id, "metro", 0}
