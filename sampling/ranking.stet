@@ -42,13 +42,16 @@ pub fn Ranking.set(edit self, market: Size, threshold: Cents?) {
   while market >= @width() { @widen() }
 
   var at = @width() + market
-  @nodes[at] = if threshold is some(cents) { u64(cents) } else { unranked }
+  var lower = if threshold is some(cents) { u64(cents) } else { unranked }
+  @nodes[at] = lower
+
+  // Going all the way up is quicker than a test for where to stop, which is hard to predict.
   while at > 1 {
+    invariant @nodes[at] == lower
     invariant every n in 1..@nodes.size / 2 { n == at / 2 or is_settled(@nodes, n) }
 
+    lower = min(lower, @nodes[at ^ 1])
     at /= 2
-    lower = min(@nodes[2 * at], @nodes[2 * at + 1])
-    if @nodes[at] == lower { break }
     @nodes[at] = lower
   }
 }
