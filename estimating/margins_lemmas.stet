@@ -32,9 +32,6 @@ pub proof fn evidence_is_part_of_weight(rows: [ValuedRow], all_rows: [ValuedRow]
   claim lacks_evidence(rows, all_rows) or every row in rows {
     if row.weight > row.fare { 30 * row.weight <= rows.sum(each => each.weight) }
   }
-
-  prove evidence_of(rows, rows, all_rows) <= rows.sum(each => each.weight)
-  prove every row in rows { row.fare <= 0 or is_measured_against(row.market, rows) }
 }
 
 proof fn parts_have_all_evidence(
@@ -68,7 +65,4 @@ pub proof fn evidence_ignores_order(
   }
 
   prove evidence_of(rows, rows, all_rows) == evidence_of(reordered, reordered, all_reordered)
-  prove every heavy in all_rows {
-    is_measured_against(heavy.market, rows) == is_measured_against(heavy.market, reordered)
-  }
 }

@@ -63,7 +63,6 @@ pub fn PoolList.get(self, at: Size) -> read Pool {
   if at >= @pools_in_blocks { return @light[at - @pools_in_blocks] }
 
   (block, start) = @block_with(at)
-  proof splits_around(@blocks, block)
   @blocks[block].pools[at - start]
 }
 
@@ -158,7 +157,6 @@ fn PoolList.store_heavier_half(edit self) {
   lighter = @light.split_off(@light.size / 2)
   @pools_in_blocks += @light.size
   @blocks.push(Block(replace(edit @light, lighter)))
-  prove flat(@blocks) + @light == flat(old @blocks) + old @light
 }
 
 // Returns the position of the pool that now has the added trips.
@@ -291,7 +289,6 @@ fn AtRisk.take_in(edit self, next: [Pool], pools: ProofOnly<List<Pool>>) -> Bool
 
     if @leaves_out(pool.share()) { return false }
     prove pools[@first - 1..] == [pool] + pools[@first..]
-    proof later_pools_fit(pools, @first - 1)
     @first -= 1
     @count += pool.trips.size
     @weight += pool.weight
@@ -307,7 +304,6 @@ pub fn PoolList.gather(edit self, first: Size) {
   if first >= @pools_in_blocks { return }
 
   (at, start) = @block_with(first)
-  proof flat_map_join(@blocks[..at], @blocks[at..], block => block.pools)
   @light = @blocks[at..].flat_map(block => block.pools) + @light
   @blocks.truncate(at)
   @pools_in_blocks = start
@@ -349,14 +345,6 @@ pub fn PoolList.remove_and_join(edit self, first: Size, loser: Size, seat: Size)
   claim is_joined(result, first, loser, (old self).items(), @items())
 
   removed = remove_and_join(edit @light, first - @pools_in_blocks, loser - @pools_in_blocks, seat)
-  proof joins_in_whole(
-    removed,
-    first - @pools_in_blocks,
-    loser - @pools_in_blocks,
-    flat(@blocks),
-    old @light,
-    @light,
-  )
   removed
 }
 

@@ -11,8 +11,6 @@ proof fn splits_around(blocks: [Block], at: Int) {
 proof fn ends_with_last_block(blocks: [Block], added: Pool) {
   require blocks.size == 0 or blocks[blocks.size - 1].outweighs(added)
   claim flat(blocks).size == 0 or flat(blocks)[flat(blocks).size - 1].outweighs(added)
-
-  splits_around(blocks, blocks.size - 1)
 }
 
 proof fn adds_to_whole(
@@ -27,26 +25,6 @@ proof fn adds_to_whole(
   require heavier.size == 0 or heavier[heavier.size - 1].outweighs(added)
   require lighter.size == 0 or at < before.size
   claim is_added_at(heavier.size + at, added, heavier + before + lighter, heavier + after + lighter)
-}
-
-proof fn joins_in_whole(
-  removed: Trip,
-  first: Int,
-  loser: Int,
-  heavier: [Pool],
-  before: [Pool],
-  after: [Pool],
-) {
-  require is_joined(removed, first, loser, before, after)
-  claim is_joined(
-    removed,
-    heavier.size + first,
-    heavier.size + loser,
-    heavier + before,
-    heavier + after,
-  )
-
-  prove (heavier + before)[heavier.size + first..] == before[first..]
 }
 
 proof fn later_pools_fit(pools: [Pool], first: Int) {

@@ -163,7 +163,6 @@ proof fn free_trip_holds_every_ticket(reservoir: Reservoir, found: AtRisk) {
   if pools.find_where(pool => pool.weight == 0) is some(free) {
     prove free == pools.size - 1
     tickets_are_in_turn(pools, found, free)
-    every_ticket_is_held(pools, found)
     prove tickets_of(pools[free], found) >= found.weight
   }
 }
@@ -189,8 +188,6 @@ proof fn heavier_is_safe(reservoir: Reservoir, found: AtRisk, cents: Int, kept: 
     if (cents + 1) * (found.count - 1) <= found.weight {
       at_or_below_threshold(reservoir.pools(), found, cents + 1)
     }
-
-    prove kept.weight * (found.count - 1) > found.weight
   }
 }
 
@@ -256,6 +253,4 @@ proof fn joining_loses_one_copy(
     after.sum(pool => pool.copies(id))
       == before.sum(pool => pool.copies(id)) - Int(id == removed.id)
   }
-
-  prove after == before[..first] + [after[first]]
 }

@@ -279,7 +279,6 @@ pub fn Sample.shrink(edit self, edit rng: Rng) {
   @update_ranking()
   while @ranking.is_empty() {
     decreases @markets.values().sum(each => each.places_set_aside())
-    invariant @stale is none
 
     @release_cheapest()
   }

@@ -113,42 +113,7 @@ pub proof fn needs_are_met(held: Sample) {
         >= places_needed(held.added, name, held.guaranteed, held.keep_from)
     } by {
       weight_needs_a_place(held.markets.values()[at])
-      prove holds_no_more(held.added, name, held.markets.values()[at], false)
-      prove places_of(held.markets, name) == held.markets.values()[at].places
     }
-
-    met_needs_add_up(
-      held.added,
-      held.markets.keys(),
-      held.markets.values(),
-      held.guaranteed,
-      held.keep_from,
-    )
-  }
-}
-
-proof fn met_needs_add_up(
-  rows: [Row],
-  names: [Text],
-  markets: [Market],
-  guaranteed: Int,
-  keep_from: Int,
-) {
-  require names.size == markets.size
-  require every at, name in names {
-    markets[at].places >= places_needed(rows, name, guaranteed, keep_from)
-  }
-
-  claim markets.sum(each => each.places) >= size_needed(rows, names, guaranteed, keep_from)
-
-  if names.size > 0 {
-    met_needs_add_up(
-      rows,
-      names[..names.size - 1],
-      markets[..names.size - 1],
-      guaranteed,
-      keep_from,
-    )
   }
 }
 
