@@ -131,7 +131,7 @@ export fn Sampler.push(edit self, id: Int, market: Str, fare: Int) fails Refusal
   if fare > @spare_cents() { fail :total_too_large }
 
   @sample.add(market, Trip { id, fare }, fare)
-  if @sample.places() > @size { @sample.shrink(edit @rng) }
+  if @sample.places() > @size { @sample.shrink(edit @rng, more_to_drop: false) }
 }
 
 // Takes in rows that other samplers returned from `close_period`. If any is refused, nothing
@@ -195,7 +195,7 @@ export fn Sampler.merge(edit self, rows: [Row]) fails RefusedRow {
       and @sample.keep_from == old @sample.keep_from
     invariant thresholds_stay_low(@sample, @size) and releases_only_if_full(@sample, @size)
 
-    @sample.shrink(edit @rng)
+    @sample.shrink(edit @rng, more_to_drop: @sample.places() - 1 > @size)
   }
 
   if rows.first() is some(first) { @merge_marks.add(first.id) }

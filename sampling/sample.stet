@@ -267,7 +267,7 @@ spec fn Sample.can_spare_free_trip(self) -> Bool {
 
 // Gives up a place. If no sampled trip can go, the dear trips don't all fit, so the cheapest are
 // sampled too. That keeps the size, the totals and the guarantees, which come before the amount.
-pub fn Sample.shrink(edit self, edit rng: Rng) {
+pub inline fn Sample.shrink(edit self, edit rng: Rng, more_to_drop: Bool) {
   proved require @ids.size > @markets.size * @guaranteed
   spec spare_places = old @ids.size - old @markets.size * old @guaranteed
 
@@ -283,7 +283,7 @@ pub fn Sample.shrink(edit self, edit rng: Rng) {
     @release_cheapest()
   }
 
-  @drop_one(edit rng)
+  @drop_one(edit rng, more_to_drop)
 
   // A trim visits every trip, so it waits for enough drops to pay for that.
   if @drops_since_trim < 4 * @ids.size + least_drops_per_trim {
@@ -352,7 +352,7 @@ fn Sample.release_cheapest(edit self) {
 
 // Takes a place from the market with the lowest threshold, among those that can spare one. That
 // keeps their thresholds close, so a fare has much the same chance in any of them.
-fn Sample.drop_one(edit self, edit rng: Rng) {
+inline fn Sample.drop_one(edit self, edit rng: Rng, more_to_drop: Bool) {
   proved require not @ranking.is_empty() and @stale is none
   claim @ids.size == old @ids.size - 1 and @markets.size == old @markets.size
   claim @added == old @added and @guaranteed == old @guaranteed and @crowded_at == old @crowded_at
@@ -390,8 +390,15 @@ fn Sample.drop_one(edit self, edit rng: Rng) {
     prove before.sum(each => each.copies(dropped.id)) >= before[at].copies(dropped.id)
   }
 
+  // The next drop would need this rank anyway. Finding it here overlaps the fetch of the dropped
+  // trip, which is slow in a large merge.
+  if more_to_drop {
+    @ranking.set(at, rank(@markets.value_at(at), @guaranteed))
+  } else {
+    @stale = at
+  }
+
   @ids.swap_remove(dropped.id)
-  @stale = at
   if @keep_from > 0 {
     @dear_ranking.set(at, dear_rank(@markets.value_at(at), @guaranteed))
   }
