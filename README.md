@@ -139,7 +139,11 @@ The margin only knows the rows that were kept. It covers less often if much of a
 ## How it works
 Each market is a VarOpt sample, worked in whole numbers ([reservoir.stet](sampling/reservoir.stet)). Fares above a threshold are kept as they are. A smaller one survives with a chance of fare / threshold, and takes the threshold as its weight. When the table is over its size, the market with the lowest threshold gives up a place, unless it's down to its guarantee ([sample.stet](sampling/sample.stet)). While a market is gaining places, its newest trips have a better chance than its older ones had, and their weights are lower to match. A trip near the end of a period may even be sure of its place, so always estimate with the weights. Dear trips are set aside from all of this, unless they don't fit ([market.stet](sampling/market.stet)).
 
-A push from Go takes about 0.3 µs, with 10,000 rows and 300 markets. With 10,000 rows, the job uses 20 MB for a million trips or for 300 million. The time grows with the number of different weights that one market holds: with 100,000 rows in one market, and no two fares alike, a push took 3 to 9 µs.
+A push from Go takes about 0.3 µs, with 10,000 rows and 300 markets. With 10,000 rows, the job uses 20 MB for a million trips or for 300 million.
+
+A million trips whose fares all differ take 1 to 2 s to push into 500,000 rows, or to merge in one call. They can take about 3 s if the fares are very close together for their size. The time for each trip still grows slowly with the number of different weights that one market holds, which are kept in blocks ([pool_list.stet](sampling/pool_list.stet)).
+
+A sampler frees the room of dropped trips as it goes. The library's heap keeps its small blocks, so after a merge that swells it, the Go package moves the sampler to a new one.
 
 ## What's proved, and what's tested
 These are proved of one Stet sampler, for every seed and any series of pushes, merges and periods. They cover the trips and rows that it's given. What they add up to across several workers is only tested. The claims are in [trip_sampler.stet](trip_sampler.stet).
@@ -184,7 +188,8 @@ These are only tested.
 - Each trip's weight is right on average, also after room shifts and after merges, even of samplers that share a seed. Tests average 4,000 seeds on each of 13 small feeds, and on 6 of them with amounts, whether or not the dear trips fit.
 - Spare places end up shared among markets as their fares are.
 - When workers with the same settings are merged, the guarantees and the limits for very large fares hold for their whole feed, and all of its dear trips are kept if they fit.
-- With no amount, a seed gives the table that it gave before there was such a setting. Tests compare a small merged table, and the job's, with recorded ones.
+- With no amount, a seed gives the table that it gave before there was such a setting. Tests compare a small merged table, and the job's, with recorded ones. They also compare 40 drawn ones that have many different fares, with and without amounts.
+- Feeds of different fares take under 5 s, whether they rise, fall or are scattered.
 - When workers with any settings are merged, a market that ends short of its guarantee has all of the paid trips from the feeds of those that were accepted.
 - A merged row never ends up lighter than it came.
 - If a period drops a paid trip, it ends with free trips only in guaranteed places.
@@ -194,5 +199,7 @@ These are only tested.
 - On 120 drawn feeds and settings, with 200 seeds each, the line for fares over $30 seldom misleads. On the 60 with small guarantees and amounts, it looks exact and isn't on at most 10 seeds. On the 60 with a dominant market or an ill-matched worker, it misses the truth without being rough on at most 22.
 - The groups that are rounded up are those with the largest fractions, and the rows' order changes no group's estimate and no margin.
 - All of the Go code, including goroutines that share a sampler.
+
+`stet test --scripts` runs the tests, and [slow/at_scale.sh](slow/at_scale.sh) runs the long ones with more seeds and trips.
 
 The Go package checks on every call that the names of markets and groups are UTF-8, and that the sampler hasn't been freed. It checks a merge's names first, so it reports a bad name even if an earlier row has another fault. An estimate names the first faulty row, whatever its fault.
