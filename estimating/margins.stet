@@ -42,7 +42,7 @@ type Market {
 
 pub type Markets {
   by_name: Map<Text, Market>,
-  // The same, for the whole table.
+  // The weight of the whole table's heaviest thinned row, or 0 if it has none.
   heaviest: Int,
   pub readonly all_rows: ProofOnly<List<ValuedRow>>,
 }

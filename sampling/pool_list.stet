@@ -304,9 +304,24 @@ pub fn PoolList.gather(edit self, first: Size) {
   if first >= @pools_in_blocks { return }
 
   (at, start) = @block_with(first)
-  @light = @blocks[at..].flat_map(block => block.pools) + @light
-  @blocks.truncate(at)
+  var light = pools_of(@blocks.split_off(at))
+  light.append(@light.take())
+  @light = light
   @pools_in_blocks = start
+}
+
+// One pool may hold most of the sample, so this moves the pools where `flat_map` would copy them.
+fn pools_of(take blocks: List<Block>) -> List<Pool> {
+  claim result == flat(old blocks)
+
+  var pools = List<Pool>()
+  for at, block in take blocks {
+    invariant pools == flat((old blocks)[..at])
+
+    pools.append(block.pools)
+  }
+
+  pools
 }
 
 pub spec fn PoolList.has_gathered(self, first: Int) -> Bool { first >= @pools_in_blocks }
