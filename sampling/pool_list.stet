@@ -315,11 +315,7 @@ fn pools_of(take blocks: List<Block>) -> List<Pool> {
   claim result == flat(old blocks)
 
   var pools = List<Pool>()
-  for at, block in take blocks {
-    invariant pools == flat((old blocks)[..at])
-
-    pools.append(block.pools)
-  }
+  for block in take blocks { pools.append(block.pools) }
 
   pools
 }
