@@ -219,7 +219,7 @@ func (s *Sampler) Merge(rows []Row) error {
 // back its small blocks, and a merge can briefly need one for each row.
 func (s *Sampler) renewSwollenHeap() {
 	// A copy's lists are full, so it may double at once. That mustn't cause another copy.
-	if s.state.heap.size <= 3*s.renewedSize+256<<10 {
+	if s.state.heap.size <= 3*s.renewedSize+64<<10 {
 		return
 	}
 	// If there's no memory for the copy, the original is unharmed, and stays.
