@@ -8,22 +8,6 @@ import (
 
 func bytesHeld(s *Sampler) int { return int(s.state.heap.size) }
 
-func sumsOf(rows []Row) (ids, weights int64) {
-	for _, row := range rows {
-		ids += row.ID
-		weights += row.Weight
-	}
-	return ids, weights
-}
-
-func asRows(feed []Trip) []Row {
-	rows := make([]Row, len(feed))
-	for i, trip := range feed {
-		rows[i] = Row{trip, trip.Fare}
-	}
-	return rows
-}
-
 func TestAtScaleWorkersWithTheirOwnMarketsLeaveLittleMemory(t *testing.T) {
 	t.Parallel()
 	merged := newSampler(t, 10_000, 20)
@@ -60,9 +44,7 @@ func TestASamplerCarriesOnInANewHeap(t *testing.T) {
 		if held := bytesHeld(s); held >= 100_000 {
 			t.Errorf("the sampler holds %d bytes, want under 100 KB", held)
 		}
-		if overflowed, err := s.DearTripsOverflowed(); !overflowed || err != nil {
-			t.Errorf("got %v and error %v, want an overflow", overflowed, err)
-		}
+		expectOverflow(t, s, true)
 		expectError(t, s.Merge(rows[:1]), ErrDuplicateTrip)
 		expectError(t, s.Push(Trip{-1, "bay", 7}), nil)
 	})
@@ -85,16 +67,16 @@ func TestAtScaleMemoryDependsOnlyOnSizeMarketsAndMerges(t *testing.T) {
 		pushesInThree := random.IntN(4)
 		onePeriod(t, settings, func(s *Sampler) {
 			merges := 0
-			for burst := range int64(60) {
-				market := strconv.Itoa(random.IntN(markets))
-				least, spread := random.Int64N(1<<(burst/2)), int64(1)<<random.IntN(20)
-				feed := feedOf(random.Int64N(1<<(10+random.IntN(6))), func(at int64) Trip {
-					return Trip{burst<<32 + at, market, least + random.Int64N(spread)}
-				})
+			for number := range int64(60) {
+				feed := burst{
+					number: number,
+					market: random.IntN(markets),
+					least:  random.Int64N(1 << (number / 2)),
+					spread: 1 << random.IntN(20),
+					trips:  random.Int64N(1 << (10 + random.IntN(6))),
+				}.draw(random)
 				if random.IntN(3) < pushesInThree {
-					for _, trip := range feed {
-						expectError(t, s.Push(trip), nil)
-					}
+					pushAll(t, s, feed)
 				} else {
 					expectError(t, s.Merge(asRows(feed)), nil)
 					merges++

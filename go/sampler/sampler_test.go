@@ -5,35 +5,9 @@ import (
 	"fmt"
 	"maps"
 	"math"
-	"math/rand/v2"
-	"slices"
 	"sync"
 	"testing"
 )
-
-func newSampler(t testing.TB, size, guaranteed int) *Sampler {
-	t.Helper()
-	s, err := New(Settings{Size: size, Guaranteed: guaranteed, Seed: 1})
-	if err != nil {
-		t.Fatal(err)
-	}
-	t.Cleanup(s.Free)
-	return s
-}
-
-func expectError(t *testing.T, got, want error) {
-	t.Helper()
-	if !errors.Is(got, want) {
-		t.Errorf("got error %v, want %v", got, want)
-	}
-}
-
-func expectRows(t *testing.T, s *Sampler, want ...Row) {
-	t.Helper()
-	if got, err := s.ClosePeriod(); err != nil || !slices.Equal(got, want) {
-		t.Errorf("got %v and error %v, want %v", got, err, want)
-	}
-}
 
 func TestBadSettings(t *testing.T) {
 	_, err := New(Settings{Size: 10})
@@ -164,9 +138,7 @@ func TestSharedSamplersLoseNoCent(t *testing.T) {
 			for fare := int64(1); fare <= tripsEach; fare++ {
 				expectError(t, busy.Push(Trip{g*tripsEach + fare, market, fare}), nil)
 				if fare%500 == 0 {
-					if overflowed, err := busy.DearTripsOverflowed(); overflowed || err != nil {
-						t.Errorf("with no amount, got %v and error %v", overflowed, err)
-					}
+					expectOverflow(t, busy, false)
 					rows, err := busy.ClosePeriod()
 					expectError(t, errors.Join(err, merged.Merge(rows)), nil)
 				}
@@ -183,19 +155,5 @@ func TestSharedSamplersLoseNoCent(t *testing.T) {
 	}
 	if len(rows) != 50 || !maps.Equal(got, want) {
 		t.Errorf("got %d rows with totals %v, want 50 with %v", len(rows), got, want)
-	}
-}
-
-func BenchmarkPush(b *testing.B) {
-	markets := make([]string, 300)
-	for i := range markets {
-		markets[i] = fmt.Sprint("market ", i)
-	}
-	s := newSampler(b, 10_000, 5)
-	random := rand.New(rand.NewPCG(1, 2))
-	for id := int64(0); b.Loop(); id++ {
-		if err := s.Push(Trip{id, markets[random.IntN(len(markets))], 500 + random.Int64N(5000)}); err != nil {
-			b.Fatal(err)
-		}
 	}
 }

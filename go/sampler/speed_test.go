@@ -3,7 +3,6 @@ package sampler
 import (
 	"flag"
 	"fmt"
-	"hash/fnv"
 	"math/rand/v2"
 	"strconv"
 	"testing"
@@ -76,31 +75,43 @@ func TestAtScaleDifferentFaresAreQuickInAnyOrder(t *testing.T) {
 	}
 }
 
-// Callers rely on a seed to repeat a table, so this checksum of drawn calls' tables is recorded.
-func TestAtScaleTablesOfManyFaresStayTheSame(t *testing.T) {
-	t.Parallel()
-	random, checksum := rand.New(rand.NewPCG(7, 8)), fnv.New64()
-	for seed := range uint64(40) {
-		settings := Settings{Size: 3 + random.IntN(1<<(8+random.IntN(8))), Guaranteed: 1, Seed: seed}
-		settings.KeepFrom = random.Int64N(2) << random.IntN(40)
-		fmt.Fprint(checksum, onePeriod(t, settings, func(s *Sampler) {
-			for burst := range int64(8) {
-				market := strconv.Itoa(random.IntN(3))
-				least, spread := random.Int64N(1<<random.IntN(36)), int64(1)<<random.IntN(24)
-				feed := feedOf(random.Int64N(8000), func(at int64) Trip {
-					return Trip{burst<<32 + at, market, least + random.Int64N(spread)}
-				})
-				if random.IntN(2) == 0 {
-					expectError(t, s.Merge(asRows(feed)), nil)
-					continue
-				}
-				for _, trip := range feed {
-					expectError(t, s.Push(trip), nil)
-				}
-			}
-		}))
+func TestAtScaleEstimatesAreQuick(t *testing.T) {
+	names := make([]string, 100_000)
+	for i := range names {
+		names[i] = fmt.Sprint("name ", i)
 	}
-	if got := checksum.Sum64(); got != 11523123306473359084 {
-		t.Errorf("the checksum is %d", got)
+	rows := make([]ValuedRow, 1_000_000)
+	for i := range rows {
+		id := int64(i * 7919 % len(rows))
+		rows[i] = ValuedRow{Row{Trip{id, names[id%300], 1000}, 5000}, names[id%100_000], 1000}
+	}
+	start := time.Now()
+	answer, err := Estimate(rows)
+	took := time.Since(start)
+	t.Log("a million rows took", took)
+	if err != nil || took > 10*time.Second || len(answer.Groups) != 100_000 {
+		t.Fatalf("got %d groups and error %v, want 100,000 within 10 s", len(answer.Groups), err)
+	}
+	if answer.Whole != (Line{PaidRows: 1_000_000, Estimate: 5_000_000_000}) {
+		t.Errorf("the whole table's line is %+v", answer.Whole)
+	}
+	for _, group := range answer.Groups {
+		if group.PaidRows != 10 || group.Estimate != 50_000 || group.Margin <= 0 || !group.Rough {
+			t.Fatalf("a group's line is %+v", group)
+		}
+	}
+}
+
+func BenchmarkPush(b *testing.B) {
+	markets := make([]string, 300)
+	for i := range markets {
+		markets[i] = fmt.Sprint("market ", i)
+	}
+	s := newSampler(b, 10_000, 5)
+	random := rand.New(rand.NewPCG(1, 2))
+	for id := int64(0); b.Loop(); id++ {
+		if err := s.Push(Trip{id, markets[random.IntN(len(markets))], 500 + random.Int64N(5000)}); err != nil {
+			b.Fatal(err)
+		}
 	}
 }

@@ -9,36 +9,7 @@ import (
 
 var seeds = flag.Uint64("seeds", 100, "seeds to try on each long feed (slow/at_scale.sh tries 1,000)")
 
-func usualFare(id int64) int64 { return 500 + id*7919%4001 }
-
-func feedOf(trips int64, tripFor func(id int64) Trip) []Trip {
-	feed := make([]Trip, trips)
-	for id := range trips {
-		feed[id] = tripFor(id)
-	}
-	return feed
-}
-
-func sampleOf(t *testing.T, feed []Trip, settings Settings) []Row {
-	return onePeriod(t, settings, func(s *Sampler) {
-		for _, trip := range feed {
-			if err := s.Push(trip); err != nil {
-				t.Fatal(err)
-			}
-		}
-	})
-}
-
-// faresWhere puts the trips that match in the group "true".
-func faresWhere(matches func(Trip) bool) question {
-	return question{groupOf: func(trip Trip) string { return strconv.FormatBool(matches(trip)) }, value: fareOf}
-}
-
 var faresOver3000 = faresWhere(func(trip Trip) bool { return trip.Fare > 3000 })
-
-func covers(line Line, truth int64) bool {
-	return line.Estimate-line.Margin <= truth && truth <= line.Estimate+line.Margin
-}
 
 func TestAtScaleMarketsOfOneRowHaveAMargin(t *testing.T) {
 	t.Parallel()
@@ -98,27 +69,12 @@ func TestAtScaleALargeMarketWithFewRowsMakesLinesRough(t *testing.T) {
 	}
 }
 
-// mergedSampleOf deals the feed by turns to workers with these settings, and merges their tables.
-// Their seeds are 1,000, 2,000 and so on more than that of the sampler that merges them.
-func mergedSampleOf(t *testing.T, feed []Trip, merged Settings, workers ...Settings) []Row {
-	var rows []Row
-	for worker, settings := range workers {
-		var own []Trip
-		for at := worker; at < len(feed); at += len(workers) {
-			own = append(own, feed[at])
-		}
-		settings.Seed = merged.Seed + 1000*uint64(worker+1)
-		rows = append(rows, sampleOf(t, own, settings)...)
-	}
-	return onePeriod(t, merged, func(s *Sampler) { expectError(t, s.Merge(rows), nil) })
-}
-
 func TestAtScaleAnIllMatchedWorkerMakesLinesRough(t *testing.T) {
 	t.Parallel()
 	feed := feedOf(100_000, func(id int64) Trip { return Trip{id, "metro", usualFare(id)} })
 	for seed := uint64(1); seed <= *seeds; seed++ {
 		settings := Settings{Size: 1000, Guaranteed: 20, Seed: seed}
-		table := mergedSampleOf(t, feed, settings, settings, Settings{Size: 1000, Guaranteed: 20, KeepFrom: 4400})
+		table := sampleOf(t, feed, settings, settings, Settings{Size: 1000, Guaranteed: 20, KeepFrom: 4400})
 		if line := lineOf(faresOver3000.ask(t, table), "true"); !line.Rough || seed == 1 && line.Estimate != 71_017_342 {
 			t.Fatalf("seed %d gives %+v", seed, line)
 		}
@@ -130,13 +86,6 @@ type survey struct {
 	feed     []Trip
 	settings Settings
 	workers  []Settings
-}
-
-func (s survey) table(t *testing.T) []Row {
-	if s.workers == nil {
-		return sampleOf(t, s.feed, s.settings)
-	}
-	return mergedSampleOf(t, s.feed, s.settings, s.workers...)
 }
 
 // drawSurvey often leaves markets few thinned rows, by a small guarantee or by an amount.
@@ -176,7 +125,8 @@ func drawUnevenSurvey(random *rand.Rand) survey {
 func (s survey) misleads(t *testing.T, isTrusted func(Line) bool) (times int) {
 	truth := faresOver3000.truth(s.feed, "true")
 	for s.settings.Seed = range uint64(200) {
-		for _, group := range faresOver3000.ask(t, s.table(t)).Groups {
+		table := sampleOf(t, s.feed, s.settings, s.workers...)
+		for _, group := range faresOver3000.ask(t, table).Groups {
 			if group.Name == "true" && isTrusted(group.Line) && !covers(group.Line, truth) {
 				times++
 			}
