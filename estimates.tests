@@ -75,6 +75,18 @@ test "the groups with the largest fractions go up" {
   expect estimates_of(rows) == [value, 2 * value, value, 4 * value]
 }
 
+test "a half goes up, and of two groups that tie, so does the first" {
+  up = [metro(1, 2, 3, "a", 1)]
+  down = [metro(1, 2, 3, "a", -1)]
+  expect estimates_of(up) == [2, 2] and estimates_of(down) == [-1, -1]
+  for rows in [up, down] {
+    expect margins_of(rows) == [2, 2] and roughness_of(rows) == [true, true]
+  }
+
+  expect estimates_of([metro(1, 2, 3, "b", 1), metro(2, 2, 3, "a", 1)]) == [2, 1, 3]
+  expect estimates_of([metro(1, 2, 3, "b", -1), metro(2, 2, 3, "a", -1)]) == [-1, -2, -3]
+}
+
 test "thirds that make a whole number are estimated as that number" {
   rows = [metro(1, 3, 4, "a", 1), metro(2, 3, 5, "a", 1), metro(3, 10, 14, "b", 1)]
   expect estimates_of(rows) == [3, 1, 4]

@@ -1,7 +1,6 @@
 package sampler
 
 import (
-	"errors"
 	"fmt"
 	"math"
 	"math/big"
@@ -27,15 +26,6 @@ func expectLines(t *testing.T, rows []ValuedRow, whole Line, groups ...GroupLine
 	t.Helper()
 	if got, err := Estimate(rows); err != nil || got.Whole != whole || !slices.Equal(got.Groups, groups) {
 		t.Errorf("got %v and error %v, want %v and %v", got, err, groups, whole)
-	}
-}
-
-func expectFaultyRow(t *testing.T, rows []ValuedRow, index int, reason error) {
-	t.Helper()
-	got, err := Estimate(rows)
-	var refused *RowError
-	if !errors.As(err, &refused) || *refused != (RowError{index, reason}) || got.Groups != nil || got.Whole != (Line{}) {
-		t.Errorf("got %v and error %v, want no lines and row %d: %v", got, err, index, reason)
 	}
 }
 
@@ -117,6 +107,20 @@ func TestEstimateNamesTheFirstFaultyRow(t *testing.T) {
 			rows[0].Value = math.MaxInt64 // A faulty row comes before a share that's too large.
 			expectFaultyRow(t, rows, 1, reason)
 		}
+	}
+}
+
+func TestARowWithSeveralFaultsIsRefusedForTheFirst(t *testing.T) {
+	sound := ValuedRow{Row{Trip{1, "metro", 500}, 500}, "a", 1}
+	for reason, faulty := range map[error]ValuedRow{
+		ErrMarketNotUTF8:    {Row{Trip{1, "\xff", -1}, -2}, "\xff", 1},
+		ErrGroupNotUTF8:     {Row{Trip{1, "metro", -1}, -2}, "\xff", 1},
+		ErrNegativeFare:     {Row{Trip{1, "metro", -1}, -2}, "a", 1},
+		ErrWeightBelowFare:  {Row{Trip{1, "metro", 0}, -2}, "a", 1},
+		ErrDuplicateTrip:    {Row{Trip{1, "metro", 0}, 5}, "a", 1},
+		ErrFreeRowHasWeight: {Row{Trip{2, "metro", 0}, 5}, "a", 1},
+	} {
+		expectFaultyRow(t, []ValuedRow{sound, faulty}, 1, reason)
 	}
 }
 

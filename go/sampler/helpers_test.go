@@ -17,6 +17,24 @@ func expectError(t *testing.T, got, want error) {
 	}
 }
 
+func expectRowError(t *testing.T, got error, index int, reason error) {
+	t.Helper()
+	var refused *RowError
+	if !errors.As(got, &refused) || *refused != (RowError{index, reason}) {
+		t.Errorf("got error %v, want row %d: %v", got, index, reason)
+	}
+}
+
+// expectFaultyRow expects Estimate to refuse the rows.
+func expectFaultyRow(t *testing.T, rows []ValuedRow, index int, reason error) {
+	t.Helper()
+	got, err := Estimate(rows)
+	expectRowError(t, err, index, reason)
+	if got.Groups != nil || got.Whole != (Line{}) {
+		t.Errorf("got %v, want no lines", got)
+	}
+}
+
 // expectRows closes the sampler's period.
 func expectRows(t *testing.T, s *Sampler, want ...Row) {
 	t.Helper()

@@ -54,25 +54,43 @@ func TestRefusalsChangeNothing(t *testing.T) {
 		ErrMarketNotUTF8:  {3, "\xff", 100},
 	} {
 		expectError(t, s.Push(trip), want)
-
-		err := s.Merge([]Row{good, {trip, trip.Fare}})
-		expectError(t, err, want)
-		var refused *RowError
-		if !errors.As(err, &refused) || refused.Index != 1 {
-			t.Errorf("%v doesn't name row 1", err)
-		}
+		expectRowError(t, s.Merge([]Row{good, {trip, trip.Fare}}), 1, want)
 	}
 	expectError(t, s.Merge([]Row{{Trip: good.Trip}}), ErrWeightBelowFare)
 	expectRows(t, s, first)
 }
 
+// Each trip has its own fault, and most of those that come after it.
+func TestATripWithSeveralFaultsIsRefusedForTheFirst(t *testing.T) {
+	held := Row{Trip{1, "metro", 900}, 900}
+	s := newSampler(t, 1, 1)
+	expectError(t, s.Push(held.Trip), nil)
+	for _, refused := range []struct {
+		trip   Trip
+		reason error
+	}{
+		{Trip{1, "\xff", -1}, ErrMarketNotUTF8},
+		{Trip{1, "bay", -1}, ErrNegativeFare},
+		{Trip{1, "bay", math.MaxInt64}, ErrDuplicateTrip},
+		{Trip{2, "bay", math.MaxInt64}, ErrTooManyMarkets},
+		{Trip{2, "metro", math.MaxInt64}, ErrTotalTooLarge},
+	} {
+		expectError(t, s.Push(refused.trip), refused.reason)
+		expectRowError(t, s.Merge([]Row{{refused.trip, refused.trip.Fare}}), 0, refused.reason)
+	}
+	expectRows(t, s, held)
+}
+
+func TestAMergeChecksEveryNameFirstButAnEstimateDoesNot(t *testing.T) {
+	rows := []Row{{Trip{1, "metro", -1}, 0}, {Trip{2, "\xff", 500}, 500}}
+	expectRowError(t, newSampler(t, 10, 1).Merge(rows), 1, ErrMarketNotUTF8)
+	expectFaultyRow(t, []ValuedRow{{rows[0], "a", 1}, {rows[1], "a", 1}}, 0, ErrNegativeFare)
+}
+
 func TestTooFewRowsHasItsOwnError(t *testing.T) {
 	s := newSampler(t, 4, 2)
 	err := s.Merge([]Row{{Trip{4, "metro", 9000}, 9000}, {Trip{3, "ferry", 500}, 1500}})
-	var refused *RowError
-	if !errors.As(err, &refused) || *refused != (RowError{1, ErrTooFewRows}) {
-		t.Errorf("got error %v, want too few rows at row 1", err)
-	}
+	expectRowError(t, err, 1, ErrTooFewRows)
 	expectRows(t, s)
 }
 

@@ -7,6 +7,24 @@ import (
 	"testing"
 )
 
+// The merge is large enough to move the sampler to a new heap, which has to carry its draws on.
+func TestASeedGivesItsRecordedTableInEachPeriod(t *testing.T) {
+	s, err := New(Settings{Size: 4, Guaranteed: 2, Seed: 1, KeepFrom: 19_999})
+	if err != nil {
+		t.Fatal(err)
+	}
+	defer s.Free()
+
+	rows := asRows(feedOf(20_000, func(id int64) Trip { return Trip{id, "metro", id + 1} }))
+	bay := Row{Trip{-1, "bay", 7}, 7}
+	for _, drawn := range []Trip{{4750, "metro", 4751}, {15_785, "metro", 15_786}} {
+		expectError(t, s.Merge(rows), nil)
+		expectError(t, s.Push(bay.Trip), nil)
+		expectOverflow(t, s, false)
+		expectRows(t, s, rows[19_998], rows[19_999], Row{drawn, 199_970_001}, bay)
+	}
+}
+
 // Callers rely on a seed to repeat a table, so this checksum of drawn calls' tables is recorded.
 func TestAtScaleTablesOfManyFaresStayTheSame(t *testing.T) {
 	t.Parallel()
