@@ -14,9 +14,8 @@ import ./estimating/rounding { Amount, nearest_to, round_together, ticks_in_one 
 import ./estimating/shares { ValuedRow, share_in_ticks, sum_of_shares, ticks_in }
 import ./sampling/market { is_dear }
 import ./sampling/pool { Trip }
-import ./sampling/sample {
-  Places, Row, Sample, count_in, has_id, has_trip, needs_are_met, size_needed, standing, weight_in,
-}
+import ./sampling/row { Row, count_in, has_id, has_trip, size_needed, standing, weight_in }
+import ./sampling/sample { Places, Sample, needs_are_met }
 
 pub type BadSettings = no_guaranteed_place | guarantee_exceeds_size | negative_amount
 

@@ -3,60 +3,22 @@
 part sample_lemmas
 
 import random { Rng }
+import ./listing { is_kept, places_of, rows_of, total_of }
 import ./market {
   Market, capped, dear_fare_is_bounded, free_trip_can_go, is_dear, threshold_is_bounded,
   weight_needs_a_place,
 }
-import ./pool { Cents, Trip, WeightedTrip }
+import ./pool { Cents, Trip }
 import ./ranking { Ranking }
+import ./row {
+  Row, count_in, dear_in, has_id, has_trip, other_weight_in, places_needed, size_needed, standing,
+  weight_in,
+}
 
 pub type Places = Int where it >= 1
 
 // Trimming a small sample more often than this would cost more time than the memory is worth.
 const least_drops_per_trim = 1000
-
-// A sampled trip. `weight` is the fares that it stands for, including its own. Both are in cents.
-pub data Row { id: Int, market: Text, fare: Int, weight: Int }
-
-pub spec fn weight_in(rows: [Row], market: Str) -> Int {
-  rows.sum(row => if row.market == market { row.weight } else { 0 })
-}
-
-pub spec fn count_in(rows: [Row], market: Str) -> Int { rows.count(row => row.market == market) }
-
-pub spec fn has_id(rows: [Row], id: Int) -> Bool {
-  any row in rows { row.id == id }
-}
-
-// Whether one of the rows is this trip, with the same id, market and fare.
-pub spec fn has_trip(rows: [Row], id: Int, market: Str, fare: Int) -> Bool {
-  any row in rows { row.id == id and row.market == market and row.fare == fare }
-}
-
-spec fn dear_in(rows: [Row], market: Str, keep_from: Int) -> Int {
-  rows.count(row => row.market == market and is_dear(row.fare, keep_from))
-}
-
-spec fn other_weight_in(rows: [Row], market: Str, keep_from: Int) -> Int {
-  rows.sum(row => {
-    if row.market == market and not is_dear(row.fare, keep_from) { row.weight } else { 0 }
-  })
-}
-
-// The fewest places in which a market can have its guarantee, each of its dear rows as it came, and
-// one more row to carry any weight that the others have.
-pub spec fn places_needed(rows: [Row], market: Str, guaranteed: Int, keep_from: Int) -> Int {
-  max(
-    min(guaranteed, count_in(rows, market)),
-    dear_in(rows, market, keep_from) + Int(other_weight_in(rows, market, keep_from) > 0),
-  )
-}
-
-// What a row counts as, toward being very large. That's its weight if there's no amount. Otherwise
-// dear rows come first however light they are, so weight only counts up to the amount.
-pub spec fn standing(row: Row, keep_from: Int) -> Int {
-  max(row.fare, capped(row.weight, keep_from))
-}
 
 pub type Sample {
   pub readonly guaranteed: Places,
@@ -145,11 +107,6 @@ pub type Sample {
   claim 0 <= @drops_since_trim <= (4 << 56) + least_drops_per_trim
   claim every method { @keep_from == old @keep_from }
 
-// The size of the smallest table of these markets that has every dear row.
-pub spec fn size_needed(rows: [Row], markets: [Text], guaranteed: Int, keep_from: Int) -> Int {
-  markets.sum(market => places_needed(rows, market, guaranteed, keep_from))
-}
-
 // Whether a market has no more than it was given, and only samples weight that wasn't dear, unless
 // it has released a trip. Only a crowded sample does that.
 spec fn holds_no_more(added: [Row], market: Str, held: Market, is_crowded: Bool) -> Bool {
@@ -162,29 +119,10 @@ spec fn holds_no_more(added: [Row], market: Str, held: Market, is_crowded: Bool)
     }
 }
 
-// Whether the trip has a place, and the very weight that it came with.
-spec fn is_kept(markets: Map<Text, Market>, row: Row) -> Bool {
-  markets.get(row.market) is some(held) and keeps_row(held, row)
-}
-
-spec fn keeps_row(held: Market, row: Row) -> Bool {
-  row.fare >= 0
-    and row.weight >= 0
-    and held.keeps(WeightedTrip { trip: Trip { id: row.id, fare: row.fare }, weight: row.weight })
-}
-
 spec fn is_drawn_from(added: [Row], market: Str, held: Market) -> Bool {
   every trip: Trip {
     if held.has(trip) { has_trip(added, trip.id, market, trip.fare) }
   }
-}
-
-spec fn total_of(markets: Map<Text, Market>, market: Str) -> Int {
-  if markets.get(market) is some(held) { held.total } else { 0 }
-}
-
-spec fn places_of(markets: Map<Text, Market>, market: Str) -> Int {
-  if markets.get(market) is some(held) { held.places } else { 0 }
 }
 
 pub fn Sample.new(guaranteed: Places, keep_from: Cents) -> Sample {
@@ -417,62 +355,7 @@ pub fn Sample.rows(self, edit rng: Rng) -> List<Row> {
   claim every market: Text { weight_in(result, market) == total_of(@markets, market) }
   claim every market: Text { count_in(result, market) == places_of(@markets, market) }
 
-  var rows = List<Row>()
-  for at in 0..@markets.size {
-    invariant rows.size == @markets.values()[..at].sum(each => each.places)
-    invariant rows.sum(row => row.weight) == @markets.values()[..at].sum(each => each.total)
-    invariant every row in @added {
-      if is_before(@markets, row.market, at) and is_kept(@markets, row) { rows.has(row) }
-    }
-
-    invariant every id: Int {
-      rows.count(row => row.id == id) == @markets.values()[..at].sum(each => each.copies(id))
-    }
-
-    invariant every market: Text {
-      weight_in(rows, market)
-        == if is_before(@markets, market, at) { total_of(@markets, market) } else { 0 }
-    }
-
-    invariant every market: Text {
-      count_in(rows, market)
-        == if is_before(@markets, market, at) { places_of(@markets, market) } else { 0 }
-    }
-
-    rows.append(market_rows(@markets.key_at(at), @markets.value_at(at), edit rng))
-  }
-
-  rows
-}
-
-spec fn is_before(markets: Map<Text, Market>, market: Str, end: Int) -> Bool {
-  markets.position(market) is some(at) and at < end
-}
-
-fn market_rows(market: Str, held: Market, edit rng: Rng) -> List<Row> {
-  claim result.size == held.places and result.sum(row => row.weight) == held.total
-  claim every row in result {
-    row.market == market
-      and 0 <= row.fare <= row.weight
-      and held.has(Trip { id: row.id, fare: row.fare })
-  }
-
-  claim every row: Row {
-    if row.market == market and keeps_row(held, row) { result.has(row) }
-  }
-
-  claim every id: Int { result.count(row => row.id == id) == held.copies(id) }
-  claim every name: Text {
-    weight_in(result, name) == if name == market { held.total } else { 0 }
-  }
-
-  claim every name: Text {
-    count_in(result, name) == if name == market { held.places } else { 0 }
-  }
-
-  held.share_out(edit rng).map(kept => {
-    Row { id: kept.trip.id, market, fare: kept.trip.fare, weight: kept.weight }
-  })
+  rows_of(@markets, edit rng)
 }
 
 // Returns a market's threshold, or none if it can't spare a sampled trip's place.
