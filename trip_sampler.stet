@@ -130,7 +130,7 @@ export fn Sampler.push(edit self, id: Int, market: Str, fare: Int) fails Refusal
   if fare > @spare_cents() { fail :total_too_large }
 
   @sample.add(market, Trip { id, fare }, fare)
-  if @sample.places() > @size { @sample.shrink(edit @rng, more_to_drop: false) }
+  @sample.shrink_to(@size, edit @rng)
 }
 
 // Takes in rows that other samplers returned from `close_period`. If any is refused, nothing
@@ -185,18 +185,7 @@ export fn Sampler.merge(edit self, rows: [Row]) fails RefusedRow {
     @sample.add(row.market, Trip { id: row.id, fare: row.fare }, row.weight)
   }
 
-  while @sample.places() > @size {
-    decreases @sample.ids.size
-    invariant @sample.markets.size <= @size / @sample.guaranteed
-    invariant @sample.added == old @sample.added + rows
-    invariant min(@size, @sample.added.size) <= @sample.ids.size <= @sample.added.size
-    invariant @sample.guaranteed == old @sample.guaranteed
-      and @sample.keep_from == old @sample.keep_from
-    invariant thresholds_stay_low(@sample, @size) and releases_only_if_full(@sample, @size)
-
-    @sample.shrink(edit @rng, more_to_drop: @sample.places() - 1 > @size)
-  }
-
+  @sample.shrink_to(@size, edit @rng)
   if rows.first() is some(first) { @merge_marks.add(first.id) }
   @merges = proof_only(@merges + [rows])
 }

@@ -1,4 +1,4 @@
-// Finds the market with the lowest threshold in logarithmic time, as thresholds come and go.
+// Ranks markets by a number of cents, and finds the lowest in logarithmic time as those change.
 
 import ./pool { Cents }
 
@@ -20,8 +20,15 @@ pub spec fn Ranking.has(self, market: Int) -> Bool {
 }
 
 // This only has a meaning for a market that's ranked.
-pub spec fn Ranking.threshold_of(self, market: Int) -> Int {
+pub spec fn Ranking.cents_of(self, market: Int) -> Int {
   if @has(market) { @nodes[@nodes.size / 2 + market] } else { 0 }
+}
+
+// Whether this market is ranked, and no other is ranked lower.
+pub spec fn Ranking.is_lowest(self, market: Int) -> Bool {
+  @has(market) and every other: Int {
+    if @has(other) { @cents_of(market) <= @cents_of(other) }
+  }
 }
 
 pub fn Ranking.new() -> Ranking {
@@ -30,19 +37,19 @@ pub fn Ranking.new() -> Ranking {
   Ranking { nodes: [unranked, unranked] }
 }
 
-// Gives a market a threshold, or with none, takes it out of the ranking.
-pub fn Ranking.set(edit self, market: Size, threshold: Cents?) {
-  claim @has(market) == (threshold is not none)
+// Ranks a market at this many cents, or with none, takes it out of the ranking.
+pub fn Ranking.set(edit self, market: Size, rank: Cents?) {
+  claim @has(market) == (rank is not none)
   claim every other: Int { other == market or @has(other) == (old self).has(other) }
-  claim if threshold is some(cents) { @threshold_of(market) == cents }
+  claim if rank is some(cents) { @cents_of(market) == cents }
   claim every other: Int {
-    other == market or @threshold_of(other) == (old self).threshold_of(other)
+    other == market or @cents_of(other) == (old self).cents_of(other)
   }
 
   while market >= @width() { @widen() }
 
   var at = @width() + market
-  var lower = if threshold is some(cents) { u64(cents) } else { unranked }
+  var lower = if rank is some(cents) { u64(cents) } else { unranked }
   @nodes[at] = lower
 
   // Going all the way up is quicker than a test for where to stop, which is hard to predict.
@@ -56,18 +63,20 @@ pub fn Ranking.set(edit self, market: Size, threshold: Cents?) {
   }
 }
 
-pub fn Ranking.is_empty(self) -> Bool { @nodes[1] == unranked }
-
-// Returns the market with the lowest threshold, or the first of those that tie.
-pub fn Ranking.lowest(self) -> Size? {
-  claim (result is none) == @is_empty()
-  claim if result is some(market) { @has(market) }
-  claim if result is some(market) {
-    every other: Int {
-      if @has(other) { @threshold_of(market) <= @threshold_of(other) }
-    }
+pub fn Ranking.is_empty(self) -> Bool {
+  claim if result {
+    every market: Int { not @has(market) }
   }
 
+  prove every n in 1..@nodes.size { @nodes[1] <= @nodes[n] }
+
+  @nodes[1] == unranked
+}
+
+// Returns the market that's ranked lowest, or the first of those that tie.
+pub fn Ranking.lowest(self) -> Size? {
+  claim (result is none) == @is_empty()
+  claim if result is some(market) { @is_lowest(market) }
   claim if result is none {
     every market: Int { not @has(market) }
   }
@@ -92,7 +101,7 @@ fn Ranking.width(self) -> Size { @nodes.size / 2 }
 fn Ranking.widen(edit self) {
   claim @nodes.size == 2 * old @nodes.size
   claim every market: Int { @has(market) == (old self).has(market) }
-  claim every market: Int { @threshold_of(market) == (old self).threshold_of(market) }
+  claim every market: Int { @cents_of(market) == (old self).cents_of(market) }
 
   width = @width()
   var nodes = List.filled(4 * width, unranked)

@@ -3,13 +3,13 @@
 part sample_lemmas
 
 import random { Rng }
+import ./donors { Donors }
 import ./listing { is_kept, places_of, rows_of, total_of }
 import ./market {
   Market, capped, dear_fare_is_bounded, free_trip_can_go, is_dear, threshold_is_bounded,
   weight_needs_a_place,
 }
 import ./pool { Cents, Trip }
-import ./ranking { Ranking }
 import ./row {
   Row, count_in, dear_in, has_id, has_trip, other_weight_in, places_needed, size_needed, standing,
   weight_in,
@@ -28,14 +28,7 @@ pub type Sample {
   // The trips that have a place now.
   pub readonly ids: Set<Int> = Set(),
   pub readonly total: Cents = 0,
-  // Of the markets that have more than their guaranteed places, these can drop a sampled trip.
-  ranking: Ranking = Ranking(),
-  // The market that changed last, whose place in that ranking is out of date. A threshold can be
-  // slow to find, and isn't needed until a trip has to go.
-  stale: Size? = none,
-  // And these have a dear trip set aside. They're ranked by the lowest such fare. With no
-  // amount there are none, so pushes skip the upkeep.
-  dear_ranking: Ranking = Ranking(),
+  donors: Donors = Donors(),
   // How many places were filled when a dear trip was last released, or 0 if none has been.
   pub readonly crowded_at: Size = 0,
   // Lists keep the room of trips that were dropped, until they're trimmed.
@@ -61,19 +54,7 @@ pub type Sample {
   claim @total == @added.sum(row => row.weight)
   claim every market: Text { @markets.has(market) == (count_in(@added, market) > 0) }
   claim every market, held in @markets { is_drawn_from(@added, market, held) }
-  claim every at: Int {
-    @stale == at
-      or @ranking.has(at)
-        == (0 <= at < @markets.size
-          and @markets.value_at(at).places > @guaranteed
-          and @markets.value_at(at).can_drop())
-  }
-  claim every at in 0..@markets.size {
-    if @ranking.has(at) and @stale != at {
-      @markets.value_at(at).has_threshold(@ranking.threshold_of(at))
-    }
-  }
-  claim if @stale is some(at) { at < @markets.size }
+  claim @donors.are_true_of(@markets, @guaranteed)
   claim every row in @added {
     if standing(row, @keep_from) > @highest_threshold { is_kept(@markets, row) }
   }
@@ -87,17 +68,6 @@ pub type Sample {
   }
   claim every row in @added { 0 <= row.fare <= row.weight }
   claim every held in @markets.values() { held.keep_from == @keep_from }
-  claim every at: Int {
-    @dear_ranking.has(at)
-      == (0 <= at < @markets.size
-        and @markets.value_at(at).places > @guaranteed
-        and @markets.value_at(at).places_set_aside() > 0)
-  }
-  claim every at in 0..@markets.size {
-    if @dear_ranking.has(at) {
-      @markets.value_at(at).has_cheapest(@dear_ranking.threshold_of(at))
-    }
-  }
   claim every market, held in @markets { holds_no_more(@added, market, held, @crowded_at > 0) }
   claim @crowded_at <= size_needed(@added, @markets.keys(), @guaranteed, @keep_from)
   claim every row in @added {
@@ -133,8 +103,6 @@ pub fn Sample.new(guaranteed: Places, keep_from: Cents) -> Sample {
   Sample { guaranteed, keep_from }
 }
 
-pub fn Sample.places(self) -> Size { @ids.size }
-
 // Gives a trip a place of its own.
 pub fn Sample.add(edit self, market: Str, trip: Trip, weight: Cents) {
   require not @ids.has(trip.id), weight <= Int.max_value() - @total
@@ -152,9 +120,7 @@ pub fn Sample.add(edit self, market: Str, trip: Trip, weight: Cents) {
     @guaranteed,
     @keep_from,
   )
-  known = @markets.position(market)
-  if known != @stale { @update_ranking() }
-  at = known else @markets.position_or_insert(market, Market(@keep_from))
+  at = @markets.position(market) else @markets.position_or_insert(market, Market(@keep_from))
 
   // The prover finds this alone, but only after a search that's close to its limit.
   prove @markets.value_at(at).places <= @markets.values().sum(each => each.places)
@@ -178,56 +144,48 @@ pub fn Sample.add(edit self, market: Str, trip: Trip, weight: Cents) {
     )
   }
 
-  @stale = at
-  if @keep_from > 0 {
-    @dear_ranking.set(at, dear_rank(@markets.value_at(at), @guaranteed))
-  }
-}
-
-inline fn Sample.update_ranking(edit self) {
-  claim identical(self, Sample { ..old self, ranking: @ranking, stale: none })
-
-  at = @stale else return
-  @ranking.set(at, rank(@markets.value_at(at), @guaranteed))
-  @stale = none
-}
-
-// Whether this market is ranked, and no other is ranked lower.
-spec fn is_lowest(ranking: Ranking, at: Int) -> Bool {
-  ranking.has(at) and every other: Int {
-    if ranking.has(other) { ranking.threshold_of(at) <= ranking.threshold_of(other) }
-  }
+  @donors.note_change(at, @markets, @guaranteed)
 }
 
 spec fn Sample.can_spare_free_trip(self) -> Bool {
   any held in @markets.values() { held.places > @guaranteed and held.has_free_trip() }
 }
 
-// Gives up a place. If no sampled trip can go, the dear trips don't all fit, so the cheapest are
-// sampled too. That keeps the size, the totals and the guarantees, which come before the amount.
-pub inline fn Sample.shrink(edit self, edit rng: Rng, more_to_drop: Bool) {
-  proved require @ids.size > @markets.size * @guaranteed
-  spec spare_places = old @ids.size - old @markets.size * old @guaranteed
+// Gives up places until the trips fit in `size`. If no sampled trip can go, the dear trips don't
+// all fit, so the cheapest are sampled too. That keeps the size, the totals and the guarantees,
+// which come before the amount.
+pub fn Sample.shrink_to(edit self, size: Int, edit rng: Rng) {
+  proved require size >= @markets.size * @guaranteed
+  spec spare_places = size + 1 - old @markets.size * old @guaranteed
 
-  claim @ids.size == old @ids.size - 1 and @markets.size == old @markets.size
+  claim @ids.size == min(size, old @ids.size) and @markets.size == old @markets.size
   claim @added == old @added and @guaranteed == old @guaranteed
   claim @highest_threshold == old @highest_threshold or @highest_threshold * spare_places <= @total
-  claim @crowded_at == old @crowded_at or @crowded_at == old @ids.size
+  claim @crowded_at == old @crowded_at or @crowded_at > size
 
-  @update_ranking()
-  while @ranking.is_empty() {
-    decreases @markets.values().sum(each => each.places_set_aside())
+  while @ids.size > size {
+    decreases @ids.size + @markets.values().sum(each => each.places_set_aside())
+    invariant min(size, old @ids.size) <= @ids.size <= old @ids.size
+    invariant @markets.size == old @markets.size and @total == old @total
+    invariant @added == old @added and @guaranteed == old @guaranteed
+    invariant @keep_from == old @keep_from and @donors.are_true_of(@markets, @guaranteed)
+    invariant @highest_threshold == old @highest_threshold
+      or @highest_threshold * spare_places <= @total
+    invariant @crowded_at == old @crowded_at or @crowded_at > size
 
-    @release_cheapest()
-  }
+    @donors.catch_up(@markets, @guaranteed)
+    if @donors.by_threshold.is_empty() {
+      @release_cheapest()
+    } else {
+      @drop_toward(size, edit rng)
 
-  @drop_one(edit rng, more_to_drop)
-
-  // A trim visits every trip, so it waits for enough drops to pay for that.
-  if @drops_since_trim < 4 * @ids.size + least_drops_per_trim {
-    @drops_since_trim += 1
-  } else {
-    @trim()
+      // A trim visits every trip, so it waits for enough drops to pay for that.
+      if @drops_since_trim < 4 * @ids.size + least_drops_per_trim {
+        @drops_since_trim += 1
+      } else {
+        @trim()
+      }
+    }
   }
 }
 
@@ -248,8 +206,7 @@ fn Sample.trim(edit self) {
 
 fn Sample.release_cheapest(edit self) {
   proved require @ids.size > @markets.size * @guaranteed
-  proved require @ranking.lowest() is none and @stale is none
-  claim @stale is none
+  proved require @donors.by_threshold.is_empty() and @donors.waiting is none
   claim @ids.size == old @ids.size and @markets.size == old @markets.size
   claim @added == old @added and @guaranteed == old @guaranteed and @crowded_at == @ids.size
   claim @markets.values().sum(each => each.places_set_aside())
@@ -259,7 +216,7 @@ fn Sample.release_cheapest(edit self) {
   claim every market in 0..@markets.size {
     if @markets.value_at(market).places_set_aside()
         < (old @markets).value_at(market).places_set_aside() {
-      is_lowest(old @dear_ranking, market)
+      (old @donors.by_dear_fare).is_lowest(market)
     }
   }
 
@@ -267,12 +224,12 @@ fn Sample.release_cheapest(edit self) {
     or @highest_threshold * (@ids.size - @markets.size * @guaranteed) <= @total
 
   proof one_has_spare(@markets.values(), @guaranteed)
-  at = @dear_ranking.lowest() else never
+  at = @donors.by_dear_fare.lowest() else never
   proof lowest_dear_fare_is_bounded(self, at)
   proof every_place_is_needed(self)
-  @highest_threshold = proof_only(max(@highest_threshold, @dear_ranking.threshold_of(at)))
+  @highest_threshold = proof_only(max(@highest_threshold, @donors.by_dear_fare.cents_of(at)))
   @crowded_at = @ids.size
-  spec fare = @dear_ranking.threshold_of(at)
+  spec fare = @donors.by_dear_fare.cents_of(at)
   @markets.value_at(at).release_cheapest()
 
   // Only a trip with the lowest fare has moved.
@@ -284,19 +241,20 @@ fn Sample.release_cheapest(edit self) {
     if row.fare == fare { standing(row, @keep_from) == fare }
   }
 
-  @ranking.set(at, rank(@markets.value_at(at), @guaranteed))
-  @dear_ranking.set(at, dear_rank(@markets.value_at(at), @guaranteed))
+  @donors.note_change(at, @markets, @guaranteed)
 }
 
 // Takes a place from the market with the lowest threshold, among those that can spare one. That
 // keeps their thresholds close, so a fare has much the same chance in any of them.
-inline fn Sample.drop_one(edit self, edit rng: Rng, more_to_drop: Bool) {
-  proved require not @ranking.is_empty() and @stale is none
+inline fn Sample.drop_toward(edit self, size: Int, edit rng: Rng) {
+  proved require not @donors.by_threshold.is_empty() and @donors.waiting is none
   claim @ids.size == old @ids.size - 1 and @markets.size == old @markets.size
   claim @added == old @added and @guaranteed == old @guaranteed and @crowded_at == old @crowded_at
+  claim @markets.values().sum(each => each.places_set_aside())
+    == (old @markets).values().sum(each => each.places_set_aside())
   claim every market in 0..@markets.size {
     if @markets.value_at(market).places < (old @markets).value_at(market).places {
-      is_lowest(old @ranking, market)
+      (old @donors.by_threshold).is_lowest(market)
     }
   }
 
@@ -314,9 +272,9 @@ inline fn Sample.drop_one(edit self, edit rng: Rng, more_to_drop: Bool) {
   claim @highest_threshold == old @highest_threshold
     or @highest_threshold * (old @ids.size - @markets.size * @guaranteed) <= @total
 
-  at = @ranking.lowest() else never
+  at = @donors.by_threshold.lowest() else never
   spec before = @markets.values()
-  spec threshold = capped(@ranking.threshold_of(at), @keep_from)
+  spec threshold = capped(@donors.by_threshold.cents_of(at), @keep_from)
   proof lowest_threshold_is_bounded(self, at)
   proof free_trip_ranks_lowest(self, at)
   @highest_threshold = proof_only(max(@highest_threshold, threshold))
@@ -328,18 +286,12 @@ inline fn Sample.drop_one(edit self, edit rng: Rng, more_to_drop: Bool) {
     prove before.sum(each => each.copies(dropped.id)) >= before[at].copies(dropped.id)
   }
 
-  // The next drop would need this rank anyway. Finding it here overlaps the fetch of the dropped
-  // trip, which is slow in a large merge.
-  if more_to_drop {
-    @ranking.set(at, rank(@markets.value_at(at), @guaranteed))
-  } else {
-    @stale = at
-  }
+  @donors.note_change(at, @markets, @guaranteed)
 
+  // This is only for speed. If another trip has to go, its turn would start by catching up. Doing
+  // that now overlaps the fetch of the dropped trip's id, which is slow in a large merge.
+  if @ids.size - 1 > size { @donors.catch_up(@markets, @guaranteed) }
   @ids.swap_remove(dropped.id)
-  if @keep_from > 0 {
-    @dear_ranking.set(at, dear_rank(@markets.value_at(at), @guaranteed))
-  }
 }
 
 // Returns the trips market by market, in the order that the markets first came.
@@ -356,20 +308,4 @@ pub fn Sample.rows(self, edit rng: Rng) -> List<Row> {
   claim every market: Text { count_in(result, market) == places_of(@markets, market) }
 
   rows_of(@markets, edit rng)
-}
-
-// Returns a market's threshold, or none if it can't spare a sampled trip's place.
-fn rank(held: Market, guaranteed: Places) -> Cents? {
-  claim (result is not none) == (held.places > guaranteed and held.can_drop())
-  claim if result is some(cents) { held.has_threshold(cents) }
-
-  if held.places > guaranteed and held.can_drop() { held.threshold() } else { none }
-}
-
-// Returns the lowest fare that a market has set aside, or none if it can't spare such a place.
-fn dear_rank(held: Market, guaranteed: Places) -> Cents? {
-  claim (result is not none) == (held.places > guaranteed and held.places_set_aside() > 0)
-  claim if result is some(fare) { held.has_cheapest(fare) }
-
-  if held.places > guaranteed { held.cheapest_set_aside() } else { none }
 }

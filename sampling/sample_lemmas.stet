@@ -10,22 +10,22 @@ proof fn one_has_spare(markets: [Market], guaranteed: Int) {
 // Every place beyond a guarantee stands for at least the lowest threshold or the amount, and
 // together they can't stand for more than the total.
 proof fn lowest_threshold_is_bounded(held: Sample, at: Int) {
-  require is_lowest(held.ranking, at), held.stale is none
+  require held.donors.by_threshold.is_lowest(at), held.donors.waiting is none
 
-  spec cents = capped(held.ranking.threshold_of(at), held.keep_from)
+  spec cents = capped(held.donors.by_threshold.cents_of(at), held.keep_from)
 
   claim cents >= 0 and cents * held.guaranteed <= held.markets.value_at(at).total
   claim cents * (held.ids.size - held.markets.size * held.guaranteed) <= held.total
 
   markets = held.markets.values()
-  threshold_is_bounded(markets[at], held.ranking.threshold_of(at))
+  threshold_is_bounded(markets[at], held.donors.by_threshold.cents_of(at))
   prove every other in 0..markets.size {
     cents * (markets[other].places - held.guaranteed) <= markets[other].total
   } by {
-    if held.ranking.has(other) {
-      threshold_is_bounded(markets[other], held.ranking.threshold_of(other))
-    } else if held.dear_ranking.has(other) {
-      dear_fare_is_bounded(markets[other], held.dear_ranking.threshold_of(other))
+    if held.donors.by_threshold.has(other) {
+      threshold_is_bounded(markets[other], held.donors.by_threshold.cents_of(other))
+    } else if held.donors.by_dear_fare.has(other) {
+      dear_fare_is_bounded(markets[other], held.donors.by_dear_fare.cents_of(other))
     }
   }
 
@@ -33,23 +33,24 @@ proof fn lowest_threshold_is_bounded(held: Sample, at: Int) {
 }
 
 proof fn free_trip_ranks_lowest(held: Sample, at: Int) {
-  require is_lowest(held.ranking, at), held.stale is none
+  require held.donors.by_threshold.is_lowest(at), held.donors.waiting is none
   claim if held.can_spare_free_trip() { held.markets.value_at(at).has_threshold(0) }
 
   markets = held.markets.values()
   if markets.find_where(each => each.places > held.guaranteed and each.has_free_trip())
       is some(free) {
-    free_trip_can_go(markets[free], held.ranking.threshold_of(free))
+    free_trip_can_go(markets[free], held.donors.by_threshold.cents_of(free))
   }
 }
 
 // Once no sampled trip can go, every place beyond a guarantee stands for at least the lowest fare
 // that's set aside.
 proof fn lowest_dear_fare_is_bounded(held: Sample, at: Int) {
-  require is_lowest(held.dear_ranking, at), every other: Int { not held.ranking.has(other) }
-  require held.stale is none
+  require held.donors.by_dear_fare.is_lowest(at),
+    every other: Int { not held.donors.by_threshold.has(other) }
+  require held.donors.waiting is none
 
-  spec cents = held.dear_ranking.threshold_of(at)
+  spec cents = held.donors.by_dear_fare.cents_of(at)
 
   claim cents >= 0 and cents * held.guaranteed <= held.markets.value_at(at).total
   claim cents * (held.ids.size - held.markets.size * held.guaranteed) <= held.total
@@ -59,8 +60,8 @@ proof fn lowest_dear_fare_is_bounded(held: Sample, at: Int) {
   prove every other in 0..markets.size {
     cents * (markets[other].places - held.guaranteed) <= markets[other].total
   } by {
-    if held.dear_ranking.has(other) {
-      dear_fare_is_bounded(markets[other], held.dear_ranking.threshold_of(other))
+    if held.donors.by_dear_fare.has(other) {
+      dear_fare_is_bounded(markets[other], held.donors.by_dear_fare.cents_of(other))
     }
   }
 
@@ -69,7 +70,7 @@ proof fn lowest_dear_fare_is_bounded(held: Sample, at: Int) {
 
 // When no sampled trip can go, no smaller table could have every dear trip.
 proof fn every_place_is_needed(held: Sample) {
-  require held.stale is none, every at: Int { not held.ranking.has(at) }
+  require held.donors.waiting is none, every at: Int { not held.donors.by_threshold.has(at) }
   claim held.ids.size
     <= size_needed(held.added, held.markets.keys(), held.guaranteed, held.keep_from)
 
