@@ -44,7 +44,7 @@ pub type Sampler {
 }
   claim @sample.ids.size == min(@size, @sample.added.size)
   claim @sample.markets.size <= @size / @sample.guaranteed
-  claim thresholds_stay_low(@sample, @size) and releases_only_if_full(@sample, @size)
+  claim cutoff_stays_low(@sample, @size) and releases_only_if_full(@sample, @size)
   claim every row in @sample.added { not is_short(row, @sample.added, @sample.guaranteed) }
   claim every rows in @merges { rows.size == 0 or @merge_marks.has(rows[0].id) }
   claim every id: Int {
@@ -67,8 +67,8 @@ spec fn Sampler.accepted(self) -> [Row] { @sample.added }
 // The places that aren't promised to any market.
 spec fn unpromised(held: Sample, size: Int) -> Int { size - held.markets.size * held.guaranteed }
 
-spec fn thresholds_stay_low(held: Sample, size: Int) -> Bool {
-  held.highest_threshold * (unpromised(held, size) + 1) <= held.total
+spec fn cutoff_stays_low(held: Sample, size: Int) -> Bool {
+  held.cutoff * (unpromised(held, size) + 1) <= held.total
 }
 
 spec fn releases_only_if_full(held: Sample, size: Int) -> Bool {
@@ -180,7 +180,7 @@ export fn Sampler.merge(edit self, rows: [Row]) fails RefusedRow {
     invariant @sample.markets.size == old @sample.markets.size + newcomers(old @sample, rows[..at])
     invariant @sample.guaranteed == old @sample.guaranteed
       and @sample.keep_from == old @sample.keep_from
-    invariant thresholds_stay_low(@sample, @size) and releases_only_if_full(@sample, @size)
+    invariant cutoff_stays_low(@sample, @size) and releases_only_if_full(@sample, @size)
 
     @sample.add(row.market, Trip { id: row.id, fare: row.fare }, row.weight)
   }

@@ -14,80 +14,81 @@ import ./row {
   Row, count_in, dear_in, has_id, has_trip, other_weight_in, places_needed, size_needed, standing,
   weight_in,
 }
+import ./trim_timer { TrimTimer }
 
 pub type Places = Int where it >= 1
 
-// Trimming a small sample more often than this would cost more time than the memory is worth.
-const least_drops_per_trim = 1000
-
 pub type Sample {
   pub readonly guaranteed: Places,
+  // The amount, or 0 if no trip is dear.
   pub readonly keep_from: Cents,
-  // A market is never removed, so its position here is also its position in the rankings.
+  // A market is never removed, so `donors` can know it by its position here.
   pub readonly markets: Map<Text, Market> = Map(),
   // The trips that have a place now.
   pub readonly ids: Set<Int> = Set(),
   pub readonly total: Cents = 0,
-  donors: Donors = Donors(),
-  // How many places were filled when a dear trip was last released, or 0 if none has been.
+  // How many places were filled when a dear trip was last released to be sampled, or 0 if none has
+  // been.
   pub readonly crowded_at: Size = 0,
-  // Lists keep the room of trips that were dropped, until they're trimmed.
-  drops_since_trim: Int = 0,
+  donors: Donors = Donors(),
+  trim_timer: TrimTimer = TrimTimer(),
   // Every trip that was added, with the weight that it came with.
   pub readonly added: ProofOnly<List<Row>> = proof_only([]),
-  // The highest threshold at which any trip was dropped, rounded down to a cent and capped at the
-  // amount, or else the highest fare that was released to be sampled.
-  pub readonly highest_threshold: ProofOnly<Cents> = proof_only(0),
+  // No trip whose `standing` is above this has been touched. A drop raises it to that market's
+  // threshold, capped at the amount, and a release raises it to that trip's fare.
+  pub readonly cutoff: ProofOnly<Cents> = proof_only(0),
 }
-  claim every market: Text { total_of(@markets, market) == weight_in(@added, market) }
-  claim every market: Text {
-    places_of(@markets, market) >= min(@guaranteed, count_in(@added, market))
-  }
+  // The amount never changes, and every market has it.
+  claim every method { @keep_from == old @keep_from }
+  claim every held in @markets.values() { held.keep_from == @keep_from }
+
+  // The ids, the total and the donors agree with the markets. So no trip has two places.
   claim every id: Int {
     @markets.values().sum(each => each.copies(id)) == Int(@ids.has(id))
   }
+  claim @ids.size == @markets.values().sum(each => each.places)
+  claim @total == @markets.values().sum(each => each.total)
+  claim @donors.are_true_of(@markets, @guaranteed)
+
+  // The sample has just the markets that were added, and only their own trips.
+  claim every market: Text { @markets.has(market) == (count_in(@added, market) > 0) }
+  claim every market, held in @markets { is_drawn_from(@added, market, held) }
   claim every id: Int {
     if @ids.has(id) { has_id(@added, id) }
   }
-  claim @ids.size == @markets.values().sum(each => each.places)
-  claim @total == @markets.values().sum(each => each.total)
+
+  // Each trip came with at least its fare as its weight, and no cent of that is lost.
+  claim every row in @added { 0 <= row.fare <= row.weight }
+  claim every market: Text { total_of(@markets, market) == weight_in(@added, market) }
   claim @total == @added.sum(row => row.weight)
-  claim every market: Text { @markets.has(market) == (count_in(@added, market) > 0) }
-  claim every market, held in @markets { is_drawn_from(@added, market, held) }
-  claim @donors.are_true_of(@markets, @guaranteed)
+
+  // A market has its guaranteed places, or else all of its trips as they came.
+  claim every market: Text {
+    places_of(@markets, market) >= min(@guaranteed, count_in(@added, market))
+  }
   claim every row in @added {
-    if standing(row, @keep_from) > @highest_threshold { is_kept(@markets, row) }
+    if places_of(@markets, row.market) < @guaranteed { is_kept(@markets, row) }
+  }
+
+  // A trip that's very large, for the whole sample or for its market, is kept as it came.
+  claim every row in @added {
+    if standing(row, @keep_from) > @cutoff { is_kept(@markets, row) }
   }
   claim every row in @added {
     if standing(row, @keep_from) * @guaranteed > total_of(@markets, row.market) {
       is_kept(@markets, row)
     }
   }
-  claim every row in @added {
-    if places_of(@markets, row.market) < @guaranteed { is_kept(@markets, row) }
-  }
-  claim every row in @added { 0 <= row.fare <= row.weight }
-  claim every held in @markets.values() { held.keep_from == @keep_from }
-  claim every market, held in @markets { holds_no_more(@added, market, held, @crowded_at > 0) }
-  claim @crowded_at <= size_needed(@added, @markets.keys(), @guaranteed, @keep_from)
+
+  // So is every dear trip, until one is released.
   claim every row in @added {
     if @crowded_at == 0 and is_dear(row.fare, @keep_from) { is_kept(@markets, row) }
   }
-  claim @crowded_at == 0 or (@keep_from > 0 and @added.size > 0)
-  claim 0 <= @drops_since_trim <= (4 << 56) + least_drops_per_trim
-  claim every method { @keep_from == old @keep_from }
+  claim every market, held in @markets { accounts_for(@added, market, held, @crowded_at > 0) }
 
-// Whether a market has no more than it was given, and only samples weight that wasn't dear, unless
-// it has released a trip. Only a crowded sample does that.
-spec fn holds_no_more(added: [Row], market: Str, held: Market, is_crowded: Bool) -> Bool {
-  dear = dear_in(added, market, held.keep_from)
-  held.places <= count_in(added, market)
-    and held.places_set_aside() <= dear
-    and (is_crowded or held.places_set_aside() == dear)
-    and if held.places_set_aside() == dear {
-      held.sampled_weight() == other_weight_in(added, market, held.keep_from)
-    }
-}
+  // One is only released if there's an amount, and no smaller table could have every dear trip.
+  claim @crowded_at == 0 or (@keep_from > 0 and @added.size > 0)
+  claim @crowded_at <= size_needed(@added, @markets.keys(), @guaranteed, @keep_from)
 
 spec fn is_drawn_from(added: [Row], market: Str, held: Market) -> Bool {
   every trip: Trip {
@@ -95,9 +96,22 @@ spec fn is_drawn_from(added: [Row], market: Str, held: Market) -> Bool {
   }
 }
 
+// Whether a market's places, its dear trips and its sampled weight follow from the rows that were
+// added. Only in a crowded sample may it have released a dear trip.
+spec fn accounts_for(added: [Row], market: Str, held: Market, is_crowded: Bool) -> Bool {
+  released = dear_in(added, market, held.keep_from) - held.places_set_aside()
+  other_weight = other_weight_in(added, market, held.keep_from)
+  held.places <= count_in(added, market)
+    and if released == 0 {
+      held.sampled_weight() == other_weight
+    } else {
+      released > 0 and is_crowded
+    }
+}
+
 pub fn Sample.new(guaranteed: Places, keep_from: Cents) -> Sample {
   claim result.added.size == 0 and result.ids.size == 0 and result.markets.size == 0
-  claim result.guaranteed == guaranteed and result.highest_threshold == 0
+  claim result.guaranteed == guaranteed and result.cutoff == 0
   claim result.keep_from == keep_from and result.crowded_at == 0
 
   Sample { guaranteed, keep_from }
@@ -107,48 +121,37 @@ pub fn Sample.new(guaranteed: Places, keep_from: Cents) -> Sample {
 pub fn Sample.add(edit self, market: Str, trip: Trip, weight: Cents) {
   require not @ids.has(trip.id), weight <= Int.max_value() - @total
   proved require weight >= trip.fare
-  claim @added == old @added + [Row { id: trip.id, market, fare: trip.fare, weight }]
+  spec row = Row { id: trip.id, market, fare: trip.fare, weight }
+
+  claim @added == old @added + [row]
   claim @ids.size == old @ids.size + 1 and @guaranteed == old @guaranteed
   claim every id: Int { @ids.has(id) == (id == trip.id or (old @ids).has(id)) }
   claim @markets.size == old @markets.size + Int(not (old @markets).has(market))
-  claim @highest_threshold == old @highest_threshold and @crowded_at == old @crowded_at
+  claim @cutoff == old @cutoff and @crowded_at == old @crowded_at
 
-  proof needs_only_grow(
-    @added,
-    Row { id: trip.id, market, fare: trip.fare, weight },
-    @markets.keys(),
-    @guaranteed,
-    @keep_from,
-  )
+  proof needs_only_grow(@added, row, @markets.keys(), @guaranteed, @keep_from)
   at = @markets.position(market) else @markets.position_or_insert(market, Market(@keep_from))
 
   // The prover finds this alone, but only after a search that's close to its limit.
   prove @markets.value_at(at).places <= @markets.values().sum(each => each.places)
-  prove holds_no_more(@added, market, @markets.value_at(at), @crowded_at > 0) by {
+  prove accounts_for(@added, market, @markets.value_at(at), @crowded_at > 0) by {
     absent_market_has_nothing(@added, market, @keep_from)
   }
 
   @markets.value_at(at).add(trip, weight)
   @ids.add(trip.id)
   @total += weight
-  @added = proof_only(@added + [Row { id: trip.id, market, fare: trip.fare, weight }])
-  prove holds_no_more(@added, market, @markets.value_at(at), @crowded_at > 0)
-  prove every name, held in @markets { holds_no_more(@added, name, held, @crowded_at > 0) } by {
-    cases name == market
-    others_are_untouched(
-      old @added,
-      Row { id: trip.id, market, fare: trip.fare, weight },
-      name,
-      held,
-      @crowded_at > 0,
-    )
-  }
-
   @donors.note_change(at, @markets, @guaranteed)
+  @added = proof_only(@added + [row])
+  prove accounts_for(@added, market, @markets.value_at(at), @crowded_at > 0)
+  prove every name, held in @markets { accounts_for(@added, name, held, @crowded_at > 0) } by {
+    cases name == market
+    others_are_untouched(old @added, row, name, held, @crowded_at > 0)
+  }
 }
 
-spec fn Sample.can_spare_free_trip(self) -> Bool {
-  any held in @markets.values() { held.places > @guaranteed and held.has_free_trip() }
+spec fn Sample.places_set_aside(self) -> Int {
+  @markets.values().sum(each => each.places_set_aside())
 }
 
 // Gives up places until the trips fit in `size`. If no sampled trip can go, the dear trips don't
@@ -160,17 +163,18 @@ pub fn Sample.shrink_to(edit self, size: Int, edit rng: Rng) {
 
   claim @ids.size == min(size, old @ids.size) and @markets.size == old @markets.size
   claim @added == old @added and @guaranteed == old @guaranteed
-  claim @highest_threshold == old @highest_threshold or @highest_threshold * spare_places <= @total
+
+  // The cutoff stays low enough to spare very large trips, and a release needs a full sample.
+  claim @cutoff == old @cutoff or @cutoff * spare_places <= @total
   claim @crowded_at == old @crowded_at or @crowded_at > size
 
   while @ids.size > size {
-    decreases @ids.size + @markets.values().sum(each => each.places_set_aside())
+    decreases @ids.size + @places_set_aside()
     invariant min(size, old @ids.size) <= @ids.size <= old @ids.size
     invariant @markets.size == old @markets.size and @total == old @total
     invariant @added == old @added and @guaranteed == old @guaranteed
     invariant @keep_from == old @keep_from and @donors.are_true_of(@markets, @guaranteed)
-    invariant @highest_threshold == old @highest_threshold
-      or @highest_threshold * spare_places <= @total
+    invariant @cutoff == old @cutoff or @cutoff * spare_places <= @total
     invariant @crowded_at == old @crowded_at or @crowded_at > size
 
     @donors.catch_up(@markets, @guaranteed)
@@ -178,39 +182,18 @@ pub fn Sample.shrink_to(edit self, size: Int, edit rng: Rng) {
       @release_cheapest()
     } else {
       @drop_toward(size, edit rng)
-
-      // A trim visits every trip, so it waits for enough drops to pay for that.
-      if @drops_since_trim < 4 * @ids.size + least_drops_per_trim {
-        @drops_since_trim += 1
-      } else {
-        @trim()
-      }
+      if @trim_timer.count_drop(@ids.size) { @trim() }
     }
   }
 }
 
-// Frees the room that dropped trips have left.
-fn Sample.trim(edit self) {
-  claim identical(self, Sample { ..old self, ids: @ids, drops_since_trim: 0 })
-  claim @ids.keys() == (old @ids).keys()
-
-  @ids.shrink_to_fit()
-  for at in 0..@markets.size {
-    invariant identical(@markets, old @markets)
-
-    @markets.value_at(at).trim()
-  }
-
-  @drops_since_trim = 0
-}
-
+// Leaves the cheapest dear trip of any donor to be sampled with the others.
 fn Sample.release_cheapest(edit self) {
   proved require @ids.size > @markets.size * @guaranteed
   proved require @donors.by_threshold.is_empty() and @donors.waiting is none
   claim @ids.size == old @ids.size and @markets.size == old @markets.size
   claim @added == old @added and @guaranteed == old @guaranteed and @crowded_at == @ids.size
-  claim @markets.values().sum(each => each.places_set_aside())
-    == (old @markets).values().sum(each => each.places_set_aside()) - 1
+  claim @places_set_aside() == (old self).places_set_aside() - 1
 
   // No market that's above its guarantee has a cheaper trip set aside.
   claim every market in 0..@markets.size {
@@ -220,14 +203,13 @@ fn Sample.release_cheapest(edit self) {
     }
   }
 
-  claim @highest_threshold == old @highest_threshold
-    or @highest_threshold * (@ids.size - @markets.size * @guaranteed) <= @total
+  claim @cutoff == old @cutoff or @cutoff * (@ids.size - @markets.size * @guaranteed) <= @total
 
   proof one_has_spare(@markets.values(), @guaranteed)
   at = @donors.by_dear_fare.lowest() else never
   proof lowest_dear_fare_is_bounded(self, at)
   proof every_place_is_needed(self)
-  @highest_threshold = proof_only(max(@highest_threshold, @donors.by_dear_fare.cents_of(at)))
+  @cutoff = proof_only(max(@cutoff, @donors.by_dear_fare.cents_of(at)))
   @crowded_at = @ids.size
   spec fare = @donors.by_dear_fare.cents_of(at)
   @markets.value_at(at).release_cheapest()
@@ -244,14 +226,19 @@ fn Sample.release_cheapest(edit self) {
   @donors.note_change(at, @markets, @guaranteed)
 }
 
+spec fn Sample.can_spare_free_trip(self) -> Bool {
+  any held in @markets.values() { held.places > @guaranteed and held.has_free_trip() }
+}
+
 // Takes a place from the market with the lowest threshold, among those that can spare one. That
 // keeps their thresholds close, so a fare has much the same chance in any of them.
 inline fn Sample.drop_toward(edit self, size: Int, edit rng: Rng) {
   proved require not @donors.by_threshold.is_empty() and @donors.waiting is none
   claim @ids.size == old @ids.size - 1 and @markets.size == old @markets.size
   claim @added == old @added and @guaranteed == old @guaranteed and @crowded_at == old @crowded_at
-  claim @markets.values().sum(each => each.places_set_aside())
-    == (old @markets).values().sum(each => each.places_set_aside())
+  claim @places_set_aside() == (old self).places_set_aside()
+
+  // No market that could have dropped a trip has a lower threshold.
   claim every market in 0..@markets.size {
     if @markets.value_at(market).places < (old @markets).value_at(market).places {
       (old @donors.by_threshold).is_lowest(market)
@@ -269,15 +256,14 @@ inline fn Sample.drop_toward(edit self, size: Int, edit rng: Rng) {
     }
   }
 
-  claim @highest_threshold == old @highest_threshold
-    or @highest_threshold * (old @ids.size - @markets.size * @guaranteed) <= @total
+  claim @cutoff == old @cutoff or @cutoff * (old @ids.size - @markets.size * @guaranteed) <= @total
 
   at = @donors.by_threshold.lowest() else never
   spec before = @markets.values()
   spec threshold = capped(@donors.by_threshold.cents_of(at), @keep_from)
   proof lowest_threshold_is_bounded(self, at)
   proof free_trip_ranks_lowest(self, at)
-  @highest_threshold = proof_only(max(@highest_threshold, threshold))
+  @cutoff = proof_only(max(@cutoff, threshold))
   dropped = @markets.value_at(at).drop_one(edit rng)
 
   // The dropped trip had a copy in its market, so its id is among those held.
@@ -292,6 +278,19 @@ inline fn Sample.drop_toward(edit self, size: Int, edit rng: Rng) {
   // that now overlaps the fetch of the dropped trip's id, which is slow in a large merge.
   if @ids.size - 1 > size { @donors.catch_up(@markets, @guaranteed) }
   @ids.swap_remove(dropped.id)
+}
+
+// Frees the room that dropped trips have left.
+fn Sample.trim(edit self) {
+  claim identical(self, Sample { ..old self, ids: @ids })
+  claim @ids.keys() == (old @ids).keys()
+
+  @ids.shrink_to_fit()
+  for at in 0..@markets.size {
+    invariant identical(@markets, old @markets)
+
+    @markets.value_at(at).trim()
+  }
 }
 
 // Returns the trips market by market, in the order that the markets first came.

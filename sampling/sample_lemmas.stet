@@ -125,8 +125,8 @@ proof fn absent_market_has_nothing(rows: [Row], market: Str, keep_from: Int) {
 }
 
 proof fn others_are_untouched(rows: [Row], row: Row, market: Str, held: Market, is_crowded: Bool) {
-  claim if row.market != market and holds_no_more(rows, market, held, is_crowded) {
-    holds_no_more(rows + [row], market, held, is_crowded)
+  claim if row.market != market and accounts_for(rows, market, held, is_crowded) {
+    accounts_for(rows + [row], market, held, is_crowded)
   }
 }
 
