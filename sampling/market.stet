@@ -84,7 +84,7 @@ pub fn Market.new(keep_from: Cents) -> Market {
 pub fn Market.add(edit self, trip: Trip, weight: Cents) {
   require weight <= Int.max_value() - @total
   proved require weight >= trip.fare
-  proved require @places < 1 << 56  // So one more is still a Size.
+  proved require @places < Size.largest()
   spec dear = is_dear(trip.fare, old @keep_from)
 
   claim @places == old @places + 1 and @total == old @total + weight

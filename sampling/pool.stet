@@ -41,6 +41,12 @@ pub spec fn Pool.covers_fares(self) -> Bool {
 // Counts the trips that have this id.
 pub spec fn Pool.copies(self, id: Int) -> Int { @trips.count(trip => trip.id == id) }
 
+pub spec fn total_places(pools: [Pool]) -> Int { pools.sum(pool => pool.trips.size) }
+
+pub spec fn total_weight(pools: [Pool]) -> Int { pools.sum(pool => pool.weight) }
+
+pub spec fn total_copies(pools: [Pool], id: Int) -> Int { pools.sum(pool => pool.copies(id)) }
+
 pub spec fn is_in(pools: [Pool], trip: Trip) -> Bool {
   any pool in pools { pool.trips.has(trip) }
 }

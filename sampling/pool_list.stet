@@ -5,7 +5,7 @@
 
 part pool_list_lemmas
 
-import ./pool { Cents, Pool, Share, Trip, is_in }
+import ./pool { Cents, Pool, Share, Trip, is_in, total_copies, total_places, total_weight }
 
 // Larger blocks are slower to add to, and smaller ones are slower to pass over.
 const most_pools_in_block = 1024
@@ -13,13 +13,13 @@ const most_pools_in_block = 1024
 // It has a copy of its first pool's share, so that passing over it needn't fetch that pool.
 type Block { pools: List<Pool>, heaviest: Share, places: Size, weight: Cents }
   claim @pools.size > 0 and @heaviest == @pools[0].share()
-  claim @places == places_in(@pools) and @weight == weight_in(@pools)
+  claim @places == total_places(@pools) and @weight == total_weight(@pools)
 
 pub type PoolList { blocks: List<Block> = [], pools_in_blocks: Size = 0, light: List<Pool> = [] }
   claim @pools_in_blocks == flat(@blocks).size
-  claim @pools_in_blocks + @light.size <= 1 << 56
-  claim places_in(flat(@blocks) + @light) <= 1 << 56
-  claim weight_in(flat(@blocks) + @light) <= Int.max_value()
+  claim @pools_in_blocks + @light.size <= Size.largest()
+  claim total_places(flat(@blocks) + @light) <= Size.largest()
+  claim total_weight(flat(@blocks) + @light) <= Int.max_value()
 
 pub spec fn PoolList.items(self) -> [Pool] {
   opaque
@@ -29,12 +29,10 @@ pub spec fn PoolList.items(self) -> [Pool] {
 
 spec fn flat(blocks: [Block]) -> [Pool] { blocks.flat_map(block => block.pools) }
 
-spec fn places_in(pools: [Pool]) -> Int { pools.sum(pool => pool.trips.size) }
-
-spec fn weight_in(pools: [Pool]) -> Int { pools.sum(pool => pool.weight) }
-
 fn Block.new(take pools: List<Pool>) -> Block {
-  proved require pools.size > 0, places_in(pools) <= 1 << 56, weight_in(pools) <= Int.max_value()
+  proved require pools.size > 0,
+    total_places(pools) <= Size.largest(),
+    total_weight(pools) <= Int.max_value()
   claim result.pools == old pools
 
   heaviest = pools[0].share()
@@ -104,9 +102,15 @@ pub spec fn is_added_at(at: Int, added: Pool, before: [Pool], after: [Pool]) -> 
     }
 }
 
+// Whether the list's counts and its weight would still fit their types.
+spec fn PoolList.has_room_for(self, added: Pool) -> Bool {
+  @items().size < Size.largest()
+    and total_places(@items()) + added.trips.size <= Size.largest()
+    and total_weight(@items()) + added.weight <= Int.max_value()
+}
+
 pub fn PoolList.add(edit self, take added: Pool) {
-  proved require @items().size < 1 << 56 and places_in(@items()) + added.trips.size <= 1 << 56
-  proved require weight_in(@items()) + added.weight <= Int.max_value()
+  proved require @has_room_for(added)
   claim any at: Int { is_added_at(at, old added, (old self).items(), @items()) }
 
   at = @blocks.partition_point(block => block.outweighs(added))
@@ -114,8 +118,7 @@ pub fn PoolList.add(edit self, take added: Pool) {
 }
 
 fn PoolList.add_to_block(edit self, at: Size, take added: Pool) {
-  proved require @items().size < 1 << 56 and places_in(@items()) + added.trips.size <= 1 << 56
-  proved require weight_in(@items()) + added.weight <= Int.max_value()
+  proved require @has_room_for(added)
   proved require at < @blocks.size and not @blocks[at].outweighs(added)
   proved require at == 0 or @blocks[at - 1].outweighs(added)
   claim any place: Int { is_added_at(place, old added, (old self).items(), @items()) }
@@ -138,8 +141,7 @@ fn PoolList.add_to_block(edit self, at: Size, take added: Pool) {
 }
 
 inline fn PoolList.add_to_light(edit self, take added: Pool) {
-  proved require @items().size < 1 << 56 and places_in(@items()) + added.trips.size <= 1 << 56
-  proved require weight_in(@items()) + added.weight <= Int.max_value()
+  proved require @has_room_for(added)
   proved require @blocks.size == 0 or @blocks[@blocks.size - 1].outweighs(added)
   claim any place: Int { is_added_at(place, old added, (old self).items(), @items()) }
 
@@ -161,10 +163,10 @@ fn PoolList.store_heavier_half(edit self) {
 
 // Returns the position of the pool that now has the added trips.
 inline fn add_in_order(edit pools: List<Pool>, take added: Pool) -> Size {
-  proved require weight_in(pools) + added.weight <= Int.max_value()
+  proved require total_weight(pools) + added.weight <= Int.max_value()
   claim is_added_at(result, old added, old pools, pools)
-  claim places_in(pools) == places_in(old pools) + old added.trips.size
-  claim weight_in(pools) == weight_in(old pools) + old added.weight
+  claim total_places(pools) == total_places(old pools) + old added.trips.size
+  claim total_weight(pools) == total_weight(old pools) + old added.weight
 
   at = pools.partition_point(pool => pool.share().exceeds(added.share()))
   if at < pools.size and not added.share().exceeds(pools[at].share()) {
@@ -177,7 +179,8 @@ inline fn add_in_order(edit pools: List<Pool>, take added: Pool) -> Size {
 }
 
 fn Block.add(edit self, take added: Pool) -> Size {
-  proved require @places + added.trips.size <= 1 << 56, @weight + added.weight <= Int.max_value()
+  proved require @places + added.trips.size <= Size.largest(),
+    @weight + added.weight <= Int.max_value()
   claim is_added_at(result, old added, old @pools, @pools)
   claim @places == old @places + old added.trips.size and @weight == old @weight + old added.weight
 
@@ -228,8 +231,8 @@ fn AtRisk.leaves_out(self, share: Share) -> Bool { @count >= 2 and share.exceeds
 // but never below that pool's share.
 pub spec fn is_taken_in(pools: [Pool], found: AtRisk) -> Bool {
   found.first <= pools.size
-    and found.count == places_in(pools[found.first..])
-    and found.weight == weight_in(pools[found.first..])
+    and found.count == total_places(pools[found.first..])
+    and found.weight == total_weight(pools[found.first..])
     and (found.first == pools.size
       or not pools[found.first].is_above(found.weight, found.count - 1))
 }
@@ -278,7 +281,7 @@ fn AtRisk.take_in(edit self, next: [Pool], pools: ProofOnly<List<Pool>>) -> Bool
   proved require is_taken_in(pools, self)
     and next.size <= @first
     and next == pools[@first - next.size..@first]
-  proved require places_in(pools) <= 1 << 56 and weight_in(pools) <= Int.max_value()
+  proved require total_places(pools) <= Size.largest() and total_weight(pools) <= Int.max_value()
   proved require every pool in pools { pool.trips.size > 0 }
   claim never panics
   claim is_taken_in(pools, self)
@@ -335,8 +338,8 @@ pub spec fn is_joined(
 
   joined = before[first..]
   after[..first] == before[..first]
-    and after[first].weight == weight_in(joined)
-    and after[first].trips.size == places_in(joined) - 1
+    and after[first].weight == total_weight(joined)
+    and after[first].trips.size == total_places(joined) - 1
     and (every trip in after[first].trips { is_in(joined, trip) })
     and (every at in first..before.size {
       every trip in before[at].trips {
@@ -344,7 +347,7 @@ pub spec fn is_joined(
       }
     })
     and every id: Int {
-      after[first].copies(id) == joined.sum(pool => pool.copies(id)) - Int(id == removed.id)
+      after[first].copies(id) == total_copies(joined, id) - Int(id == removed.id)
     }
 }
 
@@ -355,46 +358,20 @@ pub fn PoolList.remove_and_join(edit self, first: Size, loser: Size, seat: Size)
   claim result == (old self).items()[loser].trips[seat]
   claim is_joined(result, first, loser, (old self).items(), @items())
 
-  removed = remove_and_join(edit @light, first - @pools_in_blocks, loser - @pools_in_blocks, seat)
-  removed
-}
-
-// Frees spare memory.
-pub fn PoolList.trim(edit self) {
-  claim identical(self, old self)
-
-  @blocks.shrink_to_fit()
-  for edit block in @blocks { trim(edit block.pools) }
-  trim(edit @light)
-}
-
-fn trim(edit pools: List<Pool>) {
-  claim identical(pools, old pools)
-
-  pools.shrink_to_fit()
-  for edit pool in pools { pool.trips.shrink_to_fit() }
-}
-
-fn remove_and_join(edit pools: List<Pool>, first: Size, loser: Size, seat: Size) -> Trip {
-  require first <= loser < pools.size, seat < pools[loser].trips.size
-  proved require pools.sum(pool => pool.weight) <= Int.max_value()
-  claim result == (old pools)[loser].trips[seat]
-  claim is_joined(result, first, loser, old pools, pools)
-
-  removed = pools[loser].trips.swap_remove(seat)
-  join_from(edit pools, first)
+  removed = @light[loser - @pools_in_blocks].trips.swap_remove(seat)
+  join_from(edit @light, first - @pools_in_blocks)
   removed
 }
 
 // Joins the pools from `first` on into one.
 fn join_from(edit pools: List<Pool>, first: Size) {
   require first < pools.size
-  proved require pools.sum(pool => pool.weight) <= Int.max_value()
+  proved require total_weight(pools) <= Int.max_value()
   claim pools.size == first + 1 and pools[..first] == (old pools)[..first]
-  claim pools[first].trips.size == (old pools)[first..].sum(pool => pool.trips.size)
-  claim pools[first].weight == (old pools)[first..].sum(pool => pool.weight)
+  claim pools[first].trips.size == total_places((old pools)[first..])
+  claim pools[first].weight == total_weight((old pools)[first..])
   claim every id: Int {
-    pools[first].copies(id) == (old pools)[first..].sum(pool => pool.copies(id))
+    pools[first].copies(id) == total_copies((old pools)[first..], id)
   }
 
   claim every trip: Trip {
@@ -402,7 +379,7 @@ fn join_from(edit pools: List<Pool>, first: Size) {
   }
 
   while pools.size > first + 1 {
-    invariant pools.sum(pool => pool.weight) <= Int.max_value()
+    invariant total_weight(pools) <= Int.max_value()
     invariant pools[..first] == (old pools)[..first]
     invariant every trip: Trip {
       is_in(pools[first..], trip) == is_in((old pools)[first..], trip)
@@ -411,4 +388,20 @@ fn join_from(edit pools: List<Pool>, first: Size) {
     lightest = pools.remove(pools.size - 1)
     pools[pools.size - 1].absorb(lightest)
   }
+}
+
+// Frees spare memory.
+pub fn PoolList.trim(edit self) {
+  claim identical(self, old self)
+
+  @blocks.shrink_to_fit()
+  for edit block in @blocks { shrink_pools(edit block.pools) }
+  shrink_pools(edit @light)
+}
+
+fn shrink_pools(edit pools: List<Pool>) {
+  claim identical(pools, old pools)
+
+  pools.shrink_to_fit()
+  for edit pool in pools { pool.trips.shrink_to_fit() }
 }

@@ -37,7 +37,8 @@ test "a list with many blocks agrees with a plain one, as pools are added and jo
       first = list.at_risk().first
       list.gather(first)
       loser = plain.size - 1
-      expect list.remove_and_join(first, loser, 0) == remove_and_join(edit plain, first, loser, 0)
+      expect list.remove_and_join(first, loser, 0) == plain[loser].trips.swap_remove(0)
+      join_from(edit plain, first)
       expect list.to_list() == plain
     }
   }

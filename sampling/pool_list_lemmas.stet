@@ -29,6 +29,6 @@ proof fn adds_to_whole(
 
 proof fn later_pools_fit(pools: [Pool], first: Int) {
   require 0 <= first <= pools.size
-  claim places_in(pools[first..]) <= places_in(pools)
-    and weight_in(pools[first..]) <= weight_in(pools)
+  claim total_places(pools[first..]) <= total_places(pools)
+    and total_weight(pools[first..]) <= total_weight(pools)
 }

@@ -8,7 +8,9 @@
 part reservoir_lemmas
 
 import random { Rng }
-import ./pool { Cents, Pool, Trip, WeightedTrip, is_in, next_below }
+import ./pool {
+  Cents, Pool, Trip, WeightedTrip, is_in, next_below, total_copies, total_places, total_weight,
+}
 import ./pool_list { AtRisk, PoolList, is_added_at, is_joined }
 
 pub type Reservoir {
@@ -18,8 +20,8 @@ pub type Reservoir {
   pub readonly places: Size = 0,
   pub readonly total: Cents = 0,
 }
-  claim @places == @pools().sum(pool => pool.trips.size)
-  claim @total == @pools().sum(pool => pool.weight)
+  claim @places == total_places(@pools())
+  claim @total == total_weight(@pools())
   claim every pool in @pools() { pool.trips.size > 0 }
   claim every pool in @pools() { pool.covers_fares() }
   claim is_in_order(@pools())
@@ -34,7 +36,7 @@ spec fn is_in_order(pools: [Pool]) -> Bool {
 pub spec fn Reservoir.copies(self, id: Int) -> Int {
   claim result >= 0
 
-  @pools().sum(pool => pool.copies(id))
+  total_copies(@pools(), id)
 }
 
 pub spec fn Reservoir.has(self, trip: Trip) -> Bool { is_in(@pools(), trip) }
@@ -71,8 +73,8 @@ pub spec fn Reservoir.has_threshold(self, cents: Int) -> Bool {
 spec fn is_at_risk(pools: [Pool], found: AtRisk) -> Bool {
   found.first < pools.size
     and found.count >= 2
-    and found.count == pools[found.first..].sum(pool => pool.trips.size)
-    and found.weight == pools[found.first..].sum(pool => pool.weight)
+    and found.count == total_places(pools[found.first..])
+    and found.weight == total_weight(pools[found.first..])
     and (every pool in pools[..found.first] { pool.is_above(found.weight, found.count - 1) })
     and (every pool in pools[found.first..] { not pool.is_above(found.weight, found.count - 1) })
 }
@@ -89,7 +91,7 @@ pub fn Reservoir.new() -> Reservoir {
 pub fn Reservoir.add(edit self, trip: Trip, weight: Cents) {
   require weight <= Int.max_value() - @total
   proved require weight >= trip.fare
-  proved require @places < 1 << 56  // So one more is still a Size.
+  proved require @places < Size.largest()
   claim @places == old @places + 1 and @total == old @total + weight
   claim every id: Int { @copies(id) == (old self).copies(id) + Int(id == trip.id) }
   claim every other: Trip {
@@ -228,8 +230,8 @@ pub fn Reservoir.share_out(self, edit rng: Rng) -> List<WeightedTrip> {
 
   var shared_out = List<WeightedTrip>()
   for at, pool in @list.to_list() {
-    invariant shared_out.sum(kept => kept.weight) == @pools()[..at].sum(each => each.weight)
-    invariant shared_out.size == @pools()[..at].sum(each => each.trips.size)
+    invariant shared_out.sum(kept => kept.weight) == total_weight(@pools()[..at])
+    invariant shared_out.size == total_places(@pools()[..at])
 
     shared_out.append(pool.share_out(edit rng))
   }

@@ -35,7 +35,7 @@ proof fn chances_fill_the_places(pools: [Pool], found: AtRisk) {
 
   require is_at_risk(pools, found)
 
-  claim chances(pools, cents, ways) == (pools.sum(pool => pool.trips.size) - 1) * cents
+  claim chances(pools, cents, ways) == (total_places(pools) - 1) * cents
 
   sum_scaled(
     pools[..found.first],
@@ -55,7 +55,7 @@ proof fn threshold_rounds_down(pools: [Pool], found: AtRisk) {
   require is_at_risk(pools, found)
 
   spec cents = found.weight / (found.count - 1)
-  spec places = pools.sum(pool => pool.trips.size)
+  spec places = total_places(pools)
 
   claim chances(pools, cents, 1) >= (places - 1) * cents
   claim chances(pools, cents + 1, 1) < (places - 1) * (cents + 1)
@@ -69,7 +69,7 @@ proof fn at_or_below_threshold(pools: [Pool], found: AtRisk, cents: Int) {
 
   require is_at_risk(pools, found), 0 <= cents, cents * ways <= found.weight
 
-  claim chances(pools, cents, 1) >= (pools.sum(pool => pool.trips.size) - 1) * cents
+  claim chances(pools, cents, 1) >= (total_places(pools) - 1) * cents
 
   safe = pools[..found.first]
   rest = pools[found.first..]
@@ -87,7 +87,7 @@ proof fn at_or_below_threshold(pools: [Pool], found: AtRisk, cents: Int) {
 proof fn lower_threshold_raises_chances(pools: [Pool], weight: Int, ways: Int, cents: Int) {
   require every pool in pools { not pool.is_above(weight, ways) }
   require 0 <= cents, 1 <= ways, cents * ways <= weight
-  claim chances(pools, cents, 1) * weight >= pools.sum(pool => pool.weight) * cents * ways
+  claim chances(pools, cents, 1) * weight >= total_weight(pools) * cents * ways
 
   if pools.last() is some(last) {
     lower_threshold_raises_chances(pools[..pools.size - 1], weight, ways, cents)
@@ -96,7 +96,7 @@ proof fn lower_threshold_raises_chances(pools: [Pool], weight: Int, ways: Int, c
 
 proof fn above_threshold(pools: [Pool], found: AtRisk, cents: Int) {
   require is_at_risk(pools, found), cents * (found.count - 1) > found.weight
-  claim chances(pools, cents, 1) < (pools.sum(pool => pool.trips.size) - 1) * cents
+  claim chances(pools, cents, 1) < (total_places(pools) - 1) * cents
 
   safe = pools[..found.first]
   sum_scaled(safe, cents, pool => pool.trips.size, pool => cents * pool.trips.size)
@@ -124,8 +124,7 @@ proof fn every_ticket_is_held(pools: [Pool], found: AtRisk) {
 
 proof fn tickets_add_up(pools: [Pool], found: AtRisk) {
   claim pools.sum(pool => tickets_of(pool, found))
-    == found.weight * pools.sum(pool => pool.trips.size)
-      - pools.sum(pool => pool.weight) * (found.count - 1)
+    == found.weight * total_places(pools) - total_weight(pools) * (found.count - 1)
 }
 
 proof fn tickets_are_in_turn(pools: [Pool], found: AtRisk, at: Int) {
@@ -194,11 +193,10 @@ proof fn heavier_is_safe(reservoir: Reservoir, found: AtRisk, cents: Int, kept: 
 spec fn has_one_more(added: WeightedTrip, before: [Pool], after: [Pool]) -> Bool {
   is_in_order(after)
     and (every pool in after { pool.trips.size > 0 and pool.covers_fares() })
-    and after.sum(pool => pool.trips.size) == before.sum(pool => pool.trips.size) + 1
-    and after.sum(pool => pool.weight) == before.sum(pool => pool.weight) + added.weight
+    and total_places(after) == total_places(before) + 1
+    and total_weight(after) == total_weight(before) + added.weight
     and (every id: Int {
-      after.sum(pool => pool.copies(id))
-        == before.sum(pool => pool.copies(id)) + Int(id == added.trip.id)
+      total_copies(after, id) == total_copies(before, id) + Int(id == added.trip.id)
     })
     and (every trip: Trip {
       if is_in(after, trip) { trip == added.trip or is_in(before, trip) }
@@ -250,7 +248,6 @@ proof fn joining_loses_one_copy(
 ) {
   require is_joined(removed, first, loser, before, after)
   claim every id: Int {
-    after.sum(pool => pool.copies(id))
-      == before.sum(pool => pool.copies(id)) - Int(id == removed.id)
+    total_copies(after, id) == total_copies(before, id) - Int(id == removed.id)
   }
 }
