@@ -47,6 +47,11 @@ pub spec fn total_weight(pools: [Pool]) -> Int { pools.sum(pool => pool.weight) 
 
 pub spec fn total_copies(pools: [Pool], id: Int) -> Int { pools.sum(pool => pool.copies(id)) }
 
+// Whether each pool has a larger share than the next.
+pub spec fn is_in_order(pools: [Pool]) -> Bool {
+  every at in 1..pools.size { pools[at - 1].outweighs(pools[at]) }
+}
+
 pub spec fn is_in(pools: [Pool], trip: Trip) -> Bool {
   any pool in pools { pool.trips.has(trip) }
 }

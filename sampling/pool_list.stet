@@ -1,7 +1,6 @@
 // A market's pools, from the largest share to the smallest. Most changes are to the lightest, which
 // are in a plain list. When there are many, the others are kept in blocks that know their totals.
-// So adding a pool only moves part of one block, and the search for the threshold passes over
-// blocks.
+// So adding a pool only moves part of one block, and at_risk.stet can pass over whole blocks.
 
 part pool_list_lemmas
 
@@ -11,11 +10,20 @@ import ./pool { Cents, Pool, Share, Trip, is_in, total_copies, total_places, tot
 const most_pools_in_block = 1024
 
 // It has a copy of its first pool's share, so that passing over it needn't fetch that pool.
-type Block { pools: List<Pool>, heaviest: Share, places: Size, weight: Cents }
+pub type Block {
+  pub readonly pools: List<Pool>,
+  pub readonly heaviest: Share,
+  pub readonly places: Size,
+  pub readonly weight: Cents,
+}
   claim @pools.size > 0 and @heaviest == @pools[0].share()
   claim @places == total_places(@pools) and @weight == total_weight(@pools)
 
-pub type PoolList { blocks: List<Block> = [], pools_in_blocks: Size = 0, light: List<Pool> = [] }
+pub type PoolList {
+  pub readonly blocks: List<Block> = [],
+  pools_in_blocks: Size = 0,
+  pub readonly light: List<Pool> = [],
+}
   claim @pools_in_blocks == flat(@blocks).size
   claim @pools_in_blocks + @light.size <= Size.largest()
   claim total_places(flat(@blocks) + @light) <= Size.largest()
@@ -27,7 +35,7 @@ pub spec fn PoolList.items(self) -> [Pool] {
   flat(@blocks) + @light
 }
 
-spec fn flat(blocks: [Block]) -> [Pool] { blocks.flat_map(block => block.pools) }
+pub spec fn flat(blocks: [Block]) -> [Pool] { blocks.flat_map(block => block.pools) }
 
 fn Block.new(take pools: List<Pool>) -> Block {
   proved require pools.size > 0,
@@ -214,90 +222,6 @@ fn Block.split_off_half(edit self) -> Block {
   @places -= lighter.places
   @weight -= lighter.weight
   lighter
-}
-
-// The pools from `first` on, which are those at or below the threshold.
-pub data AtRisk { first: Size, count: Size, weight: Cents }
-
-pub fn AtRisk.threshold(self) -> Share {
-  require @count >= 2
-
-  Share { cents: @weight, ways: @count - 1 }
-}
-
-fn AtRisk.leaves_out(self, share: Share) -> Bool { @count >= 2 and share.exceeds(@threshold()) }
-
-// Whether these are the totals of the pools from `first` on. Taking in a pool lowers the threshold,
-// but never below that pool's share.
-pub spec fn is_taken_in(pools: [Pool], found: AtRisk) -> Bool {
-  found.first <= pools.size
-    and found.count == total_places(pools[found.first..])
-    and found.weight == total_weight(pools[found.first..])
-    and (found.first == pools.size
-      or not pools[found.first].is_above(found.weight, found.count - 1))
-}
-
-// Whether the next pool, if there is one, is above the threshold.
-pub spec fn is_complete(pools: [Pool], found: AtRisk) -> Bool {
-  found.first == 0
-    or (found.first <= pools.size
-      and found.count >= 2
-      and pools[found.first - 1].is_above(found.weight, found.count - 1))
-}
-
-// Takes in pools from the lightest up, until the next one is above the threshold.
-pub inline fn PoolList.at_risk(self) -> AtRisk {
-  proved require every pool in @items() { pool.trips.size > 0 }
-  claim never panics
-  claim is_taken_in(@items(), result) and is_complete(@items(), result)
-
-  var found = AtRisk { first: @size(), count: 0, weight: 0 }
-  if not found.take_in(@light, proof_only(@items())) { return found }
-
-  for at, block in reverse @blocks {
-    invariant is_taken_in(@items(), found) and found.first == flat(@blocks[..at]).size
-
-    proof splits_around(@blocks, at)
-    prove @items()[found.first - block.pools.size..] == block.pools + @items()[found.first..]
-    proof later_pools_fit(@items(), found.first - block.pools.size)
-    with_block = AtRisk {
-      first: found.first - block.pools.size,
-      count: found.count + block.places,
-      weight: found.weight + block.weight,
-    }
-
-    if not with_block.leaves_out(block.heaviest) {
-      found = with_block
-    } else if not found.take_in(block.pools, proof_only(@items())) {
-      return found
-    }
-  }
-
-  found
-}
-
-// Takes in as many of the next pools as are at risk, and returns whether that was all of them.
-fn AtRisk.take_in(edit self, next: [Pool], pools: ProofOnly<List<Pool>>) -> Bool {
-  proved require is_taken_in(pools, self)
-    and next.size <= @first
-    and next == pools[@first - next.size..@first]
-  proved require total_places(pools) <= Size.largest() and total_weight(pools) <= Int.max_value()
-  proved require every pool in pools { pool.trips.size > 0 }
-  claim never panics
-  claim is_taken_in(pools, self)
-  claim if result { @first == old @first - next.size } else { is_complete(pools, self) }
-
-  for at, pool in reverse next {
-    invariant is_taken_in(pools, self) and @first == old @first - next.size + at
-
-    if @leaves_out(pool.share()) { return false }
-    prove pools[@first - 1..] == [pool] + pools[@first..]
-    @first -= 1
-    @count += pool.trips.size
-    @weight += pool.weight
-  }
-
-  true
 }
 
 // Takes the pools from `first` on out of their blocks.

@@ -1,19 +1,5 @@
 import random
-
-// Finds the pools at risk from their definition, by trying each place where they could start.
-fn plain_at_risk(pools: [Pool]) -> AtRisk {
-  var count = pools.sum(pool => pool.trips.size), weight = pools.sum(pool => pool.weight)
-  for first, pool in pools {
-    if i128(pool.weight) * (count - 1) <= i128(weight) * pool.trips.size {
-      return AtRisk { first, count, weight }
-    }
-
-    count -= pool.trips.size
-    weight -= pool.weight
-  }
-
-  panic("the lightest pool is always at risk")
-}
+import ./at_risk { find_at_risk, plain_at_risk }
 
 test "a list with many blocks agrees with a plain one, as pools are added and joined" {
   // These put the threshold among the lightest pools, within the blocks, and above them all.
@@ -30,11 +16,11 @@ test "a list with many blocks agrees with a plain one, as pools are added and jo
     at = rng.below(plain.size)
     expect list.size() == plain.size and list.get(at) == plain[at]
     expect list.to_list() == plain
-    expect list.at_risk() == plain_at_risk(plain)
+    expect find_at_risk(list) == plain_at_risk(plain)
     if id % 4000 == 0 {
       expect not list.blocks.is_empty()
       list.trim()
-      first = list.at_risk().first
+      first = find_at_risk(list).first
       list.gather(first)
       loser = plain.size - 1
       expect list.remove_and_join(first, loser, 0) == plain[loser].trips.swap_remove(0)

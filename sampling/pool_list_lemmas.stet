@@ -2,7 +2,7 @@
 
 part of pool_list
 
-proof fn splits_around(blocks: [Block], at: Int) {
+pub proof fn splits_around(blocks: [Block], at: Int) {
   claim if 0 <= at < blocks.size {
     flat(blocks) == flat(blocks[..at]) + blocks[at].pools + flat(blocks[at + 1..])
   }
@@ -25,10 +25,4 @@ proof fn adds_to_whole(
   require heavier.size == 0 or heavier[heavier.size - 1].outweighs(added)
   require lighter.size == 0 or at < before.size
   claim is_added_at(heavier.size + at, added, heavier + before + lighter, heavier + after + lighter)
-}
-
-proof fn later_pools_fit(pools: [Pool], first: Int) {
-  require 0 <= first <= pools.size
-  claim total_places(pools[first..]) <= total_places(pools)
-    and total_weight(pools[first..]) <= total_weight(pools)
 }

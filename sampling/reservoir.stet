@@ -8,10 +8,12 @@
 part reservoir_lemmas
 
 import random { Rng }
+import ./at_risk { AtRisk, find_at_risk, is_at_risk }
 import ./pool {
-  Cents, Pool, Trip, WeightedTrip, is_in, next_below, total_copies, total_places, total_weight,
+  Cents, Pool, Trip, WeightedTrip, is_in, is_in_order, next_below, total_copies, total_places,
+  total_weight,
 }
-import ./pool_list { AtRisk, PoolList, is_added_at, is_joined }
+import ./pool_list { PoolList, is_added_at, is_joined }
 
 pub type Reservoir {
   // Trips with equal shares are always in one pool, which keeps the list short when many fares are
@@ -27,10 +29,6 @@ pub type Reservoir {
   claim is_in_order(@pools())
 
 spec fn Reservoir.pools(self) -> [Pool] { @list.items() }
-
-spec fn is_in_order(pools: [Pool]) -> Bool {
-  every at in 1..pools.size { pools[at - 1].outweighs(pools[at]) }
-}
 
 // Counts the trips that have this id.
 pub spec fn Reservoir.copies(self, id: Int) -> Int {
@@ -68,15 +66,6 @@ pub spec fn Reservoir.has_threshold(self, cents: Int) -> Bool {
   cents >= 0
     and chances(@pools(), cents, 1) >= (@places - 1) * cents
     and chances(@pools(), cents + 1, 1) < (@places - 1) * (cents + 1)
-}
-
-spec fn is_at_risk(pools: [Pool], found: AtRisk) -> Bool {
-  found.first < pools.size
-    and found.count >= 2
-    and found.count == total_places(pools[found.first..])
-    and found.weight == total_weight(pools[found.first..])
-    and (every pool in pools[..found.first] { pool.is_above(found.weight, found.count - 1) })
-    and (every pool in pools[found.first..] { not pool.is_above(found.weight, found.count - 1) })
 }
 
 pub fn Reservoir.new() -> Reservoir {
@@ -178,6 +167,12 @@ pub fn Reservoir.drop_one(edit self, edit rng: Rng) -> Trip {
   @list.gather(at_risk.first)
   loser = @choose_loser(at_risk, edit rng)
   proof holder_goes_by_pools(old self, self, at_risk)
+
+  // The prover finds this alone, but only after a long search.
+  prove if risk.weight > 0 {
+    loser == (old self).holder_of(next_below(old rng, risk.weight).0, risk)
+  }
+
   seat = rng.below(@list.get(loser).trips.size)
   proof threshold_covers_fares(@pools(), at_risk)
   prove every cents: Cents {
@@ -246,8 +241,7 @@ inline fn Reservoir.at_risk(self) -> AtRisk {
   // This is what makes it VarOpt's threshold.
   claim chances(@pools(), result.weight, result.count - 1) == (@places - 1) * result.weight
 
-  found = @list.at_risk()
-  proof splits_at_threshold(@pools(), found)
+  found = find_at_risk(@list)
   proof chances_fill_the_places(@pools(), found)
   found
 }
