@@ -14,9 +14,6 @@ pub data Estimates { groups: List<GroupLine>, whole: Line }
 // A share, an estimate or a margin wouldn't fit in an Int.
 pub data TooLarge {}
 
-// Which rows a line is for. A group may happen to have all of them, but the whole table is sure to.
-type Scope = one_group | whole_table
-
 // Estimates the total of the rows' values over all paid trips, for each group and for the whole
 // table. Pass all of the table's rows, with any that aren't wanted in a group of their own.
 export fn estimate(rows: [ValuedRow]) -> Estimates fails RefusedRow | TooLarge {
@@ -68,9 +65,9 @@ export fn estimate(rows: [ValuedRow]) -> Estimates fails RefusedRow | TooLarge {
     )
   }
 
-  proof evidence_is_part_of_weight(rows, rows)
+  proof counted_is_part_of_weight(rows, rows)
   prove every group in groups { has_no_dominant_row(group.line, in_group(rows, group.name)) } by {
-    evidence_is_part_of_weight(in_group(rows, group.name), rows)
+    counted_is_part_of_weight(in_group(rows, group.name), rows)
   }
 
   Estimates { groups, whole }
@@ -91,14 +88,14 @@ spec fn lists_groups(groups: [GroupLine], rows: [ValuedRow]) -> Bool {
 
 // Whether this line is true of `rows`, which are some of `all_rows`.
 spec fn describes(line: Line, scope: Scope, rows: [ValuedRow], all_rows: [ValuedRow]) -> Bool {
-  settled = is_settled(rows, all_rows)
-    or (scope is :whole_table and every row in rows { row.fare <= 0 or row.value == row.fare })
   line.paid_rows == rows.count(row => row.fare > 0)
     and line.free_rows == rows.size - line.paid_rows
     and is_close(line.estimate, rows)
     and (if rows.all(has_fare_as_value) { line.estimate == rows.sum(row => row.weight) })
-    and (if settled or rows.count(row => row.weight > row.fare) == 0 { line.margin == 0 })
-    and line.is_rough == (not settled and lacks_evidence(rows, all_rows))
+    and (if is_settled(scope, rows, all_rows) or rows.count(row => row.weight > row.fare) == 0 {
+      line.margin == 0
+    })
+    and line.is_rough == is_rough(scope, rows, all_rows)
 }
 
 // Whether each thinned row has at most a thirtieth of the line's weight, if the line has a margin
@@ -250,16 +247,7 @@ fn line_for(scope: Scope, rows: [ValuedRow], rounded_sum: i128, markets: Markets
   }
 
   proof fares_share_out_as_weights(rows)
-
-  // The table's weights add up to the true total of the fares, however few rows it has.
-  is_all_fares =
-    scope is :whole_table and rows.all(row => not row.is_paid() or row.value == row.fare)
-  margin = if is_all_fares {
-    Margin { width: 0, is_rough: false }
-  } else {
-    markets.margin_for(rows) else fail TooLarge {}
-  }
-
+  margin = markets.margin_for(scope, rows) else fail TooLarge {}
   Line {
     paid_rows: rows.count(row => row.is_paid()),
     free_rows: rows.count(row => not row.is_paid()),

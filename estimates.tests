@@ -146,7 +146,7 @@ fn sixty_rows(in_first_group: Int) -> List<ValuedRow> {
   List.filled_by(60, id => metro(id, 1000, 5000, if id < in_first_group { "a" } else { "b" }, 1000))
 }
 
-test "it takes 30 thinned rows with a value for a line not to be rough" {
+test "a line is rough until its rows that count weigh 30 times the heaviest thinned row" {
   expect estimates_of(sixty_rows(30)) == [150_000, 150_000, 300_000]
   expect roughness_of(sixty_rows(30)) == [false, false, false]
   expect estimates_of(sixty_rows(29)) == [145_000, 155_000, 300_000]
@@ -158,7 +158,7 @@ test "it takes 30 thinned rows with a value for a line not to be rough" {
   expect roughness_of(rows) == [true, true, false]
 }
 
-test "rows in a market where a line is settled don't count toward its 30" {
+test "rows in a market where a line is settled add nothing to the weight that counts" {
   rows = List.filled_by(32, id => {
     Row { id, market: if id < 30 { "metro" } else { "bay" }, fare: 1000, weight: 5000 }
   })
@@ -319,7 +319,7 @@ test "estimates are the exact sums, rounded by their fractions" (drawn: List<Dra
 // The README's formula, worked out from every row of each market. Returns the margin before it's
 // rounded, and whether the line is rough.
 fn plain_margin(rows: [ValuedRow], is_in_line: fn(ValuedRow) -> Bool) -> (F64, Bool) {
-  var is_settled = true, evidence = 0, variance = 0.0, step = 0.0
+  var is_settled = true, counted_weight = 0, variance = 0.0, step = 0.0
   for market in Name.all {
     paid = rows.filter(row => row.market == market.name and row.fare > 0)
     thinned = paid.filter(row => row.weight > row.fare).map(row => Term {
@@ -334,7 +334,7 @@ fn plain_margin(rows: [ValuedRow], is_in_line: fn(ValuedRow) -> Bool) -> (F64, B
 
     is_settled = false
     valued = thinned.filter(term => term.rate != 0.0)
-    evidence += paid
+    counted_weight += paid
       .filter(row => is_in_line(row) and row.weight > row.fare and row.value != 0)
       .sum(row => row.weight)
     variance += plain_variance(thinned)
@@ -348,7 +348,7 @@ fn plain_margin(rows: [ValuedRow], is_in_line: fn(ValuedRow) -> Bool) -> (F64, B
     rows.filter(row => row.weight > row.fare and (markets.size > 1 or markets.has(row.market)))
   (
     1.96 * (variance + 2.0 * step).sqrt(),
-    not is_settled and rivals.any(row => evidence < 30 * row.weight),
+    not is_settled and rivals.any(row => counted_weight < 30 * row.weight),
   )
 }
 

@@ -20,9 +20,9 @@ proof fn order_is_ignored(
   require describes(line, scope, rows, all_rows)
   claim describes(line, scope, reordered, all_reordered)
 
-  prove is_settled(rows, all_rows) == is_settled(reordered, all_reordered)
+  prove is_settled(scope, rows, all_rows) == is_settled(scope, reordered, all_reordered)
 
-  evidence_ignores_order(rows, reordered, all_rows, all_reordered)
+  counting_ignores_order(rows, reordered, all_rows, all_reordered)
   prove ticks_in(rows) == ticks_in(reordered)
   prove rows.all(has_fare_as_value) == reordered.all(has_fare_as_value)
 }

@@ -8,7 +8,7 @@ part estimates, estimates_lemmas, trip_sampler_lemmas
 
 import random { Rng }
 import ./estimating/margins {
-  Margin, Markets, evidence_ignores_order, evidence_is_part_of_weight, is_settled, lacks_evidence,
+  Markets, Scope, counted_is_part_of_weight, counting_ignores_order, is_rough, is_settled,
 }
 import ./estimating/rounding { Amount, nearest_to, round_together, ticks_in_one }
 import ./estimating/shares { ValuedRow, share_in_ticks, sum_of_shares, ticks_in }

@@ -14,20 +14,18 @@ const deviations = 1.96
 // With fewer thinned rows than this, a line may well have all of a market's rows by chance.
 const enough_to_settle = 10
 
-// Unless a line is settled, it's rough if its evidence weighs less than this many of the heaviest
-// thinned row.
-const enough_evidence = 30
+// Unless a line is settled, it's rough if its rows that count weigh less than this many of the
+// heaviest thinned row.
+const enough_to_trust = 30
 
 // Whether the row stands for trips that were dropped, as well as its own.
 fn is_thinned(row: ValuedRow) -> Bool { row.weight > row.fare }
 
-// Whether the row adds something to its line for trips that were dropped.
-fn is_evidence(row: ValuedRow) -> Bool { is_thinned(row) and row.value != 0 }
-
 // Estimates the variance of the row's weight, from its chance of fare / weight.
 fn noise(row: ValuedRow) -> F64 { F64(row.weight) * F64(i128(row.weight) - row.fare) }
 
-fn rate(row: ValuedRow) -> F64 { F64(row.value) / F64(row.fare) }
+// Which rows a line is for. A group may happen to have all of them, but the whole table is sure to.
+pub type Scope = one_group | whole_table
 
 // What the whole table has of one market.
 type Market {
@@ -49,9 +47,9 @@ pub type Markets {
   claim every row in @all_rows { @by_name.has(row.market) and row.fare >= 0 }
   claim is_heaviest(@heaviest, @all_rows)
   claim every name, market in @by_name { is_heaviest_in(market.heaviest, name, @all_rows) }
-  claim every name: Text { is_counted(@by_name, name, @all_rows) }
+  claim every name: Text { is_tallied(@by_name, name, @all_rows) }
 
-spec fn is_counted(by_name: Map<Text, Market>, name: Str, rows: [ValuedRow]) -> Bool {
+spec fn is_tallied(by_name: Map<Text, Market>, name: Str, rows: [ValuedRow]) -> Bool {
   if by_name.get(name) is some(market) {
     market.paid_rows == paid_in(rows, name) and market.thinned_rows == thinned_in(rows, name)
   } else {
@@ -93,18 +91,19 @@ spec fn is_settled_in(market: Str, rows: [ValuedRow], all_rows: [ValuedRow]) -> 
       and valued_at_fare_in(rows, market) == paid_in(all_rows, market))
 }
 
-pub spec fn is_settled(rows: [ValuedRow], all_rows: [ValuedRow]) -> Bool {
-  every row in rows { is_settled_in(row.market, rows, all_rows) }
+pub spec fn is_settled(scope: Scope, rows: [ValuedRow], all_rows: [ValuedRow]) -> Bool {
+  (every row in rows { is_settled_in(row.market, rows, all_rows) })
+    or (scope is :whole_table and every row in rows { row.fare <= 0 or row.value == row.fare })
 }
 
 // Whether a row counts toward the weight that keeps its line from being rough. Those in a market
 // where the line is settled say nothing about its error.
-spec fn is_evidence_in(row: ValuedRow, rows: [ValuedRow], all_rows: [ValuedRow]) -> Bool {
+spec fn counts_in(row: ValuedRow, rows: [ValuedRow], all_rows: [ValuedRow]) -> Bool {
   row.weight > row.fare and row.value != 0 and not is_settled_in(row.market, rows, all_rows)
 }
 
-spec fn evidence_of(part: [ValuedRow], rows: [ValuedRow], all_rows: [ValuedRow]) -> Int {
-  part.sum(row => if is_evidence_in(row, rows, all_rows) { row.weight } else { 0 })
+spec fn counted_weight(part: [ValuedRow], rows: [ValuedRow], all_rows: [ValuedRow]) -> Int {
+  part.sum(row => if counts_in(row, rows, all_rows) { row.weight } else { 0 })
 }
 
 // Whether a line is measured against this market's rows. It is if all of its paid rows are there,
@@ -117,12 +116,16 @@ spec fn is_measured_against(market: Str, rows: [ValuedRow]) -> Bool {
   }
 }
 
-pub spec fn lacks_evidence(rows: [ValuedRow], all_rows: [ValuedRow]) -> Bool {
+spec fn counts_for_too_little(rows: [ValuedRow], all_rows: [ValuedRow]) -> Bool {
   any heavy in all_rows {
     heavy.weight > heavy.fare
       and is_measured_against(heavy.market, rows)
-      and evidence_of(rows, rows, all_rows) < 30 * heavy.weight
+      and counted_weight(rows, rows, all_rows) < 30 * heavy.weight
   }
+}
+
+pub spec fn is_rough(scope: Scope, rows: [ValuedRow], all_rows: [ValuedRow]) -> Bool {
+  not is_settled(scope, rows, all_rows) and counts_for_too_little(rows, all_rows)
 }
 
 pub fn Markets.new(rows: [ValuedRow]) -> Markets {
@@ -132,7 +135,7 @@ pub fn Markets.new(rows: [ValuedRow]) -> Markets {
   var by_name = Map<Text, Market>(), heaviest = 0
   for at, row in rows {
     invariant every each in rows[..at] { by_name.has(each.market) }
-    invariant every name: Text { is_counted(by_name, name, rows[..at]) }
+    invariant every name: Text { is_tallied(by_name, name, rows[..at]) }
     invariant is_heaviest(heaviest, rows[..at])
     invariant every name, market in by_name { is_heaviest_in(market.heaviest, name, rows[..at]) }
 
@@ -150,19 +153,69 @@ pub fn Markets.new(rows: [ValuedRow]) -> Markets {
   Markets { by_name, heaviest, all_rows: proof_only(rows) }
 }
 
-// Whether evidence of this weight is too light for the line that has these rows. A line that spans
-// markets may belong in others too, where none of its trips was kept.
-fn Markets.outweigh(self, evidence: i128, rows: [ValuedRow]) -> Bool {
-  proved require every row in rows { @all_rows.has(row) }
-  proved require evidence == evidence_of(rows, rows, @all_rows) and evidence >= 0
-  proved require any row in rows { row.fare > 0 }
-  claim result == lacks_evidence(rows, @all_rows)
+pub data Margin { width: Int, is_rough: Bool }
 
-  first = rows.first_where(row => row.is_paid()) else never
-  is_in_one_market = rows.all(row => not row.is_paid() or row.market == first.market)
-  heaviest = if is_in_one_market { @by_name[first.market].heaviest } else { @heaviest }
-  evidence < i128(heaviest) * enough_evidence
+// Returns the margin of the line that has these rows, or none if it wouldn't fit in an Int. The
+// rows have to be in the order that `Markets.new` had them, so that rounding can't make their noise
+// add up to more than their market's.
+pub fn Markets.margin_for(self, scope: Scope, rows: [ValuedRow]) -> Margin? {
+  proved require every row in rows { @all_rows.has(row) }
+  claim if is_settled(scope, rows, @all_rows) or rows.count(row => row.weight > row.fare) == 0 {
+    result is some(margin) and margin.width == 0
+  }
+
+  claim if result is some(margin) { margin.is_rough == is_rough(scope, rows, @all_rows) }
+
+  parts = @unsettled_parts(scope, rows)
+  if parts.is_empty() { return Margin { width: 0, is_rough: false } }
+
+  proof counted_weight_is_bounded(rows, rows, @all_rows)
+  weight = add_up_weight(parts)
+  Margin {
+    width: if weight == 0 { 0 } else { try width_of(parts) },
+    is_rough: @is_too_light(weight, rows),
+  }
 }
+
+// What a line has in one market where it isn't settled.
+data Part { market: Market, counted: List<CountedRow> }
+
+// Its rate is its value for each cent of fare.
+data CountedRow { weight: Int, noise: F64, rate: F64 } where weight > 0
+
+// Returns a part for each market where the line isn't settled, so a settled line has none.
+fn Markets.unsettled_parts(self, scope: Scope, rows: [ValuedRow]) -> List<Part> {
+  proved require every row in rows { @all_rows.has(row) }
+  claim result.is_empty() == is_settled(scope, rows, @all_rows)
+  claim result.is_empty() or weight_of(result) == counted_weight(rows, rows, @all_rows)
+
+  // The table's weights add up to the true total of the fares, however few rows it has.
+  if scope is :whole_table and rows.all(row => not row.is_paid() or row.value == row.fare) {
+    return []
+  }
+
+  by_market = rows.group_by(row => row.market)
+  proof parts_have_all_that_counts(rows, by_market, @all_rows)
+  var parts = List<Part>()
+  for at in 0..by_market.size {
+    invariant parts.is_empty()
+      == every each in 0..at { is_settled_in(by_market.key_at(each), rows, @all_rows) }
+    invariant weight_of(parts)
+      == by_market.entry_list()[..at].sum(each => counted_weight(each.value, rows, @all_rows))
+
+    name = by_market.key_at(at)
+    own = by_market.value_at(at)
+    market = @by_name[name]
+    prove is_tallied(@by_name, name, @all_rows)
+    proof paid_rows_in_part(name, own, rows)
+    proof counted_weight_in_part(name, own, rows, @all_rows)
+    if not market.settles(own) { parts.push(Part { market, counted: rows_that_count(own) }) }
+  }
+
+  parts
+}
+
+spec fn weight_of(parts: [Part]) -> Int { parts.sum(part => part.counted.sum(row => row.weight)) }
 
 // Whether these rows, which are a line's in this market, can be taken to add up to the truth.
 fn Market.settles(self, rows: [ValuedRow]) -> Bool {
@@ -172,95 +225,95 @@ fn Market.settles(self, rows: [ValuedRow]) -> Bool {
       and rows.count(row => row.is_paid() and row.value == row.fare) == @paid_rows)
 }
 
-// What a market adds to a line's variance. If it has thinned rows that aren't the line's evidence,
-// then `per_row` is what a typical row would add by changing sides.
-data Variance { total: F64 = 0.0, per_row: F64 = 0.0 }
+// Returns the rows that add something to their line for trips that were dropped.
+fn rows_that_count(rows: [ValuedRow]) -> List<CountedRow> {
+  proved require every row in rows { row.fare >= 0 }
+  claim result.sum(row => row.weight)
+    == rows.sum(row => if row.weight > row.fare and row.value != 0 { row.weight } else { 0 })
 
-// This only visits the line's own rows, so many small groups cost no more than one large one.
-fn Market.variance(self, rows: [ValuedRow]) -> Variance {
-  evidence = rows.filter(is_evidence)
-  first = evidence.first() else return Variance {}
-
-  // One row has no other to be compared with, so its rate is compared with 0. That errs wide.
-  if @thinned_rows == 1 { return Variance { total: @noise * rate(first).powi(2) } }
-
-  // The mean starts from one of the rates, so that equal rates have no spread at all.
-  own_noise = evidence.sum(noise)
-  mean = rate(first) + evidence.sum(row => noise(row) * (rate(row) - rate(first))) / own_noise
-  spread_within = evidence.sum(row => noise(row) * (rate(row) - mean).powi(2))
-
-  // To this line, the market's other rows have a rate of 0.
-  spread_from_others = mean.powi(2) * own_noise * (@noise - own_noise) / @noise
-
-  // The spread is about the rows' own mean, which makes it too small. For n rows with the same
-  // noise, this is the usual n / (n - 1). It would have no bound where one row has nearly all of
-  // the noise, so it stops at what two equal rows get.
-  correction = min(@noise.powi(2) / (2.0 * @noise_of_pairs), 2.0)
-
-  Variance {
-    total: (spread_within + spread_from_others) * correction,
-    per_row: if evidence.size < @thinned_rows {
-      mean.powi(2) * own_noise / F64(evidence.size)
-    } else {
-      0.0
-    },
-  }
+  rows.filter_map(row => if is_thinned(row) and row.value != 0 {
+    CountedRow { weight: row.weight, noise: noise(row), rate: F64(row.value) / F64(row.fare) }
+  } else {
+    none
+  })
 }
 
-pub data Margin { width: Int, is_rough: Bool }
+fn add_up_weight(parts: [Part]) -> i128 {
+  proved require weight_of(parts) <= Size.largest() * Int.max_value()
+  claim result == weight_of(parts)
 
-// Returns the margin of the line that has these rows, or none if it wouldn't fit in an Int. The
-// rows have to be in the order that `Markets.new` had them, so that rounding can't make their noise
-// add up to more than their market's.
-pub fn Markets.margin_for(self, rows: [ValuedRow]) -> Margin? {
+  var weight: i128 = 0
+  for at, part in parts {
+    invariant weight == weight_of(parts[..at]) and weight >= 0
+
+    prove weight_of(parts[at + 1..]) >= 0
+    weight += part.counted.sum(row => i128(row.weight))
+  }
+
+  weight
+}
+
+// Whether this weight of rows that count is too little to trust the line that has `rows`. A line
+// that spans markets may belong in others too, where none of its trips was kept.
+fn Markets.is_too_light(self, weight: i128, rows: [ValuedRow]) -> Bool {
   proved require every row in rows { @all_rows.has(row) }
-  claim if is_settled(rows, @all_rows) or rows.count(row => row.weight > row.fare) == 0 {
-    result is some(margin) and margin.width == 0
-  }
+  proved require weight == counted_weight(rows, rows, @all_rows) and weight >= 0
+  proved require any row in rows { row.fare > 0 }
+  claim result == counts_for_too_little(rows, @all_rows)
 
-  claim if result is some(margin) {
-    margin.is_rough == (not is_settled(rows, @all_rows) and lacks_evidence(rows, @all_rows))
-  }
+  first = rows.first_where(row => row.is_paid()) else never
+  is_in_one_market = rows.all(row => not row.is_paid() or row.market == first.market)
+  heaviest = if is_in_one_market { @by_name[first.market].heaviest } else { @heaviest }
+  weight < i128(heaviest) * enough_to_trust
+}
 
-  parts = rows.group_by(row => row.market)
-  proof parts_have_all_evidence(rows, parts, @all_rows)
-  proof evidence_is_bounded(rows, rows, @all_rows)
-  prove every part in parts.entry_list() { evidence_of(part.value, rows, @all_rows) >= 0 } by {
-    evidence_is_bounded(part.value, rows, @all_rows)
-  }
-
-  var all_settle = true, evidence: i128 = 0, total = 0.0, largest_per_row = 0.0
-  for at in 0..parts.size {
-    invariant all_settle
-      == every each in 0..at { is_settled_in(parts.key_at(each), rows, @all_rows) }
-
-    invariant evidence
-      == parts.entry_list()[..at].sum(part => evidence_of(part.value, rows, @all_rows))
-    invariant evidence >= 0
-
-    name = parts.key_at(at)
-    own = parts.value_at(at)
-    market = @by_name[name]
-    prove is_counted(@by_name, name, @all_rows)
-    proof counts_in_part(name, own, rows)
-    proof evidence_in_part(name, own, rows, @all_rows)
-    if market.settles(own) { continue }
-
-    prove parts.entry_list()[at + 1..].sum(part => evidence_of(part.value, rows, @all_rows)) >= 0
-    proof evidence_is_bounded(own, rows, @all_rows)
-    all_settle = false
-    evidence += own.sum(row => if is_evidence(row) { i128(row.weight) } else { 0 })
-    variance = market.variance(own)
+// Returns the margin's width, or none if it wouldn't fit in an Int.
+fn width_of(parts: [Part]) -> Int? {
+  var total = 0.0, largest_per_row = 0.0
+  for part in parts {
+    variance = part.variance()
     total += variance.total
     largest_per_row = max(largest_per_row, variance.per_row)
   }
 
-  prove all_settle == is_settled(rows, @all_rows)
-  is_rough = not all_settle and @outweigh(evidence, rows)
-  if all_settle or evidence == 0 { return Margin { width: 0, is_rough } }
-
   // The error may rest on a few rows, as when a line has nearly all of a market. A sample that has
   // too few of those also has too small a variance, so allow for two more.
   width = deviations * (total + 2.0 * largest_per_row).sqrt()
-  Margin { width: try width.ceil().to_int(), is_rough }
+  width.ceil().to_int()
+}
+
+// What a market adds to a line's variance. If it has thinned rows that don't count for the line,
+// then `per_row` is what a typical row would add by changing sides.
+data Variance { total: F64 = 0.0, per_row: F64 = 0.0 }
+
+// This only visits the line's own rows, so many small groups cost no more than one large one.
+fn Part.variance(self) -> Variance {
+  first = @counted.first() else return Variance {}
+
+  // One row has no other to be compared with, so its rate is compared with 0. That errs wide.
+  if @market.thinned_rows == 1 {
+    return Variance { total: @market.noise * first.rate.powi(2) }
+  }
+
+  // The mean starts from one of the rates, so that equal rates have no spread at all.
+  own_noise = @counted.sum(row => row.noise)
+  mean = first.rate + @counted.sum(row => row.noise * (row.rate - first.rate)) / own_noise
+  spread_within = @counted.sum(row => row.noise * (row.rate - mean).powi(2))
+
+  // To this line, the market's other rows have a rate of 0.
+  spread_from_others = mean.powi(2) * own_noise * (@market.noise - own_noise) / @market.noise
+
+  // The spread is about the rows' own mean, which makes it too small. For n rows with the same
+  // noise, this is the usual n / (n - 1). It would have no bound where one row has nearly all of
+  // the noise, so it stops at what two equal rows get.
+  correction = min(@market.noise.powi(2) / (2.0 * @market.noise_of_pairs), 2.0)
+
+  Variance {
+    total: (spread_within + spread_from_others) * correction,
+    per_row: if @counted.size < @market.thinned_rows {
+      mean.powi(2) * own_noise / F64(@counted.size)
+    } else {
+      0.0
+    },
+  }
 }
