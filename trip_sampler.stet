@@ -64,6 +64,11 @@ pub type Sampler {
 // Every trip and row that this period has accepted. A pushed trip's weight is its fare.
 spec fn Sampler.accepted(self) -> [Row] { @sample.added }
 
+// Whether a table of this size can have every dear trip, and keep the totals and the guarantees.
+spec fn Sampler.dear_trips_fit(self) -> Bool {
+  size_needed(@accepted(), @sample.markets.keys(), @sample.guaranteed, @sample.keep_from) <= @size
+}
+
 // The places that aren't promised to any market.
 spec fn unpromised(held: Sample, size: Int) -> Int { size - held.markets.size * held.guaranteed }
 
@@ -193,9 +198,7 @@ export fn Sampler.merge(edit self, rows: [Row]) fails RefusedRow {
 // Whether this period's dear trips have failed to fit, so that some were sampled with the others.
 // It says nothing of trips that another sampler dropped before its rows were merged.
 export fn Sampler.dear_trips_overflowed(self) -> Bool {
-  claim result
-    == (size_needed(@accepted(), @sample.markets.keys(), @sample.guaranteed, @sample.keep_from)
-      > @size)
+  claim result == not @dear_trips_fit()
   claim if @sample.keep_from == 0 or @accepted().size == 0 { not result }
 
   proof needs_are_met(@sample)
@@ -249,23 +252,9 @@ export fn Sampler.close_period(edit self) -> List<Row> {
     }
   }
 
-  // So is every dear trip, if a table of this size can have them all and keep the rules above.
-  claim if size_needed(
-    accepted,
-    (old @sample.markets).keys(),
-    @sample.guaranteed,
-    @sample.keep_from,
-  ) <= @size {
-    every row in accepted {
-      if is_dear(row.fare, @sample.keep_from) { result.has(row) }
-    }
-  }
-
-  // A sampler that says its dear trips fit has lost none, and changed the weight of none.
+  // So is every dear trip if they fit, which is just when `dear_trips_overflowed` says no.
   claim every row in accepted {
-    if is_dear(row.fare, @sample.keep_from) and not (old self).dear_trips_overflowed() {
-      result.has(row)
-    }
+    if is_dear(row.fare, @sample.keep_from) and (old self).dear_trips_fit() { result.has(row) }
   }
 
   claim @accepted().size == 0 and @merges.size == 0
