@@ -5,7 +5,6 @@ import (
 	"math"
 	"math/big"
 	"math/rand/v2"
-	"slices"
 	"sync"
 	"testing"
 )
@@ -19,13 +18,6 @@ func faresByMarket() []ValuedRow {
 		{Row{Trip{4, "metro", 90_000}, 90_000}, "metro", 90_000},
 		{Row{Trip{5, "ferry", 500}, 500}, "ferry", 500},
 		{Row{Trip{6, "ferry", 0}, 0}, "ferry", 0},
-	}
-}
-
-func expectLines(t *testing.T, rows []ValuedRow, whole Line, groups ...GroupLine) {
-	t.Helper()
-	if got, err := Estimate(rows); err != nil || got.Whole != whole || !slices.Equal(got.Groups, groups) {
-		t.Errorf("got %v and error %v, want %v and %v", got, err, groups, whole)
 	}
 }
 

@@ -25,6 +25,14 @@ func expectRowError(t *testing.T, got error, index int, reason error) {
 	}
 }
 
+// expectLines expects Estimate to give these lines.
+func expectLines(t *testing.T, rows []ValuedRow, whole Line, groups ...GroupLine) {
+	t.Helper()
+	if got, err := Estimate(rows); err != nil || got.Whole != whole || !slices.Equal(got.Groups, groups) {
+		t.Errorf("got %v and error %v, want %v and %v", got, err, groups, whole)
+	}
+}
+
 // expectFaultyRow expects Estimate to refuse the rows.
 func expectFaultyRow(t *testing.T, rows []ValuedRow, index int, reason error) {
 	t.Helper()

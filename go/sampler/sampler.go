@@ -186,18 +186,16 @@ func (s *Sampler) Push(trip Trip) error {
 // A merge that includes every ID of one that this period accepted is refused with ErrDuplicateTrip.
 // Leave out all of that merge's rows, and not just the one that's named, or the rest may count twice.
 func (s *Sampler) Merge(rows []Row) error {
-	var pinner runtime.Pinner
-	defer pinner.Unpin()
+	var names pinnedNames
+	defer names.release()
 
 	converted := make([]C.trip_sampler_Row, len(rows))
 	for i, row := range rows {
 		if !utf8.ValidString(row.Market) {
 			return &RowError{i, ErrMarketNotUTF8}
 		}
-		market := C.trip_sampler_Text{data: chars(row.Market), size: C.size_t(len(row.Market))}
-		pinner.Pin(market.data)
 		converted[i] = C.trip_sampler_Row{
-			id: C.int64_t(row.ID), market: market, fare: C.int64_t(row.Fare), weight: C.int64_t(row.Weight),
+			id: C.int64_t(row.ID), market: names.add(row.Market), fare: C.int64_t(row.Fare), weight: C.int64_t(row.Weight),
 		}
 	}
 
@@ -306,6 +304,36 @@ func chars(text string) *C.char {
 	return (*C.char)(unsafe.Pointer(unsafe.StringData(text)))
 }
 
+// pinnedNames holds the names in a list of rows, since C may only be given a list whose pointers are
+// pinned. Pinning a short string can take microseconds when rows share it, so those are copied into a
+// few buffers, and each buffer is pinned once.
+type pinnedNames struct {
+	pinner runtime.Pinner
+	buffer []byte
+	used   int
+}
+
+// A longer name costs more time and memory to copy for each row than to pin where it lies.
+const longestCopiedName = 512
+
+// add returns the name in a form that C may read until release.
+func (p *pinnedNames) add(name string) C.trip_sampler_Text {
+	if len(name) > longestCopiedName {
+		p.pinner.Pin(chars(name))
+		return C.trip_sampler_Text{data: chars(name), size: C.size_t(len(name))}
+	}
+	// A buffer always has a byte to spare, for an empty name to point to.
+	if p.used+len(name) >= len(p.buffer) {
+		p.buffer, p.used = make([]byte, 2*len(p.buffer)+len(name)+1), 0
+		p.pinner.Pin(&p.buffer[0])
+	}
+	unused := p.buffer[p.used:]
+	p.used += copy(unused, name)
+	return C.trip_sampler_Text{data: (*C.char)(unsafe.Pointer(&unused[0])), size: C.size_t(len(name))}
+}
+
+func (p *pinnedNames) release() { p.pinner.Unpin() }
+
 // copyText never reads the pointer of an empty text, which may not be one that Go can hold.
 func copyText(text *C.trip_sampler_Text) string {
 	if text.size == 0 {
@@ -327,9 +355,9 @@ func copyRows(list *C.trip_sampler_RowList) []Row {
 // estimate calls the library, which needs every name to be UTF-8. It isn't in estimate.go, because
 // cgo calls the header's types inconsistent if two files use them.
 func estimate(rows []ValuedRow) (Estimates, error) {
-	var pinner runtime.Pinner
-	defer pinner.Unpin()
-	converted := convertValuedRows(rows, &pinner)
+	var names pinnedNames
+	defer names.release()
+	converted := convertValuedRows(rows, &names)
 
 	state := (*C.estimate_state)(C.calloc(1, C.sizeof_estimate_state))
 	if state == nil {
@@ -350,26 +378,12 @@ func estimate(rows []ValuedRow) (Estimates, error) {
 	return copyEstimates((*C.trip_sampler_Estimates)(unsafe.Pointer(&state.answer.anon0))), nil
 }
 
-// convertValuedRows copies the names into one buffer, and pins that. Pinning each name where it lies
-// took over 10 s for a million rows that shared 100,000 strings.
-func convertValuedRows(rows []ValuedRow, pinner *runtime.Pinner) []C.trip_sampler_ValuedRow {
-	size := 1 // The spare byte is for an empty name at the end to point to.
-	for _, row := range rows {
-		size += len(row.Market) + len(row.Group)
-	}
-	unused := make([]byte, size)
-	pinner.Pin(&unused[0])
-	store := func(name string) C.trip_sampler_Text {
-		text := C.trip_sampler_Text{data: (*C.char)(unsafe.Pointer(&unused[0])), size: C.size_t(len(name))}
-		unused = unused[copy(unused, name):]
-		return text
-	}
-
+func convertValuedRows(rows []ValuedRow, names *pinnedNames) []C.trip_sampler_ValuedRow {
 	converted := make([]C.trip_sampler_ValuedRow, len(rows))
 	for i, row := range rows {
 		converted[i] = C.trip_sampler_ValuedRow{
-			id: C.int64_t(row.ID), market: store(row.Market), fare: C.int64_t(row.Fare), weight: C.int64_t(row.Weight),
-			group: store(row.Group), value: C.int64_t(row.Value),
+			id: C.int64_t(row.ID), market: names.add(row.Market), fare: C.int64_t(row.Fare), weight: C.int64_t(row.Weight),
+			group: names.add(row.Group), value: C.int64_t(row.Value),
 		}
 	}
 	return converted

@@ -5,6 +5,8 @@ import (
 	"fmt"
 	"maps"
 	"math"
+	"slices"
+	"strings"
 	"sync"
 	"testing"
 )
@@ -38,6 +40,24 @@ func TestValuesCrossUnchanged(t *testing.T) {
 
 	expectError(t, s.Merge(nil), nil)
 	expectRows(t, s)
+}
+
+func TestNamesOfAnyLengthCrossUnchanged(t *testing.T) {
+	var rows []Row
+	var valued []ValuedRow
+	var lines []GroupLine
+	for length := range 2 * longestCopiedName {
+		name := strings.Repeat(string(rune('a'+length%26)), length)
+		row := Row{Trip{int64(length), name, 900}, 900}
+		rows, valued = append(rows, row), append(valued, ValuedRow{row, name, 1})
+		lines = append(lines, GroupLine{name, Line{PaidRows: 1, Estimate: 1}})
+	}
+	s := newSampler(t, len(rows), 1)
+	expectError(t, s.Merge(rows), nil)
+	expectRows(t, s, rows...)
+
+	slices.SortFunc(lines, func(a, b GroupLine) int { return strings.Compare(a.Name, b.Name) })
+	expectLines(t, valued, Line{PaidRows: len(rows), Estimate: int64(len(rows))}, lines...)
 }
 
 func TestRefusalsChangeNothing(t *testing.T) {
