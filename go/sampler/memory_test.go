@@ -8,6 +8,11 @@ import (
 
 func bytesHeld(s *Sampler) int { return int(s.state.heap.size) }
 
+// memoryBound is the most bytes that README.md says a sampler holds between calls.
+func memoryBound(size, markets, merges int) int {
+	return 300_000 + 500*size + 1000*markets + 100*merges
+}
+
 func TestAtScaleWorkersWithTheirOwnMarketsLeaveLittleMemory(t *testing.T) {
 	t.Parallel()
 	merged := newSampler(t, 10_000, 20)
@@ -81,8 +86,11 @@ func TestAtScaleMemoryDependsOnlyOnSizeMarketsAndMerges(t *testing.T) {
 					expectError(t, s.Merge(asRows(feed)), nil)
 					merges++
 				}
-				if limit := 300_000 + 500*settings.Size + 1000*markets + 100*merges; bytesHeld(s) > limit {
-					t.Errorf("run %d, with %+v, holds %d bytes, want at most %d", drawn, settings, bytesHeld(s), limit)
+				// The size that a later merge could leave the heap at has to be within the bound too.
+				bound := memoryBound(settings.Size, markets, merges)
+				if held, allowed := bytesHeld(s), int(s.largestHeap()); max(held, allowed) > bound {
+					t.Errorf("run %d, with %+v, holds %d bytes and allows %d, want at most %d",
+						drawn, settings, held, allowed, bound)
 					return
 				}
 			}

@@ -213,11 +213,23 @@ func (s *Sampler) Merge(rows []Row) error {
 	})
 }
 
+// These decide how far merges may swell a heap. README.md's bound on memory, which is memoryBound in
+// memory_test.go, has to leave room for them.
+const (
+	// A renewed heap's lists are full, so it may double at once. That mustn't cause another renewal.
+	// The bound's bytes for each place and market allow for this many times a renewed heap.
+	heapGrowthFactor = 3
+	// A small heap isn't worth renewing. This comes out of the bound's fixed 300 KB.
+	heapSlackBytes = 64 << 10
+)
+
+// largestHeap is the most bytes that the heap may hold after a merge, without being renewed.
+func (s *Sampler) largestHeap() C.size_t { return heapGrowthFactor*s.renewedSize + heapSlackBytes }
+
 // renewSwollenHeap moves the sampler to a new heap, if its own has grown a lot. A heap never gives
 // back its small blocks, and a merge can briefly need one for each row.
 func (s *Sampler) renewSwollenHeap() {
-	// A copy's lists are full, so it may double at once. That mustn't cause another copy.
-	if s.state.heap.size <= 3*s.renewedSize+64<<10 {
+	if s.state.heap.size <= s.largestHeap() {
 		return
 	}
 	// If there's no memory for the copy, the original is unharmed, and stays.
