@@ -8,12 +8,10 @@ import (
 	"flag"
 	"fmt"
 	"io"
-	"maps"
 	"math/rand/v2"
 	"os"
 	"slices"
 	"sync"
-	"text/tabwriter"
 
 	"tripsampler/sampler"
 )
@@ -96,105 +94,3 @@ func writeTable(out io.Writer, rows []sampler.Row) error {
 	}
 	return csv.NewWriter(out).WriteAll(records)
 }
-
-// totals counts trips, and adds up weights, for each market.
-type totals struct{ trips, cents map[string]int64 }
-
-func newTotals() *totals { return &totals{trips: map[string]int64{}, cents: map[string]int64{}} }
-
-func (t *totals) add(trip sampler.Trip, weight int64) {
-	t.trips[trip.Market]++
-	t.cents[trip.Market] += weight
-}
-
-// A question gives each trip a group and a value. The sampler knew nothing about it.
-type question func(sampler.Trip) (group string, value int64)
-
-const overThirtyDollars = "over $30"
-
-func tripsByMarket(trip sampler.Trip) (string, int64) { return trip.Market, 1 }
-
-func faresByPrice(trip sampler.Trip) (string, int64) {
-	if trip.Fare > 3000 {
-		return overThirtyDollars, trip.Fare
-	}
-	return "the rest", trip.Fare
-}
-
-// ask returns each group's line, by its name.
-func ask(rows []sampler.Row, q question) (map[string]sampler.Line, error) {
-	valued := make([]sampler.ValuedRow, len(rows))
-	for i, row := range rows {
-		group, value := q(row.Trip)
-		valued[i] = sampler.ValuedRow{Row: row, Group: group, Value: value}
-	}
-	estimates, err := sampler.Estimate(valued)
-	if err != nil {
-		return nil, err
-	}
-	lines := map[string]sampler.Line{}
-	for _, group := range estimates.Groups {
-		lines[group.Name] = group.Line
-	}
-	return lines, nil
-}
-
-func writeSummary(out io.Writer, month feed, rows []sampler.Row, keepFrom int64) error {
-	trips, err := ask(rows, tripsByMarket)
-	if err != nil {
-		return err
-	}
-	fares, err := ask(rows, faresByPrice)
-	if err != nil {
-		return err
-	}
-
-	actual, sampled, trueOverThirty := newTotals(), newTotals(), int64(0)
-	isDear := func(trip sampler.Trip) bool { return keepFrom > 0 && trip.Fare >= keepFrom }
-	dearTrips, keptOutright := 0, 0
-	for id := range int64(month) {
-		trip := month.trip(id)
-		actual.add(trip, trip.Fare)
-		if group, fare := faresByPrice(trip); group == overThirtyDollars {
-			trueOverThirty += fare
-		}
-		if isDear(trip) {
-			dearTrips++
-		}
-	}
-	for _, row := range rows {
-		sampled.add(row.Trip, row.Weight)
-		if isDear(row.Trip) && row.Weight == row.Fare {
-			keptOutright++
-		}
-	}
-
-	columns := tabwriter.NewWriter(out, 0, 0, 2, ' ', tabwriter.AlignRight)
-	fmt.Fprintln(columns, "market\ttrips\testimate\tmargin\trows\ttrue total\tsum of weights\t")
-	for _, name := range slices.Sorted(maps.Keys(actual.trips)) {
-		line := trips[name]
-		fmt.Fprintf(columns, "%s\t%d\t%d\t%d%s\t%d\t%s\t%s\t\n",
-			name, actual.trips[name], line.Estimate, line.Margin, roughMark(line.Rough),
-			sampled.trips[name], dollars(actual.cents[name]), dollars(sampled.cents[name]))
-	}
-	line := fares[overThirtyDollars]
-	fmt.Fprintf(columns, "Fares over $30 came to %s. The sample estimates %s, with a margin of %s%s.\n",
-		dollars(trueOverThirty), dollars(line.Estimate), dollars(line.Margin), roughMark(line.Rough))
-	if line.PaidRows == 0 {
-		fmt.Fprintln(columns, "It kept no such trip, which doesn't prove that there were none.")
-	}
-	if keptOutright < dearTrips {
-		fmt.Fprintf(columns, "Only %d of the %d fares of %s or more could be kept outright. Raise -keep or -size.\n",
-			keptOutright, dearTrips, dollars(keepFrom))
-	}
-	return columns.Flush()
-}
-
-func roughMark(rough bool) string {
-	if rough {
-		return " (rough)"
-	}
-	return ""
-}
-
-func dollars(cents int64) string { return fmt.Sprintf("$%d.%02d", cents/100, cents%100) }
