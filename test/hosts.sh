@@ -66,3 +66,9 @@ expect_refusal "-trips must be at least 0, and -workers at least 1" -workers 0
 expect_refusal "-trips must be at least 0, and -workers at least 1" -trips -1
 expect_refusal "the amount to keep fares from is negative" -keep -1
 expect_refusal "trip 900192: the sample has no room to guarantee places to another market" -size 100 -workers 1
+
+# The README's example runs as shown.
+readme_block() { sed -n "/^\`\`\`$1\$/,/^\`\`\`\$/p" ../README.md | sed '1d;$d'; }
+readme_block go > "$work/example.go"
+go run "$work/example.go" > "$work/printed"
+readme_block text | diff - "$work/printed"
