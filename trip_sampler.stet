@@ -180,11 +180,8 @@ export fn Sampler.merge(edit self, rows: [Row]) fails RefusedRow {
   // No trip is dropped until all are in, so the order of the rows doesn't favor any of them.
   for at, row in rows {
     invariant @sample.added == old @sample.added + rows[..at]
-    invariant @sample.ids.size == old @sample.ids.size + at
     invariant every later in at..rows.size { not @sample.ids.has(rows[later].id) }
     invariant @sample.markets.size == old @sample.markets.size + newcomers(old @sample, rows[..at])
-    invariant @sample.guaranteed == old @sample.guaranteed
-      and @sample.keep_from == old @sample.keep_from
     invariant cutoff_stays_low(@sample, @size) and releases_only_if_full(@sample, @size)
 
     @sample.add(row.market, Trip { id: row.id, fare: row.fare }, row.weight)

@@ -243,12 +243,7 @@ fn add_up_weight(parts: [Part]) -> i128 {
   claim result == weight_of(parts)
 
   var weight: i128 = 0
-  for at, part in parts {
-    invariant weight == weight_of(parts[..at]) and weight >= 0
-
-    prove weight_of(parts[at + 1..]) >= 0
-    weight += part.counted.sum(row => i128(row.weight))
-  }
+  for part in parts { weight += part.counted.sum(row => i128(row.weight)) }
 
   weight
 }

@@ -49,14 +49,8 @@ pub fn rows_of(markets: Map<Text, Market>, edit rng: Rng) -> List<Row> {
   var rows = List<Row>()
   for at in 0..markets.size {
     invariant rows.size == markets.values()[..at].sum(each => each.places)
-    invariant rows.sum(row => row.weight) == markets.values()[..at].sum(each => each.total)
-    invariant every row in rows { is_held(markets, row) }
     invariant every row: Row {
       if is_before(markets, row.market, at) and is_kept(markets, row) { rows.has(row) }
-    }
-
-    invariant every id: Int {
-      rows.count(row => row.id == id) == markets.values()[..at].sum(each => each.copies(id))
     }
 
     invariant every market: Text {

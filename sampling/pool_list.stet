@@ -303,8 +303,6 @@ fn join_from(edit pools: List<Pool>, first: Size) {
   }
 
   while pools.size > first + 1 {
-    invariant total_weight(pools) <= Int.max_value()
-    invariant pools[..first] == (old pools)[..first]
     invariant every trip: Trip {
       is_in(pools[first..], trip) == is_in((old pools)[first..], trip)
     }

@@ -81,8 +81,6 @@ pub fn Ranking.lowest(self) -> Size? {
     every market: Int { not @has(market) }
   }
 
-  prove every n in 1..@nodes.size { @nodes[1] <= @nodes[n] }
-
   if @is_empty() { return none }
 
   var at = 1

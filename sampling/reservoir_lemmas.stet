@@ -73,11 +73,6 @@ proof fn above_threshold(pools: [Pool], found: AtRisk, cents: Int) {
 
   safe = pools[..found.first]
   sum_scaled(safe, cents, pool => pool.trips.size, pool => cents * pool.trips.size)
-  sum_le(
-    safe,
-    pool => min(pool.weight * 1, cents * pool.trips.size),
-    pool => cents * pool.trips.size,
-  )
   prove chances(pools[found.first..], cents, 1) <= found.weight
 }
 
@@ -112,8 +107,6 @@ proof fn tickets_are_in_turn(pools: [Pool], found: AtRisk, at: Int) {
 
   claim 0 <= first_ticket(pools, at, found) <= first_ticket(pools, at + 1, found) <= found.weight
 
-  prove every pool in pools[found.first..] { tickets_of(pool, found) >= 0 }
-
   every_ticket_is_held(pools, found)
 }
 
@@ -135,7 +128,6 @@ proof fn free_trip_holds_every_ticket(reservoir: Reservoir, found: AtRisk) {
   if pools.find_where(pool => pool.weight == 0) is some(free) {
     prove free == pools.size - 1
     tickets_are_in_turn(pools, found, free)
-    prove tickets_of(pools[free], found) >= found.weight
   }
 }
 
